@@ -1,0 +1,47 @@
+import shading { Vec2, vec2 }
+import test_tabs { BrowserTab, TestColor, css, open_blank_tab, open_tab, wait }
+
+with test_tabs
+
+// At this size the window shows from x = -100 to 100, and from y = -97 to 17, with five pixels to
+// each of the world's units.
+fn open_town() -> BrowserTab {
+  tab = open_blank_tab()
+  tab.add_gpu()
+  tab.resize(1000, 570)
+  tab.set_frame_rate(4)
+  tab.visit("/")
+  tab.set_gpu_drawing(false)
+  tab
+}
+
+// Drawing is slow in software, so it's only done for the last frame of a wait.
+fn look_after(tab: BrowserTab, time: Duration) {
+  tab.set_gpu_drawing(false)
+  wait(time - 250ms)
+  tab.set_gpu_drawing(true)
+  wait(250ms)
+}
+
+fn color_at(tab: BrowserTab, at: Vec2) -> TestColor {
+  tab.color_at(css("canvas"), F64(at.x + 100) * 5.0, F64(at.y + 97) * 5.0)
+}
+
+fn brightness(color: TestColor) -> Int { (Int(color.r) + color.g + color.b) / 3 }
+
+test "a browser without WebGPU is told so" {
+  expect open_tab("/").is_visible("This page needs WebGPU.")
+}
+
+test "the sun sets in a warm sky, and the moon comes out in a dark one" {
+  set_time_limit(3m)
+  tab = open_town()
+  look_after(tab, 1s)
+  (zenith, horizon) = (color_at(tab, vec2(-95, -95)), color_at(tab, vec2(95, -28)))
+  expect zenith.b > zenith.r and horizon.r > horizon.b
+  expect brightness(color_at(tab, vec2(45.5, -32))) > 245
+
+  look_after(tab, 159s)
+  expect brightness(color_at(tab, vec2(45.5, -32))) < 90
+  expect brightness(color_at(tab, vec2(-49.4, -72.7))) > 180
+}

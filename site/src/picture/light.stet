@@ -1,0 +1,66 @@
+// The light at each time of day. Everything is colored by it, which makes the parts one place.
+import shading { Rgb, Vec2, direction, mix, rgb, smoothstep, srgb, vec2 }
+import ../rules/day { TimeOfDay }
+
+// `night` and `lamps` run from 0.0 to 1.0. `pixel` is the size of one of the screen's pixels in the
+// world's units, and `seconds` is how long the world has been going.
+pub data Light {
+  zenith: Rgb,
+  middle: Rgb,
+  horizon: Rgb,
+  on_walls: Rgb,
+  sun: Vec2,
+  night: F32,
+  lamps: F32,
+  pixel: F32,
+  seconds: F32,
+}
+
+pub const lamplight = rgb(1.0, 0.56, 0.18)
+
+// The light is blended from one of these to the next. `sun` is its angle from the western horizon,
+// which is on the right, and keeps falling as the day goes round.
+table Hour | second: Int | zenith: u32 | middle: u32 | horizon: u32 | on_walls: u32 | sun: F32
+    | night: F32 | lamps: F32 {
+  sunset      | 0   | 0x4a7cba | 0xe6bfae | 0xffc670 | 0xffd2a6 | 0.31   | 0.0 | 0.0
+  afterglow   | 50  | 0x4563a8 | 0xe59c9a | 0xffa24f | 0xdba396 | 0.12   | 0.0 | 0.3
+  twilight    | 100 | 0x3a478e | 0xa877ac | 0xf9825e | 0x9681ab | -0.05  | 0.1 | 0.9
+  last_light  | 150 | 0x222d68 | 0x535299 | 0xb8687f | 0x5c6199 | -0.3   | 0.6 | 1.0
+  midnight    | 160 | 0x080e2a | 0x172452 | 0x2e3c70 | 0x38477a | -1.57  | 1.0 | 0.45
+  first_light | 170 | 0x1f2f66 | 0x505f9c | 0xc08e9c | 0x666f9e | -3.1   | 0.5 | 0.5
+  sunrise     | 183 | 0x5a88c2 | 0xdcbcc4 | 0xffd9a0 | 0xf0cdb8 | -3.42  | 0.0 | 0.1
+  morning     | 200 | 0x4a90da | 0x9ecaf0 | 0xeaf0e8 | 0xfff8ec | -4.1   | 0.0 | 0.0
+  afternoon   | 210 | 0x4888d0 | 0xaccbe8 | 0xf8ead0 | 0xfff0d8 | -5.4   | 0.0 | 0.0
+  next_sunset | 220 | 0x4a7cba | 0xe6bfae | 0xffc670 | 0xffd2a6 | -5.973 | 0.0 | 0.0
+}
+
+pub fn Light.new(time: TimeOfDay, seconds: F32, pixel: F32) -> Light {
+  from = Hour.all.last_where(hour => hour.second * 1000 <= time) else panic("the day starts at 0")
+  to = Hour.all[Int(from) + 1]
+  t = (F32(time) / 1000 - F32(from.second)) / F32(to.second - from.second)
+  Light {
+    zenith: srgb(from.zenith).mix(srgb(to.zenith), t),
+    middle: srgb(from.middle).mix(srgb(to.middle), t),
+    horizon: srgb(from.horizon).mix(srgb(to.horizon), t),
+    on_walls: srgb(from.on_walls).mix(srgb(to.on_walls), t),
+    sun: direction(mix(from.sun, to.sun, t)) * vec2(50, -105) - vec2(2, 0),
+    night: mix(from.night, to.night, t),
+    lamps: mix(from.lamps, to.lamps, t),
+    pixel,
+    seconds,
+  }
+}
+
+// How much of a pixel a shape covers, given the distance to its edge, which is negative inside it.
+pub fn Light.cover(self, distance: F32) -> F32 { smoothstep(@pixel * 0.7, @pixel * -0.7, distance) }
+
+// Fades out a pattern whose parts are this large, before it's too fine for the screen to show.
+pub fn Light.detail(self, size: F32) -> F32 { smoothstep(1.2, 4.5, size / @pixel) }
+
+test "the light never jumps, even from one day to the next" {
+  second = each(0..220)
+  before = Light((second * 1000 + day.day_length - 1) % day.day_length, 0, 1)
+  after = Light(second * 1000, 0, 1)
+  expect (before.sun - after.sun).length() < 0.1
+  expect (before.horizon.r - after.horizon.r).abs() < 0.001
+}
