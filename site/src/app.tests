@@ -45,3 +45,16 @@ test "the sun sets in a warm sky, and the moon comes out in a dark one" {
   expect brightness(color_at(tab, vec2(45.5, -32))) < 90
   expect brightness(color_at(tab, vec2(-49.4, -72.7))) > 180
 }
+
+test "the school is brick, its lamps come on, and only its own flue glows" {
+  set_time_limit(3m)
+  tab = open_town()
+  look_after(tab, 1s)
+  (wall, window) = (color_at(tab, vec2(36, -9.7)), vec2(19, -2))
+  expect wall.r > wall.b * 3 / 2 and brightness(wall) < 110
+  expect color_at(tab, vec2(-3, -10)).r > 120 and color_at(tab, vec2(-64, -15)).r < 60
+  expect color_at(tab, window).r < 140
+
+  look_after(tab, 120s)
+  expect color_at(tab, window).r > 220
+}

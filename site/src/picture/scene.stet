@@ -1,10 +1,15 @@
 // Draws the world, from far to near.
 import browser
-import graphics { Frame }
+import gpu { Buffer }
+import graphics { Frame, RenderPass }
 import shading { Camera2d, black }
+import ../rules/chimneys { Chimney }
 import ../world { World }
+import ./buildings
 import ./light { Light }
+import ./pieces { Piece }
 import ./sky
+import ./stacks { Cutaway }
 
 pub fn draw(canvas: HTMLCanvasElement, world: World, camera: Camera2d) {
   frame = Frame.new(canvas)
@@ -12,5 +17,27 @@ pub fn draw(canvas: HTMLCanvasElement, world: World, camera: Camera2d) {
   frame.render_to_screen(black, (edit pass) => {
     pass.camera = camera
     pass.fill(pixel => sky.color_at(pixel.position_2d(), light))
+    draw_pieces(edit pass, buildings.all, light)
+    draw_chimneys(edit pass, world, light)
   })
+}
+
+fn draw_pieces(edit pass: RenderPass, parts: [Piece], light: Light) {
+  pass.draw_quads(
+    Buffer.of(parts),
+    :alpha,
+    piece => piece.quad(light),
+    (pixel, piece) => piece.color_at(pixel.position_2d(), light),
+  )
+}
+
+fn draw_chimneys(edit pass: RenderPass, world: World, light: Light) {
+  brickwork = Chimney.all.flat_map(chimney => stacks.pieces_of(chimney, world.openness(chimney)))
+  draw_pieces(edit pass, brickwork, light)
+  pass.draw_quads(
+    Buffer.of(Chimney.all.map(chimney => Cutaway(chimney, world.openness(chimney)))),
+    :alpha,
+    cutaway => cutaway.quad(),
+    (pixel, cutaway) => cutaway.color_at(pixel.position_2d(), light),
+  )
 }

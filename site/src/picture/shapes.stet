@@ -8,3 +8,18 @@ pub fn scatter(at: Vec2) -> F32 {
   b = a + a.dot(vec2(a.y, a.x) + 33.33)
   fract((b.x + b.y) * b.x)
 }
+
+// A rectangle about the origin.
+pub fn box(at: Vec2, half_size: Vec2) -> F32 {
+  outside = at.abs() - half_size
+  max(outside.x, outside.y)
+}
+
+// A line with round ends, whose radius changes evenly along it.
+pub fn limb(at: Vec2, from: Vec2, to: Vec2, from_radius: F32, to_radius: F32) -> F32 {
+  along = saturate((at - from).dot(to - from) / max((to - from).length_squared(), 1e-6))
+  (at - from.mix(to, along)).length() - mix(from_radius, to_radius, along)
+}
+
+// The distance to the nearest of a row of lines, one of which is at 0.0.
+pub fn lines(x: F32, spacing: F32) -> F32 { (fract(x / spacing + 0.5) - 0.5).abs() * spacing }
