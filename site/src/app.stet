@@ -29,7 +29,7 @@ task find_gpu {
 task play {
   run while @screen is some(canvas)
 
-  var world = World()
+  var world = World(Random.below(1_000_000))
   var last_frame = await next_frame()
   loop {
     now = await next_frame()

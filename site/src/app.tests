@@ -29,6 +29,18 @@ fn color_at(tab: BrowserTab, at: Vec2) -> TestColor {
 
 fn brightness(color: TestColor) -> Int { (Int(color.r) + color.g + color.b) / 3 }
 
+// How many of the points along a level line have this sort of color.
+fn count_along(tab: BrowserTab, from: Vec2, width: F32, is_wanted: fn(TestColor) -> Bool) -> Int {
+  var count = 0
+  for k in 0..40 {
+    if is_wanted(color_at(tab, from + vec2(F32(k) / 40 * width, 0))) { count += 1 }
+  }
+
+  count
+}
+
+fn is_dark(color: TestColor) -> Bool { brightness(color) < 85 }
+
 test "a browser without WebGPU is told so" {
   expect open_tab("/").is_visible("This page needs WebGPU.")
 }
@@ -57,4 +69,12 @@ test "the school is brick, its lamps come on, and only its own flue glows" {
 
   look_after(tab, 120s)
   expect color_at(tab, window).r > 220
+}
+
+test "a funnel of swifts forms above the school, and leaves the rest of the sky clear" {
+  set_time_limit(3m)
+  tab = open_town()
+  look_after(tab, 40s)
+  expect count_along(tab, vec2(-15, -62), 24, is_dark) >= 4
+  expect count_along(tab, vec2(-95, -62), 40, is_dark) == 0
 }

@@ -1,17 +1,30 @@
 // The world, which is everything that changes with time. It keeps nothing on the GPU.
+import ./life/flock { Flock, Tick }
 import ./rules/chimneys { Chimney }
 import ./rules/day { TimeOfDay }
 
-// `now` is in milliseconds since the first sunset.
-pub type World { pub readonly now: Size = 0 }
+// Flight goes unsteady if a step is much longer than this many milliseconds.
+const longest_step = 50
 
-pub fn World.new() -> World { World {} }
+// `now` is in milliseconds since the first sunset.
+pub type World { pub readonly now: Size = 0, pub readonly flock: Flock }
+
+pub fn World.new(seed: Int) -> World { World { flock: Flock(seed) } }
 
 pub fn World.time_of_day(self) -> TimeOfDay { @now % day.day_length }
 
-pub fn World.advance(edit self, milliseconds: Size) { @now += milliseconds }
+pub fn World.advance(edit self, milliseconds: Size) {
+  end = @now + milliseconds
+  while @now < end {
+    length = min(end - @now, longest_step)
+    @now += length
+    @step(Tick { now: @now, step: F32(length) / 1000 })
+  }
+}
+
+fn World.step(edit self, tick: Tick) { @flock.step(tick) }
 
 // How far a chimney's cap has lifted, from 0.0 to 1.0.
 pub fn World.openness(self, chimney: Chimney) -> F32 {
-  if chimney == :school { 1 } else { 0 }
+  if @flock.roost.is_open(chimney) { 1 } else { 0 }
 }

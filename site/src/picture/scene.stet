@@ -5,6 +5,7 @@ import graphics { Frame, RenderPass }
 import shading { Camera2d, black }
 import ../rules/chimneys { Chimney }
 import ../world { World }
+import ./birds { Flier }
 import ./buildings
 import ./light { Light }
 import ./pieces { Piece }
@@ -18,6 +19,7 @@ pub fn draw(canvas: HTMLCanvasElement, world: World, camera: Camera2d) {
     pass.camera = camera
     pass.fill(pixel => sky.color_at(pixel.position_2d(), light))
     draw_pieces(edit pass, buildings.all, light)
+    draw_fliers(edit pass, world.flock.swifts.map(one => Flier(one, light)), light)
     draw_chimneys(edit pass, world, light)
   })
 }
@@ -39,5 +41,14 @@ fn draw_chimneys(edit pass: RenderPass, world: World, light: Light) {
     :alpha,
     cutaway => cutaway.quad(),
     (pixel, cutaway) => cutaway.color_at(pixel.position_2d(), light),
+  )
+}
+
+fn draw_fliers(edit pass: RenderPass, fliers: [Flier], light: Light) {
+  pass.draw_quads(
+    Buffer.of(fliers),
+    :alpha,
+    flier => flier.quad(light),
+    (pixel, flier) => flier.color_at(pixel.position_2d(), light),
   )
 }
