@@ -1,5 +1,6 @@
 // The world, which is everything that changes with time. It keeps nothing on the GPU.
 import ./life/flock { Flock, Tick }
+import ./life/trails { Streak }
 import ./rules/chimneys { Chimney }
 import ./rules/day { TimeOfDay }
 
@@ -7,7 +8,7 @@ import ./rules/day { TimeOfDay }
 const longest_step = 50
 
 // `now` is in milliseconds since the first sunset.
-pub type World { pub readonly now: Size = 0, pub readonly flock: Flock }
+pub type World { pub readonly now: Size = 0, pub readonly flock: Flock, pub readonly streaks: List<Streak> = [] }
 
 pub fn World.new(seed: Int) -> World { World { flock: Flock(seed) } }
 
@@ -22,7 +23,10 @@ pub fn World.advance(edit self, milliseconds: Size) {
   }
 }
 
-fn World.step(edit self, tick: Tick) { @flock.step(tick) }
+fn World.step(edit self, tick: Tick) {
+  @flock.step(tick)
+  trails.extend(edit @streaks, @flock.swifts, tick.step)
+}
 
 // How far a chimney's cap has lifted, from 0.0 to 1.0.
 pub fn World.openness(self, chimney: Chimney) -> F32 {

@@ -1,19 +1,23 @@
-// The flock, and what each bird decides to do from one moment to the next.
+// The flock, and what each bird does from one moment to the next.
 import random { Rng }
+import ../rules/airway { Airway }
 import ../rules/chimneys { Chimney, chimney_count }
 import ../rules/day { Dusk }
 import ../rules/roost { Bird, Roost, flock_size }
 import ../town
 import ./air { Funnel }
+import ./landing
 import ./swift { Swift }
 
-// `queues` counts the birds that are bound for each chimney.
-pub type Flock {
-  pub readonly swifts: List<Swift>,
-  pub readonly roost: Roost,
+// The roost and the airways keep their own rules, so any module may call on them. `queues` counts
+// the birds that are bound for each chimney.
+pub data Flock {
+  swifts: List<Swift>,
+  roost: Roost,
+  airways: List<Airway>,
   queues: List<Size>,
   rng: Rng,
-} where swifts.size == flock_size
+}
 
 // One step of time. `now` is in milliseconds, and `step` is the step's length in seconds.
 pub data Tick { now: Size, step: F32 }
@@ -23,40 +27,54 @@ pub fn Tick.dusk(self) -> Dusk { day.dusk_at(@now % day.day_length) }
 
 pub fn Flock.new(seed: Int) -> Flock {
   var rng = random.new(seed)
-  swifts = List.filled_by(flock_size, _ => Swift(edit rng))
-  Flock { swifts, roost: Roost(), queues: List.filled(chimney_count, 0), rng }
+  Flock {
+    swifts: List.filled_by(flock_size, _ => Swift(edit rng)),
+    roost: Roost(),
+    airways: List.filled(chimney_count, Airway()),
+    queues: List.filled(chimney_count, 0),
+    rng,
+  }
 }
+
+// A random number from 0.0 to 1.0.
+pub fn Flock.roll(edit self) -> F32 { F32(@rng.float()) }
 
 pub fn Flock.queue(self, chimney: Chimney) -> Size { @queues[Int(chimney)] }
 
-pub fn Flock.funnel(self, chimney: Chimney, tick: Tick) -> Funnel {
-  Funnel(town.mouth(chimney), @queue(chimney), tick.seconds())
-}
-
 pub fn Flock.step(edit self, tick: Tick) {
-  funnels = Chimney.all.map(chimney => @funnel(chimney, tick))
-  for bird in 0..flock_size {
-    @fly(bird, funnels, tick)
-    @decide(bird, tick)
-  }
-
-  @queues = Chimney.all.map(chimney => @swifts.count(one => one.bound_for() == chimney))
+  funnels = Chimney.all.map(chimney => Funnel(town.mouth(chimney), @queue(chimney), tick.seconds()))
+  for bird in 0..flock_size { @move(bird, funnels, tick) }
+  for chimney in Chimney.all { landing.watch_mouth(edit self, chimney, tick) }
+  for bird in 0..flock_size { @decide(bird, tick) }
+  @count_queues()
 }
 
-fn Flock.fly(edit self, bird: Bird, funnels: [Funnel], tick: Tick) {
+fn Flock.move(edit self, bird: Bird, funnels: [Funnel], tick: Tick) {
   edit one = @swifts[bird]
   match one.doing {
     :roaming => one.roam(tick.seconds(), tick.step)
     :circling(chimney) => one.circle(funnels[Int(chimney)], tick.step)
+    :diving(dive) => one.move_to(dive.place_at(tick.now), tick.step)
+    :clinging =>
+      one.settle(town.place_of(@roost.perches[bird] else panic("it's inside")), tick.step)
   }
 }
 
 fn Flock.decide(edit self, bird: Bird, tick: Tick) {
-  edit one = @swifts[bird]
-  if one.doing == :roaming and one.is_ready_to_roost(tick.dusk()) {
-    one.doing = :circling(:school)
-    one.level = 0.15 + F32(@rng.float()) * 0.85
+  match @swifts[bird].doing {
+    :roaming if @swifts[bird].is_ready_to_roost(tick.dusk()) => {
+      level = 0.15 + @roll() * 0.85
+      @swifts[bird].join(:school, level)
+    }
+    :circling(chimney) if @swifts[bird].level == 0 =>
+      landing.try_for_gap(edit self, bird, chimney, tick)
+    else => {}
   }
+}
 
-  if one.level == 0 { one.level = 0.3 + F32(@rng.float()) * 0.7 }
+fn Flock.count_queues(edit self) {
+  @queues.fill(0)
+  for one in @swifts {
+    if one.bound_for() is some(chimney) { @queues[Int(chimney)] += 1 }
+  }
 }

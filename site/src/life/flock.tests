@@ -1,6 +1,25 @@
-// Runs the flock from one second of the day to another.
+// Runs the flock from one second to another, and checks it after every step.
 fn run(edit flock: Flock, from: Size, to: Size) {
-  for now in from * 1000..to * 1000 by 50 { flock.step(Tick { now: now + 50, step: 0.05 }) }
+  for now in from * 1000..to * 1000 by 50 {
+    flock.step(Tick { now: now + 50, step: 0.05 })
+    expect_bodies_to_match_rules(flock)
+  }
+}
+
+// The birds that are drawn inside are those in the roost, and the divers are those that committed.
+fn expect_bodies_to_match_rules(flock: Flock) {
+  var divers = 0
+  for bird, one in flock.swifts {
+    expect (one.doing == :clinging) == (flock.roost.perches[bird] is not none)
+    expect one.at.x.abs() < 200 and -160 < one.at.y < 0
+    if one.doing is :diving(dive) {
+      divers += 1
+      approaches = flock.airways[Int(dive.chimney)].approaches
+      expect approaches.any(mine => mine.bird == bird and mine.arrival == dive.arrival)
+    }
+  }
+
+  expect divers == flock.airways.sum(airway => airway.approaches.size)
 }
 
 fn mean_reach(swifts: [Swift]) -> F32 {
@@ -17,4 +36,42 @@ test "the loose cloud winds itself into a funnel above the school" {
   expect circling.size > 2000
   expect mean_reach(circling.filter(one => one.at.y > -60)) < 8
   expect 15 < mean_reach(circling.filter(one => one.at.y < -78)) < 30
+}
+
+test "birds get in faster as the light fails, until the school is full" {
+  set_time_limit(3m)
+  var flock = Flock(2)
+  run(edit flock, 0, 30)
+  early = flock.roost.inside()
+  run(edit flock, 30, 60)
+  expect 80 < early < (flock.roost.inside() - early) / 2
+  expect flock.swifts.any(one => one.setback == :no_gap)
+  expect flock.swifts.any(one => one.setback == :gave_way)
+  expect not flock.swifts.any(one => one.setback == :turned_away)
+
+  run(edit flock, 60, 135)
+  expect (flock.roost.inside(), flock.roost.outside, flock.queue(:school)) == (1540, 860, 860)
+  expect flock.swifts.any(one => one.setback == :turned_away)
+}
+
+// This goes by the birds' bodies alone, and not by what the airway was told.
+test "no bird starts a dive that clashes with one in plain view" {
+  set_time_limit(3m)
+  var flock = Flock(3), checked = 0
+  for now in 50..40_000 by 50 {
+    tick = Tick { now, step: 0.05 }
+    flock.step(tick)
+    divers = flock.swifts.filter(one => one.doing is :diving(_))
+    for one in divers {
+      :diving(mine) = one.doing else continue
+      for other in divers.filter(it => it != one and (it.at - one.at).length() < 12) {
+        if mine.began == now and other.doing is :diving(theirs) {
+          expect (mine.arrival - theirs.arrival).abs() >= day.gap_at(tick.dusk())
+          checked += 1
+        }
+      }
+    }
+  }
+
+  expect checked > 500
 }

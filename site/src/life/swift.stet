@@ -1,15 +1,28 @@
 // One swift's body, and how it flies. What it decides to do is in flock.stet.
 import random { Rng }
-import shading { Vec3, sin, vec3 }
+import shading { Vec2, Vec3, sin, vec3 }
 import ../rules/chimneys { Chimney }
 import ../rules/day { Dusk }
 import ./air { Course, Funnel }
+import ./dive { Dive }
 
-pub type Doing = roaming | circling(Chimney)
+pub type Doing = roaming | circling(Chimney) | diving(Dive) | clinging
+
+// Why a bird had to go round again.
+pub type Setback = no_gap | gave_way | turned_away
 
 // `quirk` is three numbers from 0.0 to 1.0 that set this bird apart, and `level` is how high it is
-// in its funnel.
-pub data Swift { quirk: Vec3, at: Vec3, velocity: Vec3, doing: Doing = :roaming, level: F32 = 1.0 }
+// in its funnel. `veer` fades from 1.0 after it pulls out of a dive.
+pub data Swift {
+  quirk: Vec3,
+  at: Vec3,
+  velocity: Vec3,
+  doing: Doing = :roaming,
+  level: F32 = 1.0,
+  veer: F32 = 0.0,
+  laps: Size = 0,
+  setback: Setback? = none,
+}
 
 pub fn Swift.new(edit rng: Rng) -> Swift {
   quirk = vec3(F32(rng.float()), F32(rng.float()), F32(rng.float()))
@@ -26,9 +39,34 @@ pub fn Swift.is_ready_to_roost(self, dusk: Dusk) -> Bool {
 pub fn Swift.bound_for(self) -> Chimney? {
   match @doing {
     :circling(chimney) => chimney
-    :roaming => none
+    :diving(dive) => dive.chimney
+    else => none
   }
 }
+
+// ## Changes of plan
+
+pub fn Swift.join(edit self, chimney: Chimney, level: F32) {
+  (@doing, @level) = (:circling(chimney), level)
+}
+
+pub fn Swift.begin_dive(edit self, dive: Dive) { (@doing, @veer) = (:diving(dive), 0) }
+
+pub fn Swift.drop_in(edit self) { @doing = :clinging }
+
+// It climbs to this level of the funnel for another lap, with a hard flare if it was diving.
+pub fn Swift.pull_out(edit self, chimney: Chimney, why: Setback, level: F32) {
+  if @doing is :diving(_) {
+    @velocity = vec3(@velocity.x * 1.2 + (@quirk.y - 0.5) * 14, -9, @velocity.z)
+    @veer = 1
+  }
+
+  @join(chimney, level)
+  @laps += 1
+  @setback = why
+}
+
+// ## Moving
 
 // A swift can't hover, so it keeps overshooting its place in the cloud and looping back.
 pub fn Swift.roam(edit self, seconds: F32, step: F32) {
@@ -42,7 +80,18 @@ pub fn Swift.circle(edit self, funnel: Funnel, step: F32) {
   @fly(funnel.course(@at, @level, @quirk), funnel.seconds, step)
 }
 
+pub fn Swift.move_to(edit self, place: Vec3, step: F32) {
+  (@at, @velocity) = (place, (place - @at) / step)
+}
+
+// It flutters or creeps the rest of the way to its foothold.
+pub fn Swift.settle(edit self, foothold: Vec2, step: F32) {
+  rest = Vec3.of(foothold, 0) - @at
+  @move_to(@at + rest * (step * min(7, 13 / max(rest.length(), 0.1))), step)
+}
+
 fn Swift.fly(edit self, course: Course, seconds: F32, step: F32) {
+  @veer = max(@veer - step * 1.5, 0)
   jink = sin(seconds * (2 + @quirk.y * 3) + @quirk.z * 40) * 13
   @velocity += ((course.velocity - @velocity) * 3.2 + course.pull + vec3(0, jink, 0)) * step
   @at += @velocity * step

@@ -11,6 +11,7 @@ import ./light { Light }
 import ./pieces { Piece }
 import ./sky
 import ./stacks { Cutaway }
+import ./streaks
 
 pub fn draw(canvas: HTMLCanvasElement, world: World, camera: Camera2d) {
   frame = Frame.new(canvas)
@@ -19,7 +20,9 @@ pub fn draw(canvas: HTMLCanvasElement, world: World, camera: Camera2d) {
     pass.camera = camera
     pass.fill(pixel => sky.color_at(pixel.position_2d(), light))
     draw_pieces(edit pass, buildings.all, light)
-    draw_fliers(edit pass, world.flock.swifts.map(one => Flier(one, light)), light)
+    outside = world.flock.swifts.filter(one => one.doing != :clinging)
+    draw_streaks(edit pass, world, light)
+    draw_fliers(edit pass, outside.map(one => Flier(one, light)), light)
     draw_chimneys(edit pass, world, light)
   })
 }
@@ -50,5 +53,14 @@ fn draw_fliers(edit pass: RenderPass, fliers: [Flier], light: Light) {
     :alpha,
     flier => flier.quad(light),
     (pixel, flier) => flier.color_at(pixel.position_2d(), light),
+  )
+}
+
+fn draw_streaks(edit pass: RenderPass, world: World, light: Light) {
+  pass.draw_quads(
+    Buffer.of(world.streaks),
+    :alpha,
+    streak => streaks.quad(streak, light),
+    (pixel, streak) => streaks.color_at(streak, pixel.uv, light),
   )
 }

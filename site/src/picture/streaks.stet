@@ -1,0 +1,19 @@
+// A dive leaves a gold line, and a bird that pulls out leaves a blue one.
+import shading { Quad, Rgba, Vec2, abs, rgb }
+import ../life/trails { Streak }
+import ./light { Light }
+
+const half_width: F32 = 0.07
+
+// Its ends are square, so that it meets the next without a bright overlap.
+pub fn quad(streak: Streak, light: Light) -> Quad {
+  half = (streak.to - streak.from) / 2
+  down = half.normalize_or_zero().perpendicular() * (half_width + light.pixel)
+  Quad { center: streak.from + half, across: half, down }
+}
+
+pub fn color_at(streak: Streak, uv: Vec2, light: Light) -> Rgba {
+  off_center = abs(uv.y * 2 - 1) * (half_width + light.pixel)
+  color = if streak.is_pulling_out { rgb(0.35, 0.85, 1) } else { rgb(1, 0.85, 0.4) }
+  color.with_alpha(light.cover(off_center - half_width * streak.strength) * streak.strength)
+}
