@@ -41,6 +41,9 @@ fn count_along(tab: BrowserTab, from: Vec2, width: F32, is_wanted: fn(TestColor)
 
 fn is_dark(color: TestColor) -> Bool { brightness(color) < 85 }
 
+fn is_gold(color: TestColor) -> Bool { color.r > 200 and color.g > 180 and color.b < color.g }
+fn is_blue(color: TestColor) -> Bool { color.g > 150 and color.g > color.r and color.b > color.g }
+
 test "a browser without WebGPU is told so" {
   expect open_tab("/").is_visible("This page needs WebGPU.")
 }
@@ -75,6 +78,19 @@ test "a funnel of swifts forms above the school, and leaves the rest of the sky 
   set_time_limit(3m)
   tab = open_town()
   look_after(tab, 40s)
-  expect count_along(tab, vec2(-15, -62), 24, is_dark) >= 4
+  expect count_along(tab, vec2(-15, -65), 24, is_dark) >= 4
   expect count_along(tab, vec2(-95, -62), 40, is_dark) == 0
+}
+
+test "birds dive in gold, fill the wall from the bottom, and pull out in blue once it's full" {
+  set_time_limit(3m)
+  tab = open_town()
+  look_after(tab, 80s)
+  expect count_along(tab, vec2(-7, -51), 8, is_gold) > 0
+  expect count_along(tab, vec2(-7, -8), 8, color => color.r < 130) >= 36
+  expect count_along(tab, vec2(-7, -42), 8, color => color.r < 130) < 25
+
+  look_after(tab, 50s)
+  expect count_along(tab, vec2(-7, -42), 8, color => color.r < 130) >= 36
+  expect count_along(tab, vec2(-7, -49), 8, is_blue) > 0
 }

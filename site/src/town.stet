@@ -29,6 +29,9 @@ pub fn cutaway_center(chimney: Chimney) -> Vec2 {
   mouth(chimney) + vec2(0, crown_height + cutaway_size(chimney).y / 2)
 }
 
+// A bird that has gone in is hidden until it's this low.
+pub fn is_below_crown(chimney: Chimney, y: F32) -> Bool { y > mouth(chimney).y + crown_height }
+
 // Every other row is set over by half a bird, as shingles are.
 pub fn place_of(perch: Perch) -> Vec2 {
   across = F32(perch.column()) - F32(perch.chimney.columns) / 2 + 0.25 + F32(perch.row() % 2) / 2

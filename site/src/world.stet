@@ -8,7 +8,11 @@ import ./rules/day { TimeOfDay }
 const longest_step = 50
 
 // `now` is in milliseconds since the first sunset.
-pub type World { pub readonly now: Size = 0, pub readonly flock: Flock, pub readonly streaks: List<Streak> = [] }
+pub type World {
+  pub readonly now: Size = 0,
+  pub readonly flock: Flock,
+  pub readonly streaks: List<Streak> = [],
+}
 
 pub fn World.new(seed: Int) -> World { World { flock: Flock(seed) } }
 

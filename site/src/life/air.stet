@@ -30,7 +30,7 @@ pub fn Funnel.new(mouth: Vec2, birds: Int, seconds: F32) -> Funnel {
 // A level runs from 0.0 at the lowest ring to 1.0 at the highest. The top sways more than the foot.
 pub fn Funnel.center(self, level: F32) -> Vec3 {
   sway = sin(@seconds * 0.37 + @mouth.x - level * 2.4) * level * (3 + @size * 10)
-  vec3(@mouth.x + sway, @mouth.y - 7 - level * (10 + @size * 23), 0)
+  vec3(@mouth.x + sway, @mouth.y - 8 - @size * 3 - level * (10 + @size * 21), 0)
 }
 
 pub fn Funnel.radius(self, level: F32) -> F32 {

@@ -6,6 +6,7 @@ import ../rules/day { Dusk }
 import ../rules/roost { Bird, Roost, flock_size }
 import ../town
 import ./air { Funnel }
+import ./clinging
 import ./landing
 import ./swift { Swift }
 
@@ -68,6 +69,7 @@ fn Flock.decide(edit self, bird: Bird, tick: Tick) {
     }
     :circling(chimney) if @swifts[bird].level == 0 =>
       landing.try_for_gap(edit self, bird, chimney, tick)
+    :clinging => clinging.shuffle(edit self, bird, tick)
     else => {}
   }
 }

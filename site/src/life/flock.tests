@@ -34,8 +34,8 @@ test "the loose cloud winds itself into a funnel above the school" {
   run(edit flock, 0, 45)
   circling = flock.swifts.filter(one => one.doing == :circling(:school))
   expect circling.size > 2000
-  expect mean_reach(circling.filter(one => one.at.y > -60)) < 8
-  expect 15 < mean_reach(circling.filter(one => one.at.y < -78)) < 30
+  expect mean_reach(circling.filter(one => one.at.y > -62)) < 8
+  expect 15 < mean_reach(circling.filter(one => one.at.y < -80)) < 30
 }
 
 test "birds get in faster as the light fails, until the school is full" {
@@ -74,4 +74,19 @@ test "no bird starts a dive that clashes with one in plain view" {
   }
 
   expect checked > 500
+}
+
+test "birds shuffle down, so the wall fills from the bottom and the top stays clear" {
+  set_time_limit(3m)
+  var flock = Flock(4)
+  run(edit flock, 0, 80)
+  rows = flock.roost.walls[Int(Chimney.school)].footholds.chunks(22)
+    .map(row => row.count(holder => holder is not none))
+  expect rows[60..].all(count => count == 22) and rows[..7].sum() < 50
+
+  for bird, perch in flock.roost.perches {
+    if perch is some(low) and low.row() >= 60 {
+      expect (flock.swifts[bird].at.xy() - town.place_of(low)).length() < 0.1
+    }
+  }
 }

@@ -5,6 +5,7 @@ import ../rules/chimneys { Chimney }
 import ../rules/day
 import ../rules/roost { Bird, Roost }
 import ../town
+import ./clinging
 import ./dive { Dive }
 import ./flock { Flock, Tick }
 import ./swift { Setback, Swift }
@@ -55,8 +56,8 @@ pub fn watch_mouth(edit flock: Flock, chimney: Chimney, tick: Tick) {
 fn go_in(edit flock: Flock, bird: Bird, chimney: Chimney) {
   claim before Swift.drop_in(_) { Roost.admit returned true }
 
-  // It flutters to somewhere in the top few rows.
-  if flock.roost.admit(bird, chimney, flock.rng.below(chimney.columns * 7)) {
+  foothold = flock.rng.below(chimney.columns * clinging.landing_rows)
+  if flock.roost.admit(bird, chimney, foothold) {
     flock.swifts[bird].drop_in()
   } else {
     go_round(edit flock, bird, chimney, :turned_away)

@@ -4,11 +4,13 @@ import gpu { Buffer }
 import graphics { Frame, RenderPass }
 import shading { Camera2d, black }
 import ../rules/chimneys { Chimney }
+import ../town
 import ../world { World }
 import ./birds { Flier }
 import ./buildings
 import ./light { Light }
 import ./pieces { Piece }
+import ./shingles { Shingle }
 import ./sky
 import ./stacks { Cutaway }
 import ./streaks
@@ -24,6 +26,7 @@ pub fn draw(canvas: HTMLCanvasElement, world: World, camera: Camera2d) {
     draw_streaks(edit pass, world, light)
     draw_fliers(edit pass, outside.map(one => Flier(one, light)), light)
     draw_chimneys(edit pass, world, light)
+    draw_roost(edit pass, world, light)
   })
 }
 
@@ -62,5 +65,23 @@ fn draw_streaks(edit pass: RenderPass, world: World, light: Light) {
     :alpha,
     streak => streaks.quad(streak, light),
     (pixel, streak) => streaks.color_at(streak, pixel.uv, light),
+  )
+}
+
+// The rows are drawn from the top, so that each overlaps the one above it.
+fn draw_roost(edit pass: RenderPass, world: World, light: Light) {
+  var shingles = List<Shingle>()
+  for chimney in Chimney.all {
+    for holder in world.flock.roost.walls[Int(chimney)].footholds {
+      one = world.flock.swifts[holder else continue]
+      if town.is_below_crown(chimney, one.at.y) { shingles.push(Shingle(one, light)) }
+    }
+  }
+
+  pass.draw_quads(
+    Buffer.of(shingles),
+    :alpha,
+    shingle => shingle.quad(light),
+    (pixel, shingle) => shingle.color_at(pixel.position_2d(), light),
   )
 }

@@ -3,17 +3,18 @@ import shading { Quad, Rgba, Vec2, abs, rgb }
 import ../life/trails { Streak }
 import ./light { Light }
 
-const half_width: F32 = 0.07
+// A line that's much thinner than a pixel would lose its color.
+fn half_width(light: Light) -> F32 { max(0.07, light.pixel * 0.85) }
 
 // Its ends are square, so that it meets the next without a bright overlap.
 pub fn quad(streak: Streak, light: Light) -> Quad {
   half = (streak.to - streak.from) / 2
-  down = half.normalize_or_zero().perpendicular() * (half_width + light.pixel)
+  down = half.normalize_or_zero().perpendicular() * (half_width(light) + light.pixel)
   Quad { center: streak.from + half, across: half, down }
 }
 
 pub fn color_at(streak: Streak, uv: Vec2, light: Light) -> Rgba {
-  off_center = abs(uv.y * 2 - 1) * (half_width + light.pixel)
-  color = if streak.is_pulling_out { rgb(0.35, 0.85, 1) } else { rgb(1, 0.85, 0.4) }
-  color.with_alpha(light.cover(off_center - half_width * streak.strength) * streak.strength)
+  off_center = abs(uv.y * 2 - 1) * (half_width(light) + light.pixel)
+  color = if streak.is_pulling_out { rgb(0.2, 0.8, 1) } else { rgb(1, 0.8, 0.22) }
+  color.with_alpha(light.cover(off_center - half_width(light) * streak.strength) * streak.strength)
 }

@@ -1,0 +1,28 @@
+// Life inside a chimney: shuffling down the wall to make room.
+import ../rules/roost { Bird, Perch, Roost }
+import ./flock { Flock, Tick }
+
+// Newcomers flutter to somewhere in this many rows at the top.
+pub const landing_rows = 7
+
+// How many times a second a bird tries to move down, with and without another at its back.
+const pressed_pace: F32 = 7
+const idle_pace: F32 = 1.6
+
+pub fn shuffle(edit flock: Flock, bird: Bird, tick: Tick) {
+  perch = copy flock.roost.perches[bird] else return
+  pace = if is_pressed(flock.roost, perch) { pressed_pace } else { idle_pace }
+  if flock.roll() > pace * tick.step { return }
+
+  // It goes straight down if it can, and otherwise edges round the bird below.
+  side = if flock.roll() < 0.5 { -1 } else { 1 }
+  if not flock.roost.shuffle_down(bird, 0) { _ = flock.roost.shuffle_down(bird, side) }
+}
+
+// Whether it's where newcomers land, or has a bird just above it.
+fn is_pressed(roost: Roost, perch: Perch) -> Bool {
+  (chimney, above) = (perch.chimney, perch.foothold - perch.chimney.columns)
+  perch.row() < landing_rows
+    or not roost.is_free(chimney, above)
+    or not roost.is_free(chimney, above - chimney.columns)
+}
