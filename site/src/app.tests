@@ -94,3 +94,14 @@ test "birds dive in gold, fill the wall from the bottom, and pull out in blue on
   expect count_along(tab, vec2(-7, -42), 8, color => color.r < 130) >= 36
   expect count_along(tab, vec2(-7, -49), 8, is_blue) > 0
 }
+
+test "at dawn the wall empties from the top, and birds fly up the flue" {
+  set_time_limit(3m)
+  tab = open_town()
+  look_after(tab, 188s)
+  expect count_along(tab, vec2(-7, -8), 8, color => color.r < 130) >= 36
+  rising = [-38, -35, -32, -29, -26, -23].sum(
+    y => count_along(tab, vec2(-7, F32(y)), 8, color => color.r < 130)
+  )
+  expect 0 < rising < 80
+}

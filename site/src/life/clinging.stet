@@ -1,4 +1,5 @@
-// Life inside a chimney: shuffling down the wall to make room.
+// Life inside a chimney: shuffling down the wall to make room, and leaving at dawn.
+import ../rules/chimneys { Chimney }
 import ../rules/roost { Bird, Perch, Roost }
 import ./flock { Flock, Tick }
 
@@ -8,6 +9,9 @@ pub const landing_rows = 7
 // How many times a second a bird tries to move down, with and without another at its back.
 const pressed_pace: F32 = 7
 const idle_pace: F32 = 1.6
+
+// How long a full chimney takes to empty.
+const emptying_seconds: F32 = 24
 
 pub fn shuffle(edit flock: Flock, bird: Bird, tick: Tick) {
   perch = copy flock.roost.perches[bird] else return
@@ -25,4 +29,13 @@ fn is_pressed(roost: Roost, perch: Perch) -> Bool {
   perch.row() < landing_rows
     or not roost.is_free(chimney, above)
     or not roost.is_free(chimney, above - chimney.columns)
+}
+
+// The birds peel off the wall from the top down.
+pub fn wake(edit flock: Flock, chimney: Chimney, tick: Tick) {
+  due = F32(chimney.capacity()) / emptying_seconds * tick.step
+  for _ in 0..(due + flock.roll()).floor().to_int_clamped() {
+    bird = flock.roost.release(chimney) else return
+    flock.swifts[bird].take_off(chimney)
+  }
 }

@@ -2,7 +2,7 @@
 import random { Rng }
 import ../rules/airway { Airway }
 import ../rules/chimneys { Chimney, chimney_count }
-import ../rules/day { Dusk }
+import ../rules/day { Dusk, Phase }
 import ../rules/roost { Bird, Roost, flock_size }
 import ../town
 import ./air { Funnel }
@@ -24,6 +24,7 @@ pub data Flock {
 pub data Tick { now: Size, step: F32 }
 
 pub fn Tick.seconds(self) -> F32 { F32(@now) / 1000 }
+pub fn Tick.phase(self) -> Phase { day.phase_at(@now % day.day_length) }
 pub fn Tick.dusk(self) -> Dusk { day.dusk_at(@now % day.day_length) }
 
 pub fn Flock.new(seed: Int) -> Flock {
@@ -45,7 +46,11 @@ pub fn Flock.queue(self, chimney: Chimney) -> Size { @queues[Int(chimney)] }
 pub fn Flock.step(edit self, tick: Tick) {
   funnels = Chimney.all.map(chimney => Funnel(town.mouth(chimney), @queue(chimney), tick.seconds()))
   for bird in 0..flock_size { @move(bird, funnels, tick) }
-  for chimney in Chimney.all { landing.watch_mouth(edit self, chimney, tick) }
+  for chimney in Chimney.all {
+    landing.watch_mouth(edit self, chimney, tick)
+    if tick.phase() is :dawn | :daytime { clinging.wake(edit self, chimney, tick) }
+  }
+
   for bird in 0..flock_size { @decide(bird, tick) }
   @count_queues()
 }
@@ -53,8 +58,9 @@ pub fn Flock.step(edit self, tick: Tick) {
 fn Flock.move(edit self, bird: Bird, funnels: [Funnel], tick: Tick) {
   edit one = @swifts[bird]
   match one.doing {
-    :roaming => one.roam(tick.seconds(), tick.step)
+    :roaming => one.roam(tick.seconds(), tick.step, tick.phase() == :night)
     :circling(chimney) => one.circle(funnels[Int(chimney)], tick.step)
+    :leaving(chimney) => one.rise(town.mouth(chimney), tick.step)
     :diving(dive) => one.move_to(dive.place_at(tick.now), tick.step)
     :clinging =>
       one.settle(town.place_of(@roost.perches[bird] else panic("it's inside")), tick.step)
@@ -63,10 +69,11 @@ fn Flock.move(edit self, bird: Bird, funnels: [Funnel], tick: Tick) {
 
 fn Flock.decide(edit self, bird: Bird, tick: Tick) {
   match @swifts[bird].doing {
-    :roaming if @swifts[bird].is_ready_to_roost(tick.dusk()) => {
+    :roaming if tick.phase() == :evening and @swifts[bird].is_ready_to_roost(tick.dusk()) => {
       level = 0.15 + @roll() * 0.85
       @swifts[bird].join(:school, level)
     }
+    :circling(_) if tick.phase() != :evening => @swifts[bird].give_up()
     :circling(chimney) if @swifts[bird].level == 0 =>
       landing.try_for_gap(edit self, bird, chimney, tick)
     :clinging => clinging.shuffle(edit self, bird, tick)

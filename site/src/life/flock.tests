@@ -90,3 +90,18 @@ test "birds shuffle down, so the wall fills from the bottom and the top stays cl
     }
   }
 }
+
+test "those left out fly all night, the rest pour out at dawn, and the next evening is the same" {
+  set_time_limit(3m)
+  var flock = Flock(5)
+  run(edit flock, 0, 169)
+  expect flock.roost.inside() == 1540
+  expect flock.swifts.count(one => one.doing == :roaming) == 860
+
+  run(edit flock, 169, 182)
+  expect 700 < flock.roost.inside() < 840
+  run(edit flock, 182, 219)
+  expect flock.swifts.all(one => one.doing == :roaming and one.laps == 0)
+  run(edit flock, 219, 360)
+  expect flock.roost.inside() == 1540
+}

@@ -6,7 +6,7 @@ import ../rules/day { Dusk }
 import ./air { Course, Funnel }
 import ./dive { Dive }
 
-pub type Doing = roaming | circling(Chimney) | diving(Dive) | clinging
+pub type Doing = roaming | circling(Chimney) | diving(Dive) | clinging | leaving(Chimney)
 
 // Why a bird had to go round again.
 pub type Setback = no_gap | gave_way | turned_away
@@ -50,9 +50,15 @@ pub fn Swift.join(edit self, chimney: Chimney, level: F32) {
   (@doing, @level) = (:circling(chimney), level)
 }
 
+pub fn Swift.give_up(edit self) { (@doing, @laps, @setback) = (:roaming, 0, none) }
+
 pub fn Swift.begin_dive(edit self, dive: Dive) { (@doing, @veer) = (:diving(dive), 0) }
 
 pub fn Swift.drop_in(edit self) { @doing = :clinging }
+
+pub fn Swift.take_off(edit self, chimney: Chimney) {
+  (@doing, @velocity) = (:leaving(chimney), vec3(0, @quirk.y * -14, 0))
+}
 
 // It climbs to this level of the funnel for another lap, with a hard flare if it was diving.
 pub fn Swift.pull_out(edit self, chimney: Chimney, why: Setback, level: F32) {
@@ -68,11 +74,13 @@ pub fn Swift.pull_out(edit self, chimney: Chimney, why: Setback, level: F32) {
 
 // ## Moving
 
-// A swift can't hover, so it keeps overshooting its place in the cloud and looping back.
-pub fn Swift.roam(edit self, seconds: F32, step: F32) {
-  goal = air.place_in_cloud(@quirk, seconds + 1)
+// A swift can't hover, so it keeps overshooting its place in the cloud and looping back. One that's
+// left out at night climbs higher, and dozes on the wing.
+pub fn Swift.roam(edit self, seconds: F32, step: F32, is_night: Bool) {
+  (height, pace): (F32, F32) = if is_night { (9, 0.6) } else { (0, 1) }
+  goal = air.place_in_cloud(@quirk, seconds + 1) - vec3(0, height, 0)
   heading = ((goal - @at) * 0.07 + @velocity.normalize_or_zero()).normalize_or_zero()
-  @fly(Course { velocity: heading * (15 + @quirk.y * 7) }, seconds, step)
+  @fly(Course { velocity: heading * ((15 + @quirk.y * 7) * pace) }, seconds, step)
 }
 
 pub fn Swift.circle(edit self, funnel: Funnel, step: F32) {
@@ -88,6 +96,15 @@ pub fn Swift.move_to(edit self, place: Vec3, step: F32) {
 pub fn Swift.settle(edit self, foothold: Vec2, step: F32) {
   rest = Vec3.of(foothold, 0) - @at
   @move_to(@at + rest * (step * min(7, 13 / max(rest.length(), 0.1))), step)
+}
+
+// It flies up the flue, and fans out above the mouth.
+pub fn Swift.rise(edit self, mouth: Vec2, step: F32) {
+  is_out = @at.y < mouth.y
+  sideways = if is_out { (@quirk.z - 0.5) * 30 } else { (mouth.x - @at.x) * 0.8 }
+  @velocity = @velocity.mix(vec3(sideways, -14 - @quirk.y * 14, 0), step * 4)
+  @at += @velocity * step
+  if @at.y < mouth.y - 8 { @give_up() }
 }
 
 fn Swift.fly(edit self, course: Course, seconds: F32, step: F32) {

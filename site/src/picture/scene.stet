@@ -3,6 +3,7 @@ import browser
 import gpu { Buffer }
 import graphics { Frame, RenderPass }
 import shading { Camera2d, black }
+import ../life/swift { Swift }
 import ../rules/chimneys { Chimney }
 import ../town
 import ../world { World }
@@ -22,12 +23,16 @@ pub fn draw(canvas: HTMLCanvasElement, world: World, camera: Camera2d) {
     pass.camera = camera
     pass.fill(pixel => sky.color_at(pixel.position_2d(), light))
     draw_pieces(edit pass, buildings.all, light)
-    outside = world.flock.swifts.filter(one => one.doing != :clinging)
     draw_streaks(edit pass, world, light)
-    draw_fliers(edit pass, outside.map(one => Flier(one, light)), light)
+    draw_fliers(edit pass, world.flock.swifts.filter(one => one.doing != :clinging), light)
     draw_chimneys(edit pass, world, light)
     draw_roost(edit pass, world, light)
+    draw_fliers(edit pass, world.flock.swifts.filter(one => is_rising_in_flue(one)), light)
   })
+}
+
+fn is_rising_in_flue(one: Swift) -> Bool {
+  one.doing is :leaving(chimney) and town.is_below_crown(chimney, one.at.y)
 }
 
 fn draw_pieces(edit pass: RenderPass, parts: [Piece], light: Light) {
@@ -50,9 +55,9 @@ fn draw_chimneys(edit pass: RenderPass, world: World, light: Light) {
   )
 }
 
-fn draw_fliers(edit pass: RenderPass, fliers: [Flier], light: Light) {
+fn draw_fliers(edit pass: RenderPass, swifts: [Swift], light: Light) {
   pass.draw_quads(
-    Buffer.of(fliers),
+    Buffer.of(swifts.map(one => Flier(one, light))),
     :alpha,
     flier => flier.quad(light),
     (pixel, flier) => flier.color_at(pixel.position_2d(), light),
