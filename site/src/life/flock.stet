@@ -6,6 +6,7 @@ import ../rules/day { Dusk, Phase }
 import ../rules/roost { Bird, Roost, flock_size }
 import ../town
 import ./air { Funnel }
+import ./choosing
 import ./clinging
 import ./landing
 import ./swift { Swift }
@@ -68,14 +69,14 @@ fn Flock.move(edit self, bird: Bird, funnels: [Funnel], tick: Tick) {
 }
 
 fn Flock.decide(edit self, bird: Bird, tick: Tick) {
+  is_evening = tick.phase() == :evening
   match @swifts[bird].doing {
-    :roaming if tick.phase() == :evening and @swifts[bird].is_ready_to_roost(tick.dusk()) => {
-      level = 0.15 + @roll() * 0.85
-      @swifts[bird].join(:school, level)
-    }
-    :circling(_) if tick.phase() != :evening => @swifts[bird].give_up()
+    :roaming if is_evening and @swifts[bird].is_ready_to_roost(tick.dusk()) =>
+      choosing.reconsider(edit self, bird, tick)
+    :circling(_) if not is_evening => @swifts[bird].give_up()
     :circling(chimney) if @swifts[bird].level == 0 =>
       landing.try_for_gap(edit self, bird, chimney, tick)
+    :circling(_) => choosing.reconsider(edit self, bird, tick)
     :clinging => clinging.shuffle(edit self, bird, tick)
     else => {}
   }

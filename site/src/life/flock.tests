@@ -105,3 +105,36 @@ test "those left out fly all night, the rest pour out at dawn, and the next even
   run(edit flock, 219, 360)
   expect flock.roost.inside() == 1540
 }
+
+fn set_open(edit flock: Flock, chimneys: [Chimney], is_open: Bool) {
+  for chimney in chimneys { expect flock.roost.set_open(chimney, is_open) }
+}
+
+test "some birds leave the school's queue for a fresh one, and most stay" {
+  set_time_limit(3m)
+  var flock = Flock(6)
+  run(edit flock, 0, 60)
+  set_open(edit flock, [:mill], true)
+  run(edit flock, 60, 75)
+  expect 400 < flock.queue(:mill) < flock.queue(:school)
+  expect flock.roost.count(:mill) > 20 and flock.queue(:chapel) == 0
+}
+
+test "with enough chimneys opened in time, every bird is in by dark" {
+  set_time_limit(3m)
+  var flock = Flock(7)
+  run(edit flock, 0, 60)
+  set_open(edit flock, each([:mill, :bakery], [:mill, :chapel], [:mill, :bakery, :chapel]), true)
+  run(edit flock, 60, 153)
+  expect flock.roost.outside == 0
+}
+
+test "when the only open chimney is capped, the funnel comes apart" {
+  set_time_limit(3m)
+  var flock = Flock(8)
+  run(edit flock, 0, 2)
+  expect flock.queue(:school) > 50
+  set_open(edit flock, [:school], false)
+  run(edit flock, 2, 40)
+  expect flock.swifts.all(one => one.doing == :roaming)
+}

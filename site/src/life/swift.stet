@@ -35,6 +35,9 @@ pub fn Swift.is_ready_to_roost(self, dusk: Dusk) -> Bool {
   F32(dusk) >= @quirk.x * (60 + @quirk.z * 200)
 }
 
+// How many milliseconds it would have to save to give up its place for another queue.
+pub fn Swift.loyalty(self) -> Size { (1500 + @quirk.y * 22_000).to_int_clamped(0, 30_000) }
+
 // The chimney whose queue it's in.
 pub fn Swift.bound_for(self) -> Chimney? {
   match @doing {

@@ -1,0 +1,44 @@
+// Choosing a chimney, and thinking better of it.
+import shading { Vec3 }
+import ../rules/chimneys { Chimney }
+import ../rules/choice { Prospect }
+import ../rules/day
+import ../rules/roost { Bird }
+import ../town
+import ./flock { Flock, Tick }
+import ./swift { Swift }
+
+// How many times a second a bird looks round at the chimneys. If they all did at once, they'd all
+// make for the same short queue.
+const roaming_glances: F32 = 2.5
+const circling_glances: F32 = 0.3
+
+const milliseconds_per_meter: F32 = 50
+
+pub fn reconsider(edit flock: Flock, bird: Bird, tick: Tick) {
+  own = flock.swifts[bird].bound_for()
+  glances = if own is none { roaming_glances } else { circling_glances }
+  if flock.roll() > glances * tick.step { return }
+
+  prospects = Chimney.all.map(chimney => prospect(flock, flock.swifts[bird], chimney))
+  mine = prospects.first_where(it => it.chimney == own)
+  gap = day.gap_at(tick.dusk())
+  if choice.better_chimney(mine, prospects, gap, flock.swifts[bird].loyalty()) is some(chimney) {
+    level = 0.15 + flock.roll() * 0.85
+    flock.swifts[bird].join(chimney, level)
+  } else if mine?.is_open == false {
+    flock.swifts[bird].give_up()
+  }
+}
+
+fn prospect(flock: Flock, one: Swift, chimney: Chimney) -> Prospect {
+  distance = (Vec3.of(town.mouth(chimney), 0) - one.at).length()
+  itself = if one.bound_for() == chimney { 1 } else { 0 }
+  Prospect {
+    chimney,
+    is_open: flock.roost.is_open(chimney),
+    room: flock.roost.room(chimney),
+    queue: flock.queue(chimney) - itself,
+    flight: (distance * milliseconds_per_meter).to_int_clamped(0, 60_000),
+  }
+}
