@@ -2,15 +2,19 @@
 import browser
 import gpu
 import graphics
-import ./camera
+import widgets/tooltips
+import ./controls
+import ./panels
 import ./picture/scene
-import ./world { World }
+import ./report { Report }
+import ./visit { Visit }
 
 // A hidden tab gets no frames, so the world skips any longer gap than this many milliseconds.
 const longest_frame = 250
 
 var screen: HTMLCanvasElement? = none
 var has_gpu: Bool? = none
+var latest: Report? = none
 
 // A browser may take its GPU away, as after a long sleep, and then have none for a while.
 task find_gpu {
@@ -29,7 +33,7 @@ task find_gpu {
 task play {
   run while @screen is some(canvas)
 
-  var world = World(Random.below(1_000_000))
+  var visit = Visit(Random.below(1_000_000))
   var last_frame = await next_frame()
   loop {
     now = await next_frame()
@@ -38,20 +42,33 @@ task play {
     if @has_gpu != true { continue }
 
     graphics.resize_to_display(canvas)
-    world.advance(elapsed)
-    scene.draw(canvas, world, camera.whole_town(F32(canvas.width) / F32(max(canvas.height, 1))))
+    visit.resize(F32(max(canvas.width, 1)) / F32(max(canvas.height, 1)))
+    for order in controls.take_orders() { visit.obey(order) }
+    visit.advance(elapsed, controls.pace)
+    scene.draw(canvas, visit.world, visit.view())
+    @latest = Report(visit.world)
   }
 }
 
 fn next_frame() -> Int { (await Window.next_frame()).to_int_clamped() }
 
 view Page() {
-  <main>
+  <main class="dark">
     <canvas
       role="img"
       aria-label="Thousands of swifts circle the chimney of an old school at dusk."
       on.mount={@screen = element}
+      on.pointerdown={controls.press(event)}
+      on.pointermove={controls.move(event)}
+      on.pointerup={controls.lift(event)}
+      on.pointercancel={controls.cancel(event)}
     ></canvas>
-    if @has_gpu == false { <p>"This page needs WebGPU."</p> }
+    if @has_gpu == false {
+      <p class="no-gpu">"This page needs WebGPU."</p>
+    } else if @latest is some(now) {
+      <panels.Heading now={now}/>
+      <panels.Toolbar now={now}/>
+    }
+    <tooltips.Tooltips/>
   </main>
 }

@@ -27,6 +27,20 @@ fn color_at(tab: BrowserTab, at: Vec2) -> TestColor {
   tab.color_at(css("canvas"), F64(at.x + 100) * 5.0, F64(at.y + 97) * 5.0)
 }
 
+fn point_at(tab: BrowserTab, at: Vec2) {
+  tab.point_at(css("canvas"), F64(at.x + 100) * 5.0, F64(at.y + 97) * 5.0)
+}
+
+fn tap(tab: BrowserTab, at: Vec2) {
+  point_at(tab, at)
+  tab.pointer_down()
+  tab.pointer_up()
+}
+
+fn figures(tab: BrowserTab) -> List<Text> { tab.texts(css(".figures dd")) }
+fn states(tab: BrowserTab) -> List<Text> { tab.texts(css(".chimney .state")) }
+fn news(tab: BrowserTab) -> Text { tab.texts(css(".news")).join("") }
+
 fn brightness(color: TestColor) -> Int { (Int(color.r) + color.g + color.b) / 3 }
 
 // How many of the points along a level line have this sort of color.
@@ -104,4 +118,45 @@ test "at dawn the wall empties from the top, and birds fly up the flue" {
     y => count_along(tab, vec2(-7, F32(y)), 8, color => color.r < 130)
   )
   expect 0 < rising < 80
+}
+
+test "the page counts the birds, and says when there's no room" {
+  set_time_limit(3m)
+  tab = open_town()
+  wait(1s)
+  expect figures(tab)[..2] == ["2,400", "0"] and figures(tab)[3] == "7:00 pm"
+  expect news(tab) == "Sunset. The swifts are gathering."
+
+  tab.click("Fast forward")
+  wait(10s)
+  expect news(tab) == "860 swifts won't fit. Open another chimney."
+  wait(24s)
+  expect figures(tab)[..3] == ["860", "1,540", "24 ms"]
+  expect states(tab) == ["Capped", "Capped", "Full", "Capped"]
+  expect tab.texts(css(".chimney small")) == ["0 of 648", "0 of 240", "1,540 of 1,540", "0 of 288"]
+  expect news(tab) == "No room for the last 860 swifts. Open another chimney!"
+  wait(6s)
+  expect news(tab) == "860 swifts must spend the night on the wing."
+}
+
+test "a tap or a button lifts a cap, a second funnel forms, and the whole flock gets in" {
+  set_time_limit(3m)
+  tab = open_town()
+  look_after(tab, 1s)
+  cap = vec2(-64, -43)
+  expect color_at(tab, cap).g > color_at(tab, cap).r
+
+  tap(tab, vec2(-64, -30))
+  tab.click("Open the chapel chimney")
+  tab.click("Fast forward")
+  look_after(tab, 10s)
+  expect color_at(tab, vec2(-64, -41.7)).r > color_at(tab, vec2(-64, -41.7)).g
+  expect count_along(tab, vec2(-66, -36), 4, color => color.r > 150) > 10
+  expect count_along(tab, vec2(-76, -58), 24, is_dark) >= 2
+  expect states(tab).map(state => state.ends_with(" circling")) == [true, false, true, true]
+  expect news(tab) == "There's room for all, if the light lasts."
+
+  look_after(tab, 29s)
+  expect color_at(tab, cap).b > color_at(tab, cap).g * 5 / 4
+  expect figures(tab)[..3] == ["0", "2,400", "–"] and news(tab) == "The whole flock is asleep."
 }

@@ -29,6 +29,14 @@ pub fn cutaway_center(chimney: Chimney) -> Vec2 {
   mouth(chimney) + vec2(0, crown_height + cutaway_size(chimney).y / 2)
 }
 
+// The chimney that's drawn at a place, with some slack for a finger.
+pub fn chimney_at(at: Vec2) -> Chimney? {
+  Chimney.all.first_where(
+    chimney => (at.x - mouth(chimney).x).abs() < width(chimney) / 2 + 3
+      and mouth(chimney).y - 5 < at.y < 0
+  )
+}
+
 // A bird that has gone in is hidden until it's this low.
 pub fn is_below_crown(chimney: Chimney, y: F32) -> Bool { y > mouth(chimney).y + crown_height }
 

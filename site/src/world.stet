@@ -12,9 +12,13 @@ pub type World {
   pub readonly now: Size = 0,
   pub readonly flock: Flock,
   pub readonly streaks: List<Streak> = [],
+  caps_lifted: List<F32>,
 }
 
-pub fn World.new(seed: Int) -> World { World { flock: Flock(seed) } }
+pub fn World.new(seed: Int) -> World {
+  flock = Flock(seed)
+  World { flock, caps_lifted: Chimney.all.map(chimney => resting_lift(flock, chimney)) }
+}
 
 pub fn World.time_of_day(self) -> TimeOfDay { @now % day.day_length }
 
@@ -30,9 +34,21 @@ pub fn World.advance(edit self, milliseconds: Size) {
 fn World.step(edit self, tick: Tick) {
   @flock.step(tick)
   trails.extend(edit @streaks, @flock.swifts, tick.step)
+  for chimney in Chimney.all {
+    edit lift = @caps_lifted[Int(chimney)]
+    lift += (resting_lift(@flock, chimney) - lift) * tick.step * 5
+  }
+}
+
+fn resting_lift(flock: Flock, chimney: Chimney) -> F32 {
+  if flock.roost.is_open(chimney) { 1 } else { 0 }
 }
 
 // How far a chimney's cap has lifted, from 0.0 to 1.0.
-pub fn World.openness(self, chimney: Chimney) -> F32 {
-  if @flock.roost.is_open(chimney) { 1 } else { 0 }
+pub fn World.openness(self, chimney: Chimney) -> F32 { @caps_lifted[Int(chimney)] }
+
+// Takes a chimney's cap off or puts it on, and returns false if there are birds in the way.
+pub fn World.toggle_cap(edit self, chimney: Chimney) -> Bool {
+  if @flock.swifts.any(one => one.doing == :leaving(chimney)) { return false }
+  @flock.roost.set_open(chimney, not @flock.roost.is_open(chimney))
 }

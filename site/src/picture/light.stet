@@ -47,10 +47,21 @@ table palette(hour: Hour) -> [u32; 4] {
   :afternoon              => [0x4888d0, 0xaccbe8, 0xf8ead0, 0xfff0d8]
 }
 
-pub fn Light.new(time: TimeOfDay, seconds: F32, pixel: F32) -> Light {
+// The hours on either side of this time, and how far it is from the first to the second.
+fn hours_around(time: TimeOfDay) -> (Hour, Hour, F32) {
   from = Hour.all.last_where(hour => hour.second * 1000 <= time) else panic("the day starts at 0")
   to = Hour.all[Int(from) + 1]
-  t = (F32(time) / 1000 - F32(from.second)) / F32(to.second - from.second)
+  (from, to, (F32(time) / 1000 - F32(from.second)) / F32(to.second - from.second))
+}
+
+// The time on the clock, in minutes since the midnight before sunset.
+pub fn minutes_at(time: TimeOfDay) -> F32 {
+  (from, to, t) = hours_around(time)
+  mix(from.clock, to.clock, t) * 60
+}
+
+pub fn Light.new(time: TimeOfDay, seconds: F32, pixel: F32) -> Light {
+  (from, to, t) = hours_around(time)
   colors = List.filled_by(4, k => srgb(palette(from)[k]).mix(srgb(palette(to)[k]), t))
   Light {
     zenith: colors[0],
@@ -60,7 +71,7 @@ pub fn Light.new(time: TimeOfDay, seconds: F32, pixel: F32) -> Light {
     sun: direction(mix(from.sun, to.sun, t)) * vec2(50, -105) - vec2(2, 0),
     night: mix(from.night, to.night, t),
     lamps: mix(from.lamps, to.lamps, t),
-    minutes: mix(from.clock, to.clock, t) * 60,
+    minutes: minutes_at(time),
     pixel,
     seconds,
   }

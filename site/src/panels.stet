@@ -1,0 +1,63 @@
+// The words and buttons that lie over the picture.
+import ./controls
+import ./report { Report, Tally }
+import ./visit { Pace }
+
+pub view Heading(now: Report) {
+  <header>
+    <hgroup>
+      <h1>"Down the Chimney"</h1>
+      <p class="news">{now.news}</p>
+    </hgroup>
+    <dl class="figures">
+      <div><dt>"Outside"</dt><dd>{now.outside.with_commas()}</dd></div>
+      <div><dt>"Inside"</dt><dd>{now.inside.with_commas()}</dd></div>
+      <div>
+        <dt>"Gap wanted"</dt>
+        <dd>
+          if now.gap is some(gap) { "{gap} ms" } else { "–" }
+        </dd>
+      </div>
+      <div><dt>"Time"</dt><dd>{now.clock}</dd></div>
+    </dl>
+  </header>
+}
+
+pub view Toolbar(now: Report) {
+  <footer>
+    <div class="chimneys">
+      for tally in now.tallies { <ChimneyButton tally={tally}/> }
+    </div>
+    <div class="tools">
+      <div class="segmented" role="group" aria-label="Speed">
+        for pace in Pace.all {
+          <button
+            aria-label={pace.title}
+            aria-pressed={pace == controls.pace}
+            on.click={controls.set_pace(pace)}
+          >
+            {pace.label}
+          </button>
+        }
+      </div>
+    </div>
+  </footer>
+}
+
+view ChimneyButton(tally: Tally) {
+  live capacity = tally.chimney.capacity()
+  live deed = if tally.is_open { "Cap" } else { "Open" }
+
+  <button
+    class="plain chimney"
+    class.capped={not tally.is_open}
+    aria-label="{@deed} the {tally.chimney.name} chimney"
+    data-tip="{@deed} the {tally.chimney.name} chimney"
+    on.click={controls.give(:choose(tally.chimney))}
+  >
+    <strong>{tally.chimney.title}</strong>
+    <span class="state">{tally.status()}</span>
+    <span class="gauge"><span style.width="{tally.count * 100 / @capacity}%"></span></span>
+    <small>"{tally.count.with_commas()} of {@capacity.with_commas()}"</small>
+  </button>
+}

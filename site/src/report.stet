@@ -1,0 +1,78 @@
+// What the page says about the world, in words and numbers.
+import ./picture/light
+import ./rules/chimneys { Chimney }
+import ./rules/day { Phase }
+import ./world { World }
+
+pub data Report {
+  clock: Text,
+  news: Text,
+  outside: Size,
+  inside: Int,
+  gap: Int?,
+  tallies: List<Tally>,
+}
+
+pub data Tally { key chimney: Chimney, is_open: Bool, count: Size, queue: Size }
+
+pub fn Report.new(world: World) -> Report {
+  (time, roost) = (world.time_of_day(), world.flock.roost)
+  Report {
+    clock: clock_text(light.minutes_at(time).to_int_clamped()),
+    news: news(world),
+    outside: roost.outside,
+    inside: roost.inside(),
+    gap: if day.phase_at(time) == :evening { day.gap_at(day.dusk_at(time)) } else { none },
+    tallies: Chimney.all.map(chimney => Tally {
+      chimney,
+      is_open: roost.is_open(chimney),
+      count: roost.count(chimney),
+      queue: world.flock.queue(chimney),
+    }),
+  }
+}
+
+fn clock_text(minutes: Int) -> Text {
+  hour = minutes / 60 % 24
+  half = if hour < 12 { "am" } else { "pm" }
+  "{(hour + 11) % 12 + 1}:{(minutes % 60).zero_pad(2)} {half}"
+}
+
+fn news(world: World) -> Text {
+  outside = world.flock.roost.outside
+  match day.phase_at(world.time_of_day()) {
+    :evening => evening_news(world)
+    :night if outside == 0 => "The whole flock is asleep."
+    :night => "{swifts(outside)} must spend the night on the wing."
+    :dawn | :daytime if world.flock.roost.inside() > 0 => "Dawn. The swifts pour out to feed."
+    else => "The flock hunts insects until sunset."
+  }
+}
+
+fn evening_news(world: World) -> Text {
+  roost = world.flock.roost
+  open = Chimney.all.filter(chimney => roost.is_open(chimney))
+  room = open.sum(chimney => roost.room(chimney))
+  if roost.outside == 0 { return "Every swift is in before dark." }
+  if open.is_empty() { return "Every chimney is capped. Open one." }
+  if room == 0 {
+    return "No room for the last {swifts(roost.outside)}. Open another chimney!"
+  }
+
+  if world.time_of_day() < 25_000 { return "Sunset. The swifts are gathering." }
+  if room < roost.outside {
+    return "{swifts(roost.outside - room)} won't fit. Open another chimney."
+  }
+
+  "There's room for all, if the light lasts."
+}
+
+fn swifts(count: Int) -> Text { count.with_noun("swift", "swifts") }
+
+pub fn Tally.status(self) -> Text {
+  if not @is_open { return "Capped" }
+  if @count == @chimney.capacity() { return "Full" }
+  if @queue > 0 { "{@queue.with_commas()} circling" } else { "Open" }
+}
+
+expect [1140, 1445, 2160].map(minutes => clock_text(minutes)) == ["7:00 pm", "12:05 am", "12:00 pm"]
