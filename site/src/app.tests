@@ -160,3 +160,24 @@ test "a tap or a button lifts a cap, a second funnel forms, and the whole flock 
   expect color_at(tab, cap).b > color_at(tab, cap).g * 5 / 4
   expect figures(tab)[..3] == ["0", "2,400", "–"] and news(tab) == "The whole flock is asleep."
 }
+
+test "a drag brings the hawk to the pointer, and it leaves when it's let go" {
+  set_time_limit(3m)
+  tab = open_town()
+  wait(45s)
+  point_at(tab, vec2(60, -60))
+  tab.pointer_down()
+  point_at(tab, vec2(75, -60))
+  look_after(tab, 2s)
+  rows = [-68, -66, -64, -62, -60, -58, -56, -54, -52]
+  expect rows.sum(y => count_along(tab, vec2(63, F32(y)), 24, is_dark)) >= 8
+  expect news(tab) == "A hawk! The swifts scatter."
+
+  tab.pointer_up()
+  look_after(tab, 4s)
+  expect rows.sum(y => count_along(tab, vec2(63, F32(y)), 24, is_dark)) == 0
+  expect news(tab) == "860 swifts won't fit. Open another chimney."
+  tab.click("Hawk")
+  wait(500ms)
+  expect news(tab) == "A hawk! The swifts scatter."
+}

@@ -1,4 +1,5 @@
 // The words and buttons that lie over the picture.
+import icons { Icon }
 import ./controls
 import ./report { Report, Tally }
 import ./visit { Pace }
@@ -29,6 +30,9 @@ pub view Toolbar(now: Report) {
       for tally in now.tallies { <ChimneyButton tally={tally}/> }
     </div>
     <div class="tools">
+      <button data-tip="Or drag across the sky" on.click={controls.give(:send_hawk)}>
+        <Icon name={icons.bird}/>"Hawk"
+      </button>
       <div class="segmented" role="group" aria-label="Speed">
         for pace in Pace.all {
           <button

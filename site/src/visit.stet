@@ -6,7 +6,7 @@ import ./town
 import ./world { World }
 
 // A point in the window runs from (0, 0) at the top left to (1, 1).
-pub type Order = choose(Chimney) | tap(Vec2)
+pub type Order = choose(Chimney) | tap(Vec2) | lead_hawk(point: Vec2, is_rightward: Bool) | release_hawk | send_hawk
 
 pub table Pace | label: Str | title: Str     | quarters: Size {
   slow         | "¼×"       | "Slow motion"  | 1
@@ -29,6 +29,9 @@ pub fn Visit.obey(edit self, order: Order) {
   match order {
     :choose(chimney) => @choose(chimney)
     :tap(point) => if town.chimney_at(@place_under(point)) is some(chimney) { @choose(chimney) }
+    :lead_hawk(point, is_rightward) => @world.lead_hawk(@place_under(point), is_rightward)
+    :release_hawk => @world.release_hawk()
+    :send_hawk => @world.send_hawk()
   }
 }
 

@@ -1,8 +1,11 @@
 // The world, which is everything that changes with time. It keeps nothing on the GPU.
+import shading { Vec2, vec2 }
 import ./life/flock { Flock, Tick }
+import ./life/hawk { Hawk }
 import ./life/trails { Streak }
 import ./rules/chimneys { Chimney }
 import ./rules/day { TimeOfDay }
+import ./town
 
 // Flight goes unsteady if a step is much longer than this many milliseconds.
 const longest_step = 50
@@ -12,6 +15,7 @@ pub type World {
   pub readonly now: Size = 0,
   pub readonly flock: Flock,
   pub readonly streaks: List<Streak> = [],
+  pub readonly hawk: Hawk? = none,
   caps_lifted: List<F32>,
 }
 
@@ -32,7 +36,9 @@ pub fn World.advance(edit self, milliseconds: Size) {
 }
 
 fn World.step(edit self, tick: Tick) {
-  @flock.step(tick)
+  if edit @hawk is some(flying) { flying.fly(tick.step) }
+  if @hawk?.has_gone() == true { @hawk = none }
+  @flock.step(tick, threat: @hawk)
   trails.extend(edit @streaks, @flock.swifts, tick.step)
   for chimney in Chimney.all {
     edit lift = @caps_lifted[Int(chimney)]
@@ -51,4 +57,24 @@ pub fn World.openness(self, chimney: Chimney) -> F32 { @caps_lifted[Int(chimney)
 pub fn World.toggle_cap(edit self, chimney: Chimney) -> Bool {
   if @flock.swifts.any(one => one.doing == :leaving(chimney)) { return false }
   @flock.roost.set_open(chimney, not @flock.roost.is_open(chimney))
+}
+
+// Has the hawk follow a place, and calls it in if it isn't about.
+pub fn World.lead_hawk(edit self, to: Vec2, is_from_left: Bool) {
+  var led = @hawk else Hawk(:led(to), to, 30, is_from_left)
+  led.errand = :led(to)
+  @hawk = led
+}
+
+pub fn World.release_hawk(edit self) {
+  if edit @hawk is some(flying) and flying.errand is :led(_) { flying.errand = :leaving }
+}
+
+// Sends the hawk through the foot of the biggest funnel.
+pub fn World.send_hawk(edit self) {
+  busiest = Chimney.all.max_by(chimney => (@flock.queue(chimney), chimney.capacity())) else return
+  target = town.mouth(busiest) - vec2(0, 15)
+  var sent = @hawk else Hawk(:stooping(target), target, 75, @flock.roll() < 0.5)
+  sent.errand = :stooping(target)
+  @hawk = sent
 }

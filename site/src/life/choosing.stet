@@ -10,14 +10,15 @@ import ./swift { Swift }
 
 // How many times a second a bird looks round at the chimneys. If they all did at once, they'd all
 // make for the same short queue.
-const roaming_glances: F32 = 2.5
+const unsettled_glances: F32 = 1.5
 const circling_glances: F32 = 0.3
 
 const milliseconds_per_meter: F32 = 50
 
 pub fn reconsider(edit flock: Flock, bird: Bird, tick: Tick) {
   own = flock.swifts[bird].bound_for()
-  glances = if own is none { roaming_glances } else { circling_glances }
+  is_unsettled = own is none or flock.swifts[bird].fright > 0.5
+  glances = if is_unsettled { unsettled_glances } else { circling_glances }
   if flock.roll() > glances * tick.step { return }
 
   prospects = Chimney.all.map(chimney => prospect(flock, flock.swifts[bird], chimney))
@@ -40,5 +41,6 @@ fn prospect(flock: Flock, one: Swift, chimney: Chimney) -> Prospect {
     room: flock.roost.room(chimney),
     queue: flock.queue(chimney) - itself,
     flight: (distance * milliseconds_per_meter).to_int_clamped(0, 60_000),
+    dread: flock.dreads[Int(chimney)].to_int_clamped(0, 60_000),
   }
 }

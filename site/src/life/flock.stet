@@ -6,18 +6,21 @@ import ../rules/day { Dusk, Phase }
 import ../rules/roost { Bird, Roost, flock_size }
 import ../town
 import ./air { Funnel }
+import ./alarm
 import ./choosing
 import ./clinging
+import ./hawk { Hawk }
 import ./landing
 import ./swift { Swift }
 
 // The roost and the airways keep their own rules, so any module may call on them. `queues` counts
-// the birds that are bound for each chimney.
+// the birds that are bound for each chimney, and `dreads` is how much a hawk has put them off it.
 pub data Flock {
   swifts: List<Swift>,
   roost: Roost,
   airways: List<Airway>,
   queues: List<Size>,
+  dreads: List<F32>,
   rng: Rng,
 }
 
@@ -35,6 +38,7 @@ pub fn Flock.new(seed: Int) -> Flock {
     roost: Roost(),
     airways: List.filled(chimney_count, Airway()),
     queues: List.filled(chimney_count, 0),
+    dreads: List.filled(chimney_count, 0),
     rng,
   }
 }
@@ -44,7 +48,9 @@ pub fn Flock.roll(edit self) -> F32 { F32(@rng.float()) }
 
 pub fn Flock.queue(self, chimney: Chimney) -> Size { @queues[Int(chimney)] }
 
-pub fn Flock.step(edit self, tick: Tick) {
+pub fn Flock.step(edit self, tick: Tick, threat: Hawk? = none) {
+  alarm.fade(edit self, tick)
+  if threat is some(near) { alarm.raise(edit self, near, tick) }
   funnels = Chimney.all.map(chimney => Funnel(town.mouth(chimney), @queue(chimney), tick.seconds()))
   for bird in 0..flock_size { @move(bird, funnels, tick) }
   for chimney in Chimney.all {

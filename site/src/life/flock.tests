@@ -7,7 +7,7 @@ fn run(edit flock: Flock, from: Size, to: Size) {
 }
 
 // The birds that are drawn inside are those in the roost, and the divers are those that committed.
-fn expect_bodies_to_match_rules(flock: Flock) {
+pub fn expect_bodies_to_match_rules(flock: Flock) {
   var divers = 0
   for bird, one in flock.swifts {
     expect (one.doing == :clinging) == (flock.roost.perches[bird] is not none)

@@ -53,6 +53,11 @@ pub fn watch_mouth(edit flock: Flock, chimney: Chimney, tick: Tick) {
   }
 }
 
+pub fn break_off(edit flock: Flock, bird: Bird, chimney: Chimney) {
+  flock.airways[Int(chimney)].withdraw(bird)
+  go_round(edit flock, bird, chimney, :hawk)
+}
+
 fn go_in(edit flock: Flock, bird: Bird, chimney: Chimney) {
   claim before Swift.drop_in(_) { Roost.admit returned true }
 

@@ -9,10 +9,10 @@ import ./dive { Dive }
 pub type Doing = roaming | circling(Chimney) | diving(Dive) | clinging | leaving(Chimney)
 
 // Why a bird had to go round again.
-pub type Setback = no_gap | gave_way | turned_away
+pub type Setback = no_gap | gave_way | turned_away | hawk
 
 // `quirk` is three numbers from 0.0 to 1.0 that set this bird apart, and `level` is how high it is
-// in its funnel. `veer` fades from 1.0 after it pulls out of a dive.
+// in its funnel. `veer` fades from 1.0 after it pulls out of a dive, and `fright` after a hawk.
 pub data Swift {
   quirk: Vec3,
   at: Vec3,
@@ -20,6 +20,7 @@ pub data Swift {
   doing: Doing = :roaming,
   level: F32 = 1.0,
   veer: F32 = 0.0,
+  fright: F32 = 0.0,
   laps: Size = 0,
   setback: Setback? = none,
 }
@@ -57,7 +58,7 @@ pub fn Swift.give_up(edit self) { (@doing, @laps, @setback) = (:roaming, 0, none
 
 pub fn Swift.begin_dive(edit self, dive: Dive) { (@doing, @veer) = (:diving(dive), 0) }
 
-pub fn Swift.drop_in(edit self) { @doing = :clinging }
+pub fn Swift.drop_in(edit self) { (@doing, @fright) = (:clinging, 0) }
 
 pub fn Swift.take_off(edit self, chimney: Chimney) {
   (@doing, @velocity) = (:leaving(chimney), vec3(0, @quirk.y * -14, 0))
@@ -91,6 +92,16 @@ pub fn Swift.circle(edit self, funnel: Funnel, step: F32) {
   @fly(funnel.course(@at, @level, @quirk), funnel.seconds, step)
 }
 
+// It bolts away, and starts again from higher up the funnel.
+pub fn Swift.flee(edit self, away: Vec2, menace: F32, step: F32) {
+  if @velocity.length() < 36 {
+    @velocity += Vec3.of(away, @quirk.z - 0.5) * (menace * 420 * step)
+  }
+
+  @fright = max(@fright, min(menace * 3, 1))
+  @level = max(@level, 0.3 + @quirk.y * 0.7)
+}
+
 pub fn Swift.move_to(edit self, place: Vec3, step: F32) {
   (@at, @velocity) = (place, (place - @at) / step)
 }
@@ -111,8 +122,12 @@ pub fn Swift.rise(edit self, mouth: Vec2, step: F32) {
 }
 
 fn Swift.fly(edit self, course: Course, seconds: F32, step: F32) {
-  @veer = max(@veer - step * 1.5, 0)
+  (@veer, @fright) = (max(@veer - step * 1.5, 0), max(@fright - step * 0.45, 0))
   jink = sin(seconds * (2 + @quirk.y * 3) + @quirk.z * 40) * 13
-  @velocity += ((course.velocity - @velocity) * 3.2 + course.pull + vec3(0, jink, 0)) * step
+  steering = (course.velocity - @velocity) * 3.2 + course.pull
+
+  // A frightened bird hardly steers, but it still keeps off the roofs and near the town.
+  lift = max(@at.y + 30, 0) * 14 - max(-88 - @at.y, 0) * @fright * 16
+  @velocity += (steering * (1 - @fright * 0.8) + vec3(0, jink - lift, 0)) * step
   @at += @velocity * step
 }

@@ -11,6 +11,7 @@ import ./birds { Flier }
 import ./buildings
 import ./light { Light }
 import ./pieces { Piece }
+import ./raptor { Raptor }
 import ./shingles { Shingle }
 import ./sky
 import ./stacks { Cutaway }
@@ -28,6 +29,7 @@ pub fn draw(canvas: HTMLCanvasElement, world: World, camera: Camera2d) {
     draw_chimneys(edit pass, world, light)
     draw_roost(edit pass, world, light)
     draw_fliers(edit pass, world.flock.swifts.filter(one => is_rising_in_flue(one)), light)
+    if world.hawk is some(hawk) { draw_hawk(edit pass, Raptor(hawk, light), light) }
   })
 }
 
@@ -88,5 +90,14 @@ fn draw_roost(edit pass: RenderPass, world: World, light: Light) {
     :alpha,
     shingle => shingle.quad(light),
     (pixel, shingle) => shingle.color_at(pixel.position_2d(), light),
+  )
+}
+
+fn draw_hawk(edit pass: RenderPass, hawk: Raptor, light: Light) {
+  pass.draw_quads(
+    Buffer.of([hawk]),
+    :alpha,
+    shown => shown.quad(),
+    (pixel, shown) => shown.color_at(pixel.position_2d(), light),
   )
 }

@@ -1,0 +1,48 @@
+import ./life/flock { expect_bodies_to_match_rules }
+
+fn run(edit world: World, seconds: Size) {
+  for _ in 0..seconds * 10 {
+    world.advance(100)
+    expect_bodies_to_match_rules(world.flock)
+  }
+}
+
+test "a hawk breaks off dives and drives birds to another chimney, and then it goes" {
+  set_time_limit(3m)
+  var calm = World(1)
+  expect calm.toggle_cap(:mill)
+  run(edit calm, 45)
+  var hunted = copy calm
+  hunted.send_hawk()
+  run(edit hunted, 3)
+  expect hunted.flock.swifts.any(one => one.setback == :hawk)
+
+  run(edit hunted, 3)
+  run(edit calm, 6)
+  expect hunted.hawk is none
+  expect hunted.flock.queue(:mill) > calm.flock.queue(:mill) + 150
+}
+
+test "nobody gets in past a hawk that's held at the mouth, and they do once it's let go" {
+  set_time_limit(3m)
+  var world = World(2)
+  run(edit world, 40)
+  world.lead_hawk(town.mouth(:school) - vec2(0, 6), true)
+  run(edit world, 2)
+  inside = world.flock.roost.inside()
+  run(edit world, 10)
+  expect world.flock.roost.inside() == inside
+
+  world.release_hawk()
+  run(edit world, 15)
+  expect world.flock.roost.inside() > inside + 60
+}
+
+test "a hawk that's led into the ground stays in the air" {
+  var world = World(3)
+  for k in 0..100 {
+    world.lead_hawk(if k / 20 % 2 == 0 { vec2(0, -95) } else { vec2(5, 10) }, true)
+    world.advance(100)
+    expect (world.hawk?.at.y else 0) < -12
+  }
+}
