@@ -1,7 +1,7 @@
 @import "stet/look";
 @palette { color: #f0a848 }
 
-:root { --font-heading: Georgia, "Times New Roman", serif; --glass: rgb(14 12 30 / 0.62); }
+:root { --font-heading: Georgia, "Times New Roman", serif; --glass: rgb(20 16 38 / 0.86); }
 html, body { height: 100%; margin: 0; overflow: hidden; background: #141230; }
 main { color: #fff6ea; font-variant-numeric: tabular-nums; }
 canvas { position: fixed; inset: 0; width: 100%; height: 100%; touch-action: none; cursor: crosshair; }

@@ -42,11 +42,11 @@ task play {
     if @has_gpu != true { continue }
 
     graphics.resize_to_display(canvas)
-    visit.resize(F32(max(canvas.width, 1)) / F32(max(canvas.height, 1)))
+    visit.camera.resize(F32(max(canvas.width, 1)) / F32(max(canvas.height, 1)))
     for order in controls.take_orders() { visit.obey(order) }
     visit.advance(elapsed, controls.pace)
-    scene.draw(canvas, visit.world, visit.view())
-    @latest = Report(visit.world)
+    scene.draw(canvas, visit.world, visit.camera.view())
+    @latest = Report(visit)
   }
 }
 
@@ -62,6 +62,7 @@ view Page() {
       on.pointermove={controls.move(event)}
       on.pointerup={controls.lift(event)}
       on.pointercancel={controls.cancel(event)}
+      on.wheel.prevent={controls.turn_wheel(event)}
     ></canvas>
     if @has_gpu == false {
       <p class="no-gpu">"This page needs WebGPU."</p>

@@ -181,3 +181,23 @@ test "a drag brings the hawk to the pointer, and it leaves when it's let go" {
   wait(500ms)
   expect news(tab) == "A hawk! The swifts scatter."
 }
+
+test "choosing an occupied chimney looks inside it, and the wheel zooms" {
+  set_time_limit(3m)
+  tab = open_town()
+  wait(70s)
+  tab.click("Look inside the school chimney")
+  look_after(tab, 3s)
+
+  // The flue now fills the middle of the window, with the crowd below and bare wall above.
+  expect count_along(tab, vec2(-25, 10), 50, color => color.r < 150) >= 34
+  expect count_along(tab, vec2(-25, -90), 50, color => color.r > 150) >= 8
+  expect states(tab)[2].ends_with(" circling")
+
+  tab.click("Back")
+  wait(3s)
+  expect not tab.is_visible("Back")
+  tab.scroll_by(css("canvas"), 0.0, -300.0)
+  wait(500ms)
+  expect tab.is_visible("Back")
+}

@@ -17,7 +17,16 @@ pub fn press(event: PointerEvent) { @pointers.press(event) }
 
 pub fn move(event: PointerEvent) {
   motion = @pointers.move(event) else return
+  if motion.pointer_count > 1 { return pinch(motion, event) }
   give(:lead_hawk(point_of(event), motion.dx >= 0.0))
+}
+
+pub fn turn_wheel(event: PointerEvent) { pinch(gestures.wheel(event, always_zooms: true), event) }
+
+fn pinch(motion: gestures.Motion, event: PointerEvent) {
+  from = point_at(motion.x - motion.dx, motion.y - motion.dy, event)
+  give(:release_hawk)
+  give(:pinch(from, point_at(motion.x, motion.y, event), F32(motion.scale)))
 }
 
 pub fn lift(event: PointerEvent) {
@@ -29,6 +38,8 @@ pub fn cancel(event: PointerEvent) {
   give(:release_hawk)
 }
 
-fn point_of(event: PointerEvent) -> Vec2 {
-  vec2(F32(event.x / max(event.width, 1.0)), F32(event.y / max(event.height, 1.0)))
+fn point_of(event: PointerEvent) -> Vec2 { point_at(event.x, event.y, event) }
+
+fn point_at(x: F64, y: F64, event: PointerEvent) -> Vec2 {
+  vec2(F32(x / max(event.width, 1.0)), F32(y / max(event.height, 1.0)))
 }

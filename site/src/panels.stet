@@ -30,6 +30,9 @@ pub view Toolbar(now: Report) {
       for tally in now.tallies { <ChimneyButton tally={tally}/> }
     </div>
     <div class="tools">
+      if now.is_close_up {
+        <button on.click={controls.give(:step_back)}><Icon name={icons.zoom_out}/>"Back"</button>
+      }
       <button data-tip="Or drag across the sky" on.click={controls.give(:send_hawk)}>
         <Icon name={icons.bird}/>"Hawk"
       </button>
@@ -50,13 +53,13 @@ pub view Toolbar(now: Report) {
 
 view ChimneyButton(tally: Tally) {
   live capacity = tally.chimney.capacity()
-  live deed = if tally.is_open { "Cap" } else { "Open" }
+  
 
   <button
     class="plain chimney"
     class.capped={not tally.is_open}
-    aria-label="{@deed} the {tally.chimney.name} chimney"
-    data-tip="{@deed} the {tally.chimney.name} chimney"
+    aria-label={tally.deed()}
+    data-tip={tally.deed()}
     on.click={controls.give(:choose(tally.chimney))}
   >
     <strong>{tally.chimney.title}</strong>

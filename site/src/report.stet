@@ -1,7 +1,8 @@
 // What the page says about the world, in words and numbers.
 import ./picture/light
 import ./rules/chimneys { Chimney }
-import ./rules/day { Phase }
+import ./rules/day
+import ./visit { Visit }
 import ./world { World }
 
 pub data Report {
@@ -11,11 +12,13 @@ pub data Report {
   inside: Int,
   gap: Int?,
   tallies: List<Tally>,
+  is_close_up: Bool,
 }
 
 pub data Tally { key chimney: Chimney, is_open: Bool, count: Size, queue: Size }
 
-pub fn Report.new(world: World) -> Report {
+pub fn Report.new(visit: Visit) -> Report {
+  world = visit.world
   (time, roost) = (world.time_of_day(), world.flock.roost)
   Report {
     clock: clock_text(light.minutes_at(time).to_int_clamped()),
@@ -29,6 +32,7 @@ pub fn Report.new(world: World) -> Report {
       count: roost.count(chimney),
       queue: world.flock.queue(chimney),
     }),
+    is_close_up: visit.gaze != :whole_town,
   }
 }
 
@@ -69,6 +73,12 @@ fn evening_news(world: World) -> Text {
 }
 
 fn swifts(count: Int) -> Text { count.with_noun("swift", "swifts") }
+
+// What choosing this chimney would do.
+pub fn Tally.deed(self) -> Text {
+  verb = if @count > 0 { "Look inside" } else if @is_open { "Cap" } else { "Open" }
+  "{verb} the {@chimney.name} chimney"
+}
 
 pub fn Tally.status(self) -> Text {
   if not @is_open { return "Capped" }

@@ -27,11 +27,11 @@ pub fn Shingle.quad(self, light: Light) -> Quad {
 pub fn Shingle.color_at(self, at: Vec2, light: Light) -> Rgba {
   upright = (at - @at).rotate(direction(-@lean))
   local = vec2(abs(upright.x), upright.y)
-  head = (local - vec2(0, -0.33)).length() - 0.155
-  body = min(head, limb(local, vec2(0, -0.1), vec2(0, 0.42), 0.2, 0.05))
+  head = limb(local, vec2(0, -0.33), vec2(0, -0.05), 0.15, 0.215)
+  body = min(head, limb(local, vec2(0, -0.05), vec2(0, 0.46), 0.215, 0.04))
   beak = limb(local, vec2(0, -0.45), vec2(0, -0.54), 0.045, 0)
   tip = vec2(0.03, 0.72).mix(vec2(0.85, 0.1), @flutter)
-  wing = limb(local, vec2(0.14, -0.1), tip, 0.125, 0.005)
+  wing = limb(local, vec2(0.12, -0.04), tip, 0.13, 0.005)
   outside = min(min(body, beak), wing)
 
   // The light comes from above, so each bird's head is pale against the tail that it overlaps.
@@ -44,6 +44,6 @@ pub fn Shingle.color_at(self, at: Vec2, light: Light) -> Rgba {
 }
 
 fn Shingle.distance_to_eye(self, local: Vec2) -> F32 {
-  if @is_awake { return (local - vec2(0.085, -0.37)).length() - 0.034 }
+  if @is_awake { return (local - vec2(0.1, -0.36)).length() - 0.034 }
   limb(local, vec2(0.06, -0.38), vec2(0.115, -0.355), 0.01, 0.01)
 }
