@@ -51,3 +51,15 @@ main > footer { inset: auto 0 0; padding: 0.6rem 1.25rem; align-items: end; }
   .chimney { width: auto; }
   .tools { width: 100%; justify-content: space-between; }
 }
+
+.story {
+  position: absolute; bottom: 100%; left: 1.25rem; width: min(25rem, 100% - 2.5rem); margin: 0;
+  padding: 0.5rem 0.75rem; font-size: 0.85rem; background: var(--glass); border-radius: var(--radius);
+}
+.story h2 { margin: 0; font-family: var(--font-heading); font-size: 1rem; font-weight: 400; font-style: italic; color: #ffc670; }
+.story p { margin: 0; }
+.story svg { display: block; width: 100%; margin-top: 0.3rem; background: rgb(255 255 255 / 0.07); }
+.story .unseen { fill: rgb(255 255 255 / 0.25); }
+.story .seen { fill: #ffd866; }
+.story .own { fill: white; }
+.story .margin { fill: rgb(255 255 255 / 0.3); }

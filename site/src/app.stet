@@ -45,7 +45,7 @@ task play {
     visit.camera.resize(F32(max(canvas.width, 1)) / F32(max(canvas.height, 1)))
     for order in controls.take_orders() { visit.obey(order) }
     visit.advance(elapsed, controls.pace)
-    scene.draw(canvas, visit.world, visit.camera.view())
+    scene.draw(canvas, visit)
     @latest = Report(visit)
   }
 }

@@ -201,3 +201,19 @@ test "choosing an occupied chimney looks inside it, and the wheel zooms" {
   wait(500ms)
   expect tab.is_visible("Back")
 }
+
+test "a followed swift is ringed in white, and has a card with its own arrival" {
+  set_time_limit(3m)
+  tab = open_town()
+  wait(60s)
+  tab.click("Follow")
+  wait(250ms)
+  expect tab.texts(css(".story p")) == ["Sees a gap, and commits!"]
+  expect tab.count(css(".story .own")) == 1 and tab.count(css(".story .seen")) > 5
+
+  // The camera keeps it near the middle of the window.
+  look_after(tab, 2s)
+  rows = [-52, -48, -44, -40, -36, -32, -28]
+  expect rows.sum(y => count_along(tab, vec2(-14, F32(y)), 28, color => brightness(color) > 245))
+    > 0
+}

@@ -2,6 +2,7 @@
 import ./picture/light
 import ./rules/chimneys { Chimney }
 import ./rules/day
+import ./story { Story }
 import ./visit { Visit }
 import ./world { World }
 
@@ -13,6 +14,7 @@ pub data Report {
   gap: Int?,
   tallies: List<Tally>,
   is_close_up: Bool,
+  story: Story?,
 }
 
 pub data Tally { key chimney: Chimney, is_open: Bool, count: Size, queue: Size }
@@ -33,6 +35,7 @@ pub fn Report.new(visit: Visit) -> Report {
       queue: world.flock.queue(chimney),
     }),
     is_close_up: visit.gaze != :whole_town,
+    story: visit.followed().map(bird => Story(world, bird)),
   }
 }
 

@@ -1,7 +1,10 @@
 // One viewer's time with the world: what they ask for, and what they're looking at.
 import shading { Vec2, vec2 }
 import ./camera { Camera }
+import ./life/air
+import ./life/swift { Swift }
 import ./rules/chimneys { Chimney }
+import ./rules/roost { Bird, flock_size }
 import ./town
 import ./world { World }
 
@@ -13,10 +16,11 @@ pub type Order =
   | release_hawk
   | send_hawk
   | pinch(from: Vec2, to: Vec2, scale: F32)
+  | follow
   | step_back
 
 // What the camera is on. It's `free` when the viewer has zoomed it by hand.
-pub type Gaze = whole_town | free | inside(Chimney)
+pub type Gaze = whole_town | free | inside(Chimney) | following(Bird)
 
 pub table Pace | label: Str | title: Str     | quarters: Size {
   slow         | "¼×"       | "Slow motion"  | 1
@@ -45,12 +49,39 @@ pub fn Visit.obey(edit self, order: Order) {
       @camera.pinch(from, to, scale)
       @gaze = if @camera.zoom > 1 { :free } else { :whole_town }
     }
+    :follow => @gaze = :following(@bird_to_follow())
     :step_back => @gaze = :whole_town
   }
 }
 
 fn Visit.tap(edit self, at: Vec2) {
-  if town.chimney_at(at) is some(chimney) { @choose(chimney) } else { @gaze = :whole_town }
+  if town.chimney_at(at) is some(chimney) { return @choose(chimney) }
+  nearest = @best_bird(one => (air.project(one.at) - at).length())
+  is_hit = (air.project(@world.flock.swifts[nearest].at) - at).length() < 3
+  @gaze = if is_hit { :following(nearest) } else { :whole_town }
+}
+
+// The bird that committed last has the whole of its dive still to come.
+fn Visit.bird_to_follow(self) -> Bird {
+  @best_bird(one => match one.doing {
+    :diving(dive) => F32(@world.now - dive.began)
+    :circling(_) => 1e4 + one.level
+    else => 1e5 + one.at.y
+  })
+}
+
+// The bird with the lowest score.
+fn Visit.best_bird(self, score: fn(Swift) -> F32) -> Bird {
+  var best: Bird = 0
+  for bird in 1..flock_size {
+    if score(@world.flock.swifts[bird]) < score(@world.flock.swifts[best]) { best = bird }
+  }
+
+  best
+}
+
+pub fn Visit.followed(self) -> Bird? {
+  if @gaze is :following(bird) { bird } else { none }
 }
 
 // An empty chimney is opened or capped. One with birds in it can't be, so the viewer looks inside.
@@ -60,15 +91,30 @@ fn Visit.choose(edit self, chimney: Chimney) {
 }
 
 pub fn Visit.advance(edit self, milliseconds: Size, pace: Pace) {
-  @unspent += milliseconds * pace.quarters
+  // A dive is over in a moment, so time slows for it while the viewer is following the bird.
+  is_diving = @followed() is some(bird) and @world.flock.swifts[bird].doing is :diving(_)
+  @unspent += milliseconds * (if is_diving { Pace.slow } else { pace }).quarters
   @world.advance(@unspent / 4)
   @unspent %= 4
 
-  seconds = F32(milliseconds) / 1000
+  @aim_camera(F32(milliseconds) / 1000)
+}
+
+fn Visit.aim_camera(edit self, seconds: F32) {
   match @gaze {
     :whole_town => @camera.glide_out(seconds)
     :inside(chimney) => @camera.glide(@top_of_crowd(chimney), 20, seconds)
+    :following(bird) => @keep_up_with(copy @world.flock.swifts[bird], seconds)
     :free => {}
+  }
+}
+
+fn Visit.keep_up_with(edit self, one: Swift, seconds: F32) {
+  at = air.project(one.at)
+  match one.doing {
+    :clinging => @camera.glide(at, 20, seconds)
+    :diving(dive) => @camera.glide(at.mix(town.mouth(dive.chimney), 0.3), 32, seconds)
+    else => @camera.glide(at, 62, seconds)
   }
 }
 

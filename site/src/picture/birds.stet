@@ -1,5 +1,5 @@
 // How a swift looks on the wing: a cigar with two sickles.
-import shading { Quad, Rgba, Vec2, abs, mix, rgb, sin, smoothstep, vec2 }
+import shading { Quad, Rgba, Vec2, abs, mix, rgb, sin, smoothstep, vec2, white }
 import ../life/air
 import ../life/swift { Swift }
 import ./light { Light }
@@ -33,6 +33,9 @@ fn plumage(one: Swift, light: Light) -> Rgba {
   color.with_alpha(1 - smoothstep(-8, 45, one.at.z) * 0.45)
 }
 
+// A bird that's being followed is white, so that it stands out from the crowd.
+pub fn Flier.picked_out(self) -> Flier { Flier { ..self, color: white.opaque() } }
+
 pub fn Flier.quad(self, light: Light) -> Quad {
   half = @reach + light.pixel
   Quad { center: @at, across: @heading * half, down: @heading.perpendicular() * half }
@@ -42,8 +45,8 @@ pub fn Flier.color_at(self, at: Vec2, light: Light) -> Rgba {
   offset = (at - @at) / @reach
   local = vec2(offset.dot(@heading) / @length, abs(offset.cross(@heading)))
   (wrist, bend) = (vec2(0.24, 0.34 * @spread), vec2(0.06, 0.7 * @spread))
-  body = limb(local, vec2(0.33, 0), vec2(-0.48, 0), 0.135, 0.06)
-  arm = limb(local, vec2(0.12, 0), wrist, 0.15, 0.115)
-  hand = min(limb(local, wrist, bend, 0.115, 0.07), limb(local, bend, vec2(-0.3, @spread), 0.07, 0))
+  body = limb(local, vec2(0.33, 0), vec2(-0.48, 0), 0.125, 0.055)
+  arm = limb(local, vec2(0.12, 0), wrist, 0.125, 0.098)
+  hand = min(limb(local, wrist, bend, 0.098, 0.06), limb(local, bend, vec2(-0.3, @spread), 0.06, 0))
   @color.rgb().with_alpha(light.cover(min(body, min(arm, hand)) * @reach) * @color.a)
 }

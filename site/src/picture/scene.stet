@@ -2,14 +2,17 @@
 import browser
 import gpu { Buffer }
 import graphics { Frame, RenderPass }
-import shading { Camera2d, black }
+import shading { black }
 import ../life/swift { Swift }
 import ../rules/chimneys { Chimney }
+import ../rules/roost { Bird }
 import ../town
+import ../visit { Visit }
 import ../world { World }
 import ./birds { Flier }
 import ./buildings
 import ./light { Light }
+import ./marker
 import ./pieces { Piece }
 import ./raptor { Raptor }
 import ./shingles { Shingle }
@@ -17,7 +20,8 @@ import ./sky
 import ./stacks { Cutaway }
 import ./streaks
 
-pub fn draw(canvas: HTMLCanvasElement, world: World, camera: Camera2d) {
+pub fn draw(canvas: HTMLCanvasElement, visit: Visit) {
+  (world, camera) = (visit.world, visit.camera.view())
   frame = Frame.new(canvas)
   light = Light(world.time_of_day(), F32(world.now) / 1000, camera.size.y / F32(frame.height))
   frame.render_to_screen(black, (edit pass) => {
@@ -25,12 +29,17 @@ pub fn draw(canvas: HTMLCanvasElement, world: World, camera: Camera2d) {
     pass.fill(pixel => sky.color_at(pixel.position_2d(), light))
     draw_pieces(edit pass, buildings.all, light)
     draw_streaks(edit pass, world, light)
-    draw_fliers(edit pass, world.flock.swifts.filter(one => one.doing != :clinging), light)
+    draw_fliers(edit pass, fliers(world, light, one => one.doing != :clinging), light)
     draw_chimneys(edit pass, world, light)
     draw_roost(edit pass, world, light)
-    draw_fliers(edit pass, world.flock.swifts.filter(one => is_rising_in_flue(one)), light)
+    draw_fliers(edit pass, fliers(world, light, one => is_rising_in_flue(one)), light)
+    if visit.followed() is some(bird) { draw_followed(edit pass, world, bird, light) }
     if world.hawk is some(hawk) { draw_hawk(edit pass, Raptor(hawk, light), light) }
   })
+}
+
+fn fliers(world: World, light: Light, is_wanted: fn(Swift) -> Bool) -> List<Flier> {
+  world.flock.swifts.filter_map(one => if is_wanted(one) { Flier(one, light) } else { none })
 }
 
 fn is_rising_in_flue(one: Swift) -> Bool {
@@ -57,9 +66,9 @@ fn draw_chimneys(edit pass: RenderPass, world: World, light: Light) {
   )
 }
 
-fn draw_fliers(edit pass: RenderPass, swifts: [Swift], light: Light) {
+fn draw_fliers(edit pass: RenderPass, shown: [Flier], light: Light) {
   pass.draw_quads(
-    Buffer.of(swifts.map(one => Flier(one, light))),
+    Buffer.of(shown),
     :alpha,
     flier => flier.quad(light),
     (pixel, flier) => flier.color_at(pixel.position_2d(), light),
@@ -99,5 +108,16 @@ fn draw_hawk(edit pass: RenderPass, hawk: Raptor, light: Light) {
     :alpha,
     shown => shown.quad(),
     (pixel, shown) => shown.color_at(pixel.position_2d(), light),
+  )
+}
+
+fn draw_followed(edit pass: RenderPass, world: World, bird: Bird, light: Light) {
+  one = world.flock.swifts[bird]
+  if one.doing != :clinging { draw_fliers(edit pass, [Flier(one, light).picked_out()], light) }
+  pass.draw_quads(
+    Buffer.of(marker.rings(world, bird, light)),
+    :alpha,
+    ring => ring.quad(light),
+    (pixel, ring) => ring.color_at(pixel.position_2d(), light),
   )
 }

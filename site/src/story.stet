@@ -1,0 +1,53 @@
+// What one swift is doing and what it can see, for a viewer who's following it.
+import ./life/flock { Flock }
+import ./life/landing
+import ./life/swift { Setback }
+import ./rules/airway
+import ./rules/day
+import ./rules/roost { Bird }
+import ./world { World }
+
+// `arrivals` are the approaches to its chimney, with its own among them if it's diving.
+pub data Story { bird: Bird, words: Text, is_queueing: Bool, arrivals: List<Arrival> }
+
+// `wait` and `gap` are in milliseconds.
+pub data Arrival { key bird: Bird, wait: Int, gap: Int, is_seen: Bool }
+
+pub fn Story.new(world: World, bird: Bird) -> Story {
+  Story { bird, words: words(world.flock, bird), is_queueing: world.flock.swifts[bird].bound_for() is not none, arrivals: arrivals(world, bird) }
+}
+
+pub fn arrivals(world: World, bird: Bird) -> List<Arrival> {
+  one = world.flock.swifts[bird]
+  chimney = one.bound_for() else return []
+  sight = day.sight_at(day.dusk_at(world.time_of_day()))
+  world.flock.airways[Int(chimney)].approaches.map(other => Arrival {
+    bird: other.bird,
+    wait: other.arrival - world.now,
+    gap: other.gap,
+    is_seen: airway.can_see(landing.spot_of(one.at), other.at, sight),
+  })
+}
+
+fn words(flock: Flock, bird: Bird) -> Text {
+  one = flock.swifts[bird]
+  if flock.roost.perches[bird] is some(perch) {
+    return "Got in on try {one.laps + 1}. Clinging in row {perch.row() + 1} of {perch.chimney.rows}."
+  }
+
+  match one.doing {
+    :diving(_) => "Sees a gap, and commits!"
+    :leaving(_) => "Off to feed."
+    _ if one.fright > 0.3 => "Fleeing the hawk."
+    :circling(chimney) => "Lap {one.laps + 1}, for the {chimney.name}. {excuse(one.setback)}"
+    else => "Hunting insects with the flock."
+  }
+}
+
+table excuse(setback: Setback?) -> Str {
+  none               => "Winding down to look for a gap."
+  some(:no_gap)      => "It saw no gap last time."
+  some(:gave_way)    => "It pulled out for a bird that it hadn't seen."
+  some(:turned_away) => "It was turned away at the mouth."
+  some(:hawk)        => "The hawk spoiled its dive."
+}

@@ -1,0 +1,81 @@
+import random
+import ./life/flock { expect_bodies_to_match_rules }
+import ./report { Report }
+import ./story { Story }
+
+fn visit_after(seconds: Size) -> Visit {
+  var visit = Visit(1)
+  visit.camera.resize(1.75)
+  visit.advance(seconds * 1000, :normal)
+  visit
+}
+
+test "slow motion loses no time to rounding" {
+  var visit = visit_after(0)
+  for _ in 0..100 { visit.advance(7, :slow) }
+  expect visit.world.now == 175
+}
+
+test "time slows for a followed bird's dive" {
+  var visit = visit_after(40)
+  visit.obey(:follow)
+  expect Report(visit).story?.words == "Sees a gap, and commits!"
+  visit.advance(100, :fast)
+  expect visit.world.now == 40_025
+}
+
+test "a followed bird's story says how its dive went" {
+  var visit = visit_after(40), endings = Set<Bool>()
+  for _ in 0..12 {
+    visit.obey(:follow)
+    bird = visit.followed() else panic("no bird is followed")
+    while visit.world.flock.swifts[bird].doing is :diving(_) { visit.advance(200, :normal) }
+    (words, laps) = (Story(visit.world, bird).words, visit.world.flock.swifts[bird].laps)
+    endings.add(visit.world.flock.roost.perches[bird] is none)
+    if visit.world.flock.roost.perches[bird] is some(perch) {
+      expect words == "Got in on try {laps + 1}. Clinging in row {perch.foothold / 22 + 1} of 70."
+    } else {
+      expect words
+        == "Lap {laps + 1}, for the school. It pulled out for a bird that it hadn't seen."
+    }
+  }
+
+  expect endings.size == 2
+}
+
+test "a tap on a bird follows it, and a tap on empty sky stops" {
+  var visit = visit_after(60)
+  bird = visit.best_bird(one => one.at.y)
+  view = visit.camera.view()
+  visit.obey(:tap((air.project(visit.world.flock.swifts[bird].at) - view.top_left) / view.size))
+  expect visit.gaze == :following(bird)
+  visit.obey(:tap(vec2(0.02, 0.5)))
+  expect visit.gaze == :whole_town
+}
+
+// Points may be outside the window, since a drag goes on past its edges.
+fn any_order(edit rng: random.Rng) -> Order {
+  point = vec2(F32(rng.float()), F32(rng.float())) * 1.4 - 0.2
+  match rng.below(9) {
+    0 | 1 => :choose(Chimney.all[rng.below(4)])
+    2 => :tap(point)
+    3 => :lead_hawk(point, rng.chance(0.5))
+    4 => :send_hawk
+    5 => :pinch(point, vec2(0.5, 0.5), F32(rng.float()) * 3)
+    6 => :follow
+    7 => :step_back
+    else => :release_hawk
+  }
+}
+
+test "whatever the viewer does for a day and a half, the bodies match the rules" {
+  set_time_limit(5m)
+  var rng = random.new(each(1, 2, 3)), visit = visit_after(0)
+  while visit.world.now < 330_000 {
+    if rng.chance(0.15) { visit.obey(any_order(edit rng)) }
+    visit.advance(rng.below(120), Pace.all[rng.below(3)])
+    expect_bodies_to_match_rules(visit.world.flock)
+    shown = Report(visit)
+    expect shown.outside + shown.tallies.sum(tally => tally.count) == 2400
+  }
+}
