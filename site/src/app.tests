@@ -217,3 +217,18 @@ test "a followed swift is ringed in white, and has a card with its own arrival" 
   expect rows.sum(y => count_along(tab, vec2(-14, F32(y)), 28, color => brightness(color) > 245))
     > 0
 }
+
+test "neighbors watch from a lawn with trees, and have gone home when the lamps shine at night" {
+  set_time_limit(3m)
+  tab = open_town()
+  look_after(tab, 1s)
+  (grass, red_coat, tree, lamp) = (vec2(-30, 6), vec2(-72, 4.2), vec2(-28, -10), vec2(42.5, -5))
+  expect color_at(tab, grass).g > color_at(tab, grass).b * 5 / 4
+  expect color_at(tab, red_coat).r > color_at(tab, red_coat).g * 2
+  expect color_at(tab, tree).g > color_at(tab, tree).b
+  expect color_at(tab, lamp).r < 220
+
+  look_after(tab, 160s)
+  expect color_at(tab, red_coat).r < color_at(tab, red_coat).g
+  expect color_at(tab, lamp).r > 230
+}

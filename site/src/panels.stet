@@ -58,7 +58,6 @@ pub view Toolbar(now: Report) {
 
 view ChimneyButton(tally: Tally) {
   live capacity = tally.chimney.capacity()
-  
 
   <button
     class="plain chimney"
@@ -83,10 +82,21 @@ view StoryCard(told: Story) {
       <svg viewBox="0 0 2000 110" aria-hidden="true">
         for arrival in told.arrivals {
           if arrival.bird == told.bird {
-            <rect class="margin" x={arrival.wait - arrival.gap} width={arrival.gap * 2} height="110"/>
+            <rect
+              class="margin"
+              x={arrival.wait - arrival.gap}
+              width={arrival.gap * 2}
+              height="110"
+            />
             <rect class="own" x={arrival.wait - 6} width="12" height="110"/>
           } else {
-            <rect class={if arrival.is_seen { "seen" } else { "unseen" }} x={arrival.wait - 5} y="22" width="10" height="66"/>
+            <rect
+              class={if arrival.is_seen { "seen" } else { "unseen" }}
+              x={arrival.wait - 5}
+              y="22"
+              width="10"
+              height="66"
+            />
           }
         }
       </svg>

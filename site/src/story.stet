@@ -14,7 +14,12 @@ pub data Story { bird: Bird, words: Text, is_queueing: Bool, arrivals: List<Arri
 pub data Arrival { key bird: Bird, wait: Int, gap: Int, is_seen: Bool }
 
 pub fn Story.new(world: World, bird: Bird) -> Story {
-  Story { bird, words: words(world.flock, bird), is_queueing: world.flock.swifts[bird].bound_for() is not none, arrivals: arrivals(world, bird) }
+  Story {
+    bird,
+    words: words(world.flock, bird),
+    is_queueing: world.flock.swifts[bird].bound_for() is not none,
+    arrivals: arrivals(world, bird),
+  }
 }
 
 pub fn arrivals(world: World, bird: Bird) -> List<Arrival> {

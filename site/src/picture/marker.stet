@@ -19,11 +19,19 @@ pub fn rings(world: World, bird: Bird, light: Light) -> List<Ring> {
 
   one = world.flock.swifts[bird]
   radius: F32 = if one.doing == :clinging { 0.8 } else { 1.5 }
-  all.push(Ring { at: air.project(one.at), radius, thickness: max(light.pixel * 1.4, 0.07), opacity: 1 })
+  all.push(Ring {
+    at: air.project(one.at),
+    radius,
+    thickness: max(light.pixel * 1.4, 0.07),
+    opacity: 1,
+  })
+
   all
 }
 
-pub fn Ring.quad(self, light: Light) -> Quad { Quad.square(@at, @radius + @thickness + light.pixel) }
+pub fn Ring.quad(self, light: Light) -> Quad {
+  Quad.square(@at, @radius + @thickness + light.pixel)
+}
 
 pub fn Ring.color_at(self, at: Vec2, light: Light) -> Rgba {
   white.with_alpha(light.cover(abs((at - @at).length() - @radius) - @thickness) * @opacity)

@@ -28,16 +28,22 @@ pub fn Raptor.quad(self) -> Quad { Quad.square(@at, reach * 1.2) }
 pub fn Raptor.color_at(self, at: Vec2, light: Light) -> Rgba {
   offset = (at - @at) / reach
   local = vec2(offset.dot(@heading), abs(offset.cross(@heading)))
-  head = min(limb(local, vec2(0.36, 0), vec2(0.2, 0), 0.085, 0.11), limb(local, vec2(0.4, 0), vec2(0.5, 0), 0.04, 0))
+  head = min(
+    limb(local, vec2(0.36, 0), vec2(0.2, 0), 0.085, 0.11),
+    limb(local, vec2(0.4, 0), vec2(0.5, 0), 0.04, 0),
+  )
   breast = limb(local, vec2(0.12, 0), vec2(-0.3, 0), 0.135, 0.07)
-  tail = box(local + vec2(0.54 - local.y * local.y * 2, 0), vec2(0.3, 0.02 - local.x * 0.13)) - 0.015
+  tail =
+    box(local + vec2(0.54 - local.y * local.y * 2, 0), vec2(0.3, 0.02 - local.x * 0.13)) - 0.015
   wing = @distance_to_wing(local)
   outside = min(min(head, breast), min(tail, wing))
 
   // The low sun shines through the flight feathers, and shows their bars.
   bars = smoothstep(-0.3, 0.3, sin(local.x * 44 + local.y * 9))
-  thinness = smoothstep(0.05, -0.35, local.x + local.y * (@sweep * 0.4 - 0.1)) * smoothstep(0, 0.04, breast)
-  rust = rgb(0.2, 0.06, 0.025) * smoothstep(0, -0.1, breast) + rgb(0.3, 0.16, 0.08) * (thinness * bars)
+  thinness =
+    smoothstep(0.05, -0.35, local.x + local.y * (@sweep * 0.4 - 0.1)) * smoothstep(0, 0.04, breast)
+  rust =
+    rgb(0.2, 0.06, 0.025) * smoothstep(0, -0.1, breast) + rgb(0.3, 0.16, 0.08) * (thinness * bars)
   color = rgb(0.02, 0.013, 0.014) + rust * (light.on_walls + 0.15)
   color.with_alpha(light.cover(outside * reach) * @presence)
 }

@@ -11,6 +11,7 @@ import ../visit { Visit }
 import ../world { World }
 import ./birds { Flier }
 import ./buildings
+import ./grounds
 import ./light { Light }
 import ./marker
 import ./pieces { Piece }
@@ -19,6 +20,7 @@ import ./shingles { Shingle }
 import ./sky
 import ./stacks { Cutaway }
 import ./streaks
+import ./watchers
 
 pub fn draw(canvas: HTMLCanvasElement, visit: Visit) {
   (world, camera) = (visit.world, visit.camera.view())
@@ -27,12 +29,14 @@ pub fn draw(canvas: HTMLCanvasElement, visit: Visit) {
   frame.render_to_screen(black, (edit pass) => {
     pass.camera = camera
     pass.fill(pixel => sky.color_at(pixel.position_2d(), light))
+    draw_grounds(edit pass, light)
     draw_pieces(edit pass, buildings.all, light)
     draw_streaks(edit pass, world, light)
     draw_fliers(edit pass, fliers(world, light, one => one.doing != :clinging), light)
     draw_chimneys(edit pass, world, light)
     draw_roost(edit pass, world, light)
     draw_fliers(edit pass, fliers(world, light, one => is_rising_in_flue(one)), light)
+    draw_foreground(edit pass, world, light)
     if visit.followed() is some(bird) { draw_followed(edit pass, world, bird, light) }
     if world.hawk is some(hawk) { draw_hawk(edit pass, Raptor(hawk, light), light) }
   })
@@ -44,6 +48,36 @@ fn fliers(world: World, light: Light, is_wanted: fn(Swift) -> Bool) -> List<Flie
 
 fn is_rising_in_flue(one: Swift) -> Bool {
   one.doing is :leaving(chimney) and town.is_below_crown(chimney, one.at.y)
+}
+
+fn draw_grounds(edit pass: RenderPass, light: Light) {
+  pass.draw_quads(
+    Buffer.of(grounds.trees),
+    :alpha,
+    tree => tree.quad(),
+    (pixel, tree) => tree.color_at(pixel.position_2d(), light),
+  )
+  pass.draw_quads(
+    Buffer.of([grounds.lawn]),
+    :replace,
+    lawn => lawn,
+    (pixel, _) => grounds.lawn_color(pixel.position_2d(), light).opaque(),
+  )
+}
+
+fn draw_foreground(edit pass: RenderPass, world: World, light: Light) {
+  pass.draw_quads(
+    Buffer.of(grounds.lamp_posts),
+    :premultiplied,
+    x => grounds.lamp_quad(x),
+    (pixel, x) => grounds.lamp_color(x, pixel.position_2d(), light),
+  )
+  pass.draw_quads(
+    Buffer.of(watchers.all(world.time_of_day(), world.hawk)),
+    :alpha,
+    watcher => watcher.quad(),
+    (pixel, watcher) => watcher.color_at(pixel.position_2d(), light),
+  )
 }
 
 fn draw_pieces(edit pass: RenderPass, parts: [Piece], light: Light) {
@@ -113,7 +147,10 @@ fn draw_hawk(edit pass: RenderPass, hawk: Raptor, light: Light) {
 
 fn draw_followed(edit pass: RenderPass, world: World, bird: Bird, light: Light) {
   one = world.flock.swifts[bird]
-  if one.doing != :clinging { draw_fliers(edit pass, [Flier(one, light).picked_out()], light) }
+  if one.doing != :clinging {
+    draw_fliers(edit pass, [Flier(one, light).picked_out()], light)
+  }
+
   pass.draw_quads(
     Buffer.of(marker.rings(world, bird, light)),
     :alpha,

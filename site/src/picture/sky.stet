@@ -21,6 +21,7 @@ fn clear_sky(at: Vec2, light: Light) -> Rgb {
   light.horizon
     .mix(light.middle, smoothstep(-0.05, 0.42, height))
     .mix(light.zenith, smoothstep(0.15, 1.05, height))
+    .mix(light.zenith * 0.45, smoothstep(0.9, 3.2, height))
 }
 
 fn sun(at: Vec2, light: Light) -> Rgb {
@@ -57,7 +58,7 @@ fn behind_clouds(sky: Rgb, at: Vec2, light: Light) -> Rgb {
   shaded = sky.mix(light.zenith, 0.3) * 0.92
   sky.mix(
     shaded.mix(lit, underside),
-    smoothstep(0.5, 0.9, thickness) * smoothstep(-125, -45, at.y) * 0.8,
+    smoothstep(0.5, 0.9, thickness) * (0.2 + smoothstep(-110, -45, at.y) * 0.6),
   )
 }
 
