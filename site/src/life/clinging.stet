@@ -4,7 +4,7 @@ import ../rules/roost { Bird, Perch, Roost }
 import ./flock { Flock, Tick }
 
 // Newcomers flutter to somewhere in this many rows at the top.
-pub const landing_rows = 7
+const landing_rows = 7
 
 // How many times a second a bird tries to move down, with and without another at its back.
 const pressed_pace: F32 = 7
@@ -12,6 +12,16 @@ const idle_pace: F32 = 1.6
 
 // How long a full chimney takes to empty.
 const emptying_seconds: F32 = 24
+
+// A newcomer looks over a few footholds near the top, and makes for the first that's free.
+pub fn pick_foothold(edit flock: Flock, chimney: Chimney) -> Int {
+  for _ in 0..12 {
+    foothold = flock.rng.below(chimney.columns * landing_rows)
+    if flock.roost.is_free(chimney, foothold) { return foothold }
+  }
+
+  0
+}
 
 pub fn shuffle(edit flock: Flock, bird: Bird, tick: Tick) {
   perch = copy flock.roost.perches[bird] else return

@@ -138,3 +138,11 @@ test "when the only open chimney is capped, the funnel comes apart" {
   run(edit flock, 2, 40)
   expect flock.swifts.all(one => one.doing == :roaming)
 }
+
+test "newcomers spread across the wall, and don't heap up on one side" {
+  set_time_limit(3m)
+  var flock = Flock(9)
+  run(edit flock, 0, 105)
+  left = flock.roost.perches.count(place => place is some(perch) and perch.column() < 11)
+  expect (left * 2 - flock.roost.inside()).abs() < 60
+}

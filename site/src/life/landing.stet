@@ -61,7 +61,7 @@ pub fn break_off(edit flock: Flock, bird: Bird, chimney: Chimney) {
 fn go_in(edit flock: Flock, bird: Bird, chimney: Chimney) {
   claim before Swift.drop_in(_) { Roost.admit returned true }
 
-  foothold = flock.rng.below(chimney.columns * clinging.landing_rows)
+  foothold = clinging.pick_foothold(edit flock, chimney)
   if flock.roost.admit(bird, chimney, foothold) {
     flock.swifts[bird].drop_in()
   } else {
