@@ -10,6 +10,9 @@ import ./town
 // Flight goes unsteady if a step is much longer than this many milliseconds.
 const longest_step = 50
 
+// Slow motion takes many short steps, and a streak for each would be thousands too many.
+const shortest_streak = 12
+
 // `now` is in milliseconds since the first sunset.
 pub type World {
   pub readonly now: Size = 0,
@@ -17,6 +20,7 @@ pub type World {
   pub readonly streaks: List<Streak> = [],
   pub readonly hawk: Hawk? = none,
   caps_lifted: List<F32>,
+  streaked_until: Size = 0,
 }
 
 pub fn World.new(seed: Int) -> World {
@@ -39,7 +43,11 @@ fn World.step(edit self, tick: Tick) {
   if edit @hawk is some(flying) { flying.fly(tick.step) }
   if @hawk?.has_gone() == true { @hawk = none }
   @flock.step(tick, threat: @hawk)
-  trails.extend(edit @streaks, @flock.swifts, tick.step)
+  if @now - @streaked_until >= shortest_streak {
+    trails.extend(edit @streaks, @flock.swifts, F32(@now - @streaked_until) / 1000)
+    @streaked_until = @now
+  }
+
   for chimney in Chimney.all {
     edit lift = @caps_lifted[Int(chimney)]
     lift += (resting_lift(@flock, chimney) - lift) * tick.step * 5

@@ -46,3 +46,12 @@ test "a hawk that's led into the ground stays in the air" {
     expect (world.hawk?.at.y else 0) < -12
   }
 }
+
+test "short steps leave no more streaks than ordinary ones" {
+  var world = World(4)
+  run(edit world, 60)
+  var slowed = copy world
+  for _ in 0..50 { world.advance(12) }
+  for _ in 0..600 { slowed.advance(1) }
+  expect 500 < slowed.streaks.size < world.streaks.size * 3 / 2
+}
