@@ -13,7 +13,8 @@ const longest_step = 50
 // Slow motion takes many short steps, and a streak for each would be thousands too many.
 const shortest_streak = 12
 
-// `now` is in milliseconds since the first sunset.
+// `now` is in milliseconds since the first sunset. After the first evening, the hawk also comes
+// once each evening of its own accord.
 pub type World {
   pub readonly now: Size = 0,
   pub readonly flock: Flock,
@@ -21,6 +22,7 @@ pub type World {
   pub readonly hawk: Hawk? = none,
   caps_lifted: List<F32>,
   streaked_until: Size = 0,
+  wild_hawk_due: Size = day.day_length + 50_000,
 }
 
 pub fn World.new(seed: Int) -> World {
@@ -40,8 +42,7 @@ pub fn World.advance(edit self, milliseconds: Size) {
 }
 
 fn World.step(edit self, tick: Tick) {
-  if edit @hawk is some(flying) { flying.fly(tick.step) }
-  if @hawk?.has_gone() == true { @hawk = none }
+  @move_hawk(tick)
   @flock.step(tick, threat: @hawk)
   if @now - @streaked_until >= shortest_streak {
     trails.extend(edit @streaks, @flock.swifts, F32(@now - @streaked_until) / 1000)
@@ -52,6 +53,17 @@ fn World.step(edit self, tick: Tick) {
     edit lift = @caps_lifted[Int(chimney)]
     lift += (resting_lift(@flock, chimney) - lift) * tick.step * 5
   }
+}
+
+fn World.move_hawk(edit self, tick: Tick) {
+  if @now >= @wild_hawk_due {
+    if @hawk is none and @flock.roost.outside > 0 { @send_hawk() }
+    @wild_hawk_due =
+      (@now / day.day_length + 1) * day.day_length + 35_000 + @flock.rng.below(50_000)
+  }
+
+  if edit @hawk is some(flying) { flying.fly(tick.step) }
+  if @hawk?.has_gone() == true { @hawk = none }
 }
 
 fn resting_lift(flock: Flock, chimney: Chimney) -> F32 {

@@ -55,3 +55,18 @@ test "short steps leave no more streaks than ordinary ones" {
   for _ in 0..600 { slowed.advance(1) }
   expect 500 < slowed.streaks.size < world.streaks.size * 3 / 2
 }
+
+test "left alone, the hawk comes once on each evening after the first" {
+  set_time_limit(3m)
+  var world = World(5), evenings = List<Int>()
+  while world.now < 3 * day.day_length {
+    was_away = world.hawk is none
+    world.advance(500)
+    if was_away and world.hawk is not none {
+      expect day.phase_at(world.time_of_day()) == :evening
+      evenings.push(world.now / day.day_length)
+    }
+  }
+
+  expect evenings == [1, 2]
+}
