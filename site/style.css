@@ -21,6 +21,7 @@ main > header {
 }
 h1 { margin: 0; font-size: 1.6rem; font-weight: 400; font-style: italic; color: inherit; }
 .news { margin: 0; color: inherit; }
+.hint { margin: 0; font-size: 0.85rem; color: #ffe2b0; }
 .figures { display: flex; gap: 1.1rem; margin: 0; text-align: right; }
 .figures > div { min-width: 3.4rem; }
 .figures dt { font-size: 0.72rem; color: inherit; opacity: 0.9; }
@@ -30,6 +31,7 @@ main > footer { inset: auto 0 0; padding: 0.6rem 1.25rem; align-items: end; }
 .chimneys, .tools { display: flex; gap: 0.4rem; }
 .tools button { color: inherit; }
 .tools > * { background: var(--glass); }
+.tools [aria-pressed="true"] { background: #ffc670; color: #1c1428; }
 
 .chimney {
   display: grid; grid-template-columns: auto 1fr; gap: 0.15rem 0.5rem; align-items: center;
@@ -44,14 +46,6 @@ main > footer { inset: auto 0 0; padding: 0.6rem 1.25rem; align-items: end; }
 .gauge { height: 4px; min-width: 2.6rem; border-radius: 2px; background: rgb(255 255 255 / 0.2); }
 .gauge > span { display: block; height: 100%; border-radius: inherit; background: #ffc670; }
 
-@media (max-width: 700px) {
-  main > header, main > footer { padding-inline: 0.6rem; justify-content: start; }
-  .figures { text-align: left; }
-  .chimneys { display: grid; grid-template-columns: 1fr 1fr; width: 100%; }
-  .chimney { width: auto; }
-  .tools { width: 100%; justify-content: space-between; }
-}
-
 .story {
   position: absolute; bottom: 100%; left: 1.25rem; width: min(25rem, 100% - 2.5rem); margin: 0;
   padding: 0.5rem 0.75rem; font-size: 0.85rem; background: var(--glass); border-radius: var(--radius);
@@ -63,3 +57,31 @@ main > footer { inset: auto 0 0; padding: 0.6rem 1.25rem; align-items: end; }
 .story .seen { fill: #ffd866; }
 .story .own { fill: white; }
 .story .margin { fill: rgb(255 255 255 / 0.3); }
+
+.guide { background: #1b1630; }
+.guide h2 { font-family: var(--font-heading); font-weight: 400; font-style: italic; }
+.guide .dives { color: #ffd866; }
+.guide .pulls-out { color: #7fe4ff; }
+.guide p { color: inherit; }
+
+/* As the window narrows, the toolbar gives up words so as to stay on the lawn. */
+@media (max-width: 1180px) {
+  .tools .word { display: none; }
+  .chimney { width: 9.2rem; }
+}
+
+@media (max-width: 995px) {
+  .chimney { width: 4.6rem; grid-template-columns: 1fr; padding-block: 0.45rem; }
+  .chimney .state, .chimney small { display: none; }
+}
+
+@media (max-width: 700px) {
+  main > header, main > footer { padding-inline: 0.6rem; justify-content: start; }
+  .figures { text-align: left; }
+  .chimneys, .tools { width: 100%; }
+  .chimney, .tools > button { flex: 1; }
+  .tools { gap: 0.25rem; }
+  .tools button { min-width: 2.2rem; padding-inline: 0.35rem; }
+  .story { position: fixed; inset: 8rem 0.6rem auto; width: auto; }
+  .guide .shortcuts { display: none; }
+}

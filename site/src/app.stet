@@ -4,6 +4,7 @@ import gpu
 import graphics
 import widgets/tooltips
 import ./controls
+import ./help
 import ./panels
 import ./picture/scene
 import ./report { Report }
@@ -53,7 +54,7 @@ task play {
 fn next_frame() -> Int { (await Window.next_frame()).to_int_clamped() }
 
 view Page() {
-  <main class="dark">
+  <main class="dark" on.keydown={help.hear(event)}>
     <canvas
       role="img"
       aria-label="Thousands of swifts circle the chimney of an old school at dusk."
@@ -70,6 +71,7 @@ view Page() {
       <panels.Heading now={now}/>
       <panels.Toolbar now={now}/>
     }
+    <help.Guide/>
     <tooltips.Tooltips/>
   </main>
 }

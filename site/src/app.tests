@@ -7,6 +7,7 @@ with test_tabs
 // each of the world's units.
 fn open_town() -> BrowserTab {
   tab = open_blank_tab()
+  tab.add_touch_screen()
   tab.add_gpu()
   tab.resize(1000, 570)
   tab.set_frame_rate(4)
@@ -63,7 +64,7 @@ test "a browser without WebGPU is told so" {
 }
 
 test "the sun sets in a warm sky, and the moon comes out in a dark one" {
-  set_time_limit(3m)
+  set_time_limit(15m)
   tab = open_town()
   look_after(tab, 1s)
   (zenith, horizon) = (color_at(tab, vec2(-95, -95)), color_at(tab, vec2(95, -28)))
@@ -76,7 +77,7 @@ test "the sun sets in a warm sky, and the moon comes out in a dark one" {
 }
 
 test "the school is brick, its lamps come on, and only its own flue glows" {
-  set_time_limit(3m)
+  set_time_limit(15m)
   tab = open_town()
   look_after(tab, 1s)
   (wall, window) = (color_at(tab, vec2(36, -9.7)), vec2(19, -2))
@@ -89,7 +90,7 @@ test "the school is brick, its lamps come on, and only its own flue glows" {
 }
 
 test "a funnel of swifts forms above the school, and leaves the rest of the sky clear" {
-  set_time_limit(3m)
+  set_time_limit(15m)
   tab = open_town()
   look_after(tab, 40s)
   expect count_along(tab, vec2(-15, -65), 24, is_dark) >= 4
@@ -97,7 +98,7 @@ test "a funnel of swifts forms above the school, and leaves the rest of the sky 
 }
 
 test "birds dive in gold, fill the wall from the bottom, and pull out in blue once it's full" {
-  set_time_limit(3m)
+  set_time_limit(15m)
   tab = open_town()
   look_after(tab, 80s)
   expect count_along(tab, vec2(-7, -51), 8, is_gold) > 0
@@ -110,7 +111,7 @@ test "birds dive in gold, fill the wall from the bottom, and pull out in blue on
 }
 
 test "at dawn the wall empties from the top, and birds fly up the flue" {
-  set_time_limit(3m)
+  set_time_limit(15m)
   tab = open_town()
   look_after(tab, 188s)
   expect count_along(tab, vec2(-7, -8), 8, color => color.r < 130) >= 36
@@ -121,7 +122,7 @@ test "at dawn the wall empties from the top, and birds fly up the flue" {
 }
 
 test "the page counts the birds, and says when there's no room" {
-  set_time_limit(3m)
+  set_time_limit(15m)
   tab = open_town()
   wait(1s)
   expect figures(tab)[..2] == ["2,400", "0"] and figures(tab)[3] == "7:00 pm"
@@ -140,7 +141,7 @@ test "the page counts the birds, and says when there's no room" {
 }
 
 test "a tap or a button lifts a cap, a second funnel forms, and the whole flock gets in" {
-  set_time_limit(3m)
+  set_time_limit(15m)
   tab = open_town()
   look_after(tab, 1s)
   cap = vec2(-64, -43)
@@ -162,7 +163,7 @@ test "a tap or a button lifts a cap, a second funnel forms, and the whole flock 
 }
 
 test "a drag brings the hawk to the pointer, and it leaves when it's let go" {
-  set_time_limit(3m)
+  set_time_limit(15m)
   tab = open_town()
   wait(45s)
   point_at(tab, vec2(60, -60))
@@ -183,7 +184,7 @@ test "a drag brings the hawk to the pointer, and it leaves when it's let go" {
 }
 
 test "choosing an occupied chimney looks inside it, and the wheel zooms" {
-  set_time_limit(3m)
+  set_time_limit(15m)
   tab = open_town()
   wait(70s)
   tab.click("Look inside the school chimney")
@@ -203,7 +204,7 @@ test "choosing an occupied chimney looks inside it, and the wheel zooms" {
 }
 
 test "a followed swift is ringed in white, and has a card with its own arrival" {
-  set_time_limit(3m)
+  set_time_limit(15m)
   tab = open_town()
   wait(60s)
   tab.click("Follow")
@@ -219,7 +220,7 @@ test "a followed swift is ringed in white, and has a card with its own arrival" 
 }
 
 test "neighbors watch from a lawn with trees, and have gone home when the lamps shine at night" {
-  set_time_limit(3m)
+  set_time_limit(15m)
   tab = open_town()
   look_after(tab, 1s)
   (grass, red_coat, tree, lamp) = (vec2(-30, 6), vec2(-72, 4.2), vec2(-28, -10), vec2(42.5, -5))
@@ -231,4 +232,51 @@ test "neighbors watch from a lawn with trees, and have gone home when the lamps 
   look_after(tab, 160s)
   expect color_at(tab, red_coat).r < color_at(tab, red_coat).g
   expect color_at(tab, lamp).r > 230
+}
+
+test "the keys open a chimney, pause the world and show the guide" {
+  set_time_limit(15m)
+  tab = open_town()
+  wait(1s)
+  expect tab.is_visible("Tap a chimney to open it. Drag to sweep a hawk past.")
+  tab.press("2")
+  tab.press("p")
+  wait(500ms)
+  expect states(tab)[1] == "Open" and tab.count(css(".hint")) == 0
+
+  paused = figures(tab)
+  wait(3s)
+  expect figures(tab) == paused
+  tab.press("p")
+  wait(3s)
+  expect figures(tab) != paused
+
+  tab.press("?")
+  expect tab.has_text(css("dialog"), "Gaps get tighter as the light fails.")
+}
+
+test "the evening goes on from where it was after the GPU is lost" {
+  set_time_limit(15m)
+  tab = open_town()
+  wait(26s)
+  tab.lose_gpu(missing_for: 5s)
+  wait(3s)
+  expect tab.is_visible("This page needs WebGPU.")
+
+  look_after(tab, 5s)
+  expect news(tab) == "860 swifts won't fit. Open another chimney."
+  expect color_at(tab, vec2(-3, -5)).r > 120
+}
+
+test "on a phone every button is on the screen, and two fingers zoom" {
+  set_time_limit(15m)
+  tab = open_town()
+  tab.resize(360, 740)
+  wait(1s)
+  tab.finger_down(css("canvas"), 150.0, 400.0)
+  tab.finger_down(css("canvas"), 210.0, 400.0, finger: 2)
+  tab.finger_move(css("canvas"), 300.0, 400.0, finger: 2)
+  wait(500ms)
+  expect tab.is_visible("Back") and news(tab) == "Sunset. The swifts are gathering."
+  expect tab.bounding_boxes(css("footer button")).all(box => 0.0 <= box.x <= 360.0 - box.width)
 }

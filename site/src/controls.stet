@@ -4,10 +4,14 @@ import extra/gestures
 import ./visit { Order, Pace }
 
 pub var pace = Pace.normal
+pub var has_played = false
 var orders: List<Order> = []
 var pointers = gestures.Pointers.new()
 
-pub fn give(order: Order) { @orders.push(order) }
+pub fn give(order: Order) {
+  @orders.push(order)
+  @has_played = true
+}
 
 pub fn take_orders() -> List<Order> { replace(edit @orders, []) }
 

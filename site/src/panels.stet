@@ -1,15 +1,19 @@
 // The words and buttons that lie over the picture.
 import icons { Icon }
 import ./controls
+import ./help
 import ./report { Report, Tally }
 import ./story { Story }
-import ./visit { Pace }
+import ./visit { Order, Pace }
 
 pub view Heading(now: Report) {
   <header>
     <hgroup>
       <h1>"Down the Chimney"</h1>
       <p class="news">{now.news}</p>
+      if not controls.has_played {
+        <p class="hint">"Tap a chimney to open it. Drag to sweep a hawk past."</p>
+      }
     </hgroup>
     <dl class="figures">
       <div><dt>"Outside"</dt><dd>{now.outside.with_commas()}</dd></div>
@@ -33,14 +37,20 @@ pub view Toolbar(now: Report) {
     </div>
     <div class="tools">
       if now.is_close_up {
-        <button on.click={controls.give(:step_back)}><Icon name={icons.zoom_out}/>"Back"</button>
+        <Tool word="Back" tip="See the whole town" icon={icons.zoom_out} order={:step_back}/>
       }
-      <button data-tip="Or drag across the sky" on.click={controls.give(:send_hawk)}>
-        <Icon name={icons.bird}/>"Hawk"
-      </button>
-      <button data-tip="Or tap any swift" on.click={controls.give(:follow)}>
-        <Icon name={icons.binoculars}/>"Follow"
-      </button>
+      <Tool
+        word="Hawk"
+        tip="Send the hawk, or drag across the sky"
+        icon={icons.bird}
+        order={:send_hawk}
+      />
+      <Tool
+        word="Follow"
+        tip="Follow a swift, or tap any one"
+        icon={icons.binoculars}
+        order={:follow}
+      />
       <div class="segmented" role="group" aria-label="Speed">
         for pace in Pace.all {
           <button
@@ -48,12 +58,21 @@ pub view Toolbar(now: Report) {
             aria-pressed={pace == controls.pace}
             on.click={controls.set_pace(pace)}
           >
-            {pace.label}
+            if pace == :paused { <Icon name={icons.pause}/> } else { {pace.label} }
           </button>
         }
       </div>
+      <button class="icon" aria-label="About" data-tip="About" on.click={help.open()}>
+        <Icon name={icons.info}/>
+      </button>
     </div>
   </footer>
+}
+
+view Tool(word: Str, tip: Str, icon: icons.Drawing, order: Order) {
+  <button aria-label={word} data-tip={tip} on.click={controls.give(order)}>
+    <Icon name={icon}/><span class="word">{word}</span>
+  </button>
 }
 
 view ChimneyButton(tally: Tally) {
@@ -100,7 +119,7 @@ view StoryCard(told: Story) {
           }
         }
       </svg>
-      <small>"Arrivals in the next two seconds. It can see the gold ones."</small>
+      <small>"Arrivals over the next 2 s. It can see the gold ones."</small>
     }
   </aside>
 }

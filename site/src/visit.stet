@@ -23,6 +23,7 @@ pub type Order =
 pub type Gaze = whole_town | free | inside(Chimney) | following(Bird)
 
 pub table Pace | label: Str | title: Str     | quarters: Size {
+  paused       | "Pause"    | "Pause"        | 0
   slow         | "¼×"       | "Slow motion"  | 1
   normal       | "1×"       | "Normal speed" | 4
   fast         | "4×"       | "Fast forward" | 16
@@ -93,7 +94,8 @@ fn Visit.choose(edit self, chimney: Chimney) {
 pub fn Visit.advance(edit self, milliseconds: Size, pace: Pace) {
   // A dive is over in a moment, so time slows for it while the viewer is following the bird.
   is_diving = @followed() is some(bird) and @world.flock.swifts[bird].doing is :diving(_)
-  @unspent += milliseconds * (if is_diving { Pace.slow } else { pace }).quarters
+  @unspent += milliseconds
+    * (if is_diving { min(pace.quarters, Pace.slow.quarters) } else { pace.quarters })
   @world.advance(@unspent / 4)
   @unspent %= 4
 

@@ -20,6 +20,7 @@ test "time slows for a followed bird's dive" {
   var visit = visit_after(40)
   visit.obey(:follow)
   expect Report(visit).story?.words == "Sees a gap, and commits!"
+  visit.advance(100, :paused)
   visit.advance(100, :fast)
   expect visit.world.now == 40_025
 }
@@ -73,7 +74,7 @@ test "whatever the viewer does for a day and a half, the bodies match the rules"
   var rng = random.new(each(1, 2, 3)), visit = visit_after(0)
   while visit.world.now < 330_000 {
     if rng.chance(0.15) { visit.obey(any_order(edit rng)) }
-    visit.advance(rng.below(120), Pace.all[rng.below(3)])
+    visit.advance(rng.below(120), Pace.all[rng.below(4)])
     expect_bodies_to_match_rules(visit.world.flock)
     shown = Report(visit)
     expect shown.outside + shown.tallies.sum(tally => tally.count) == 2400
