@@ -59,6 +59,8 @@ pub fn Airway.commit(edit self, mine: Approach, sight: Size) -> Bool {
 
 // Moves each approach to where its bird is now. Nobody's arrival changes.
 pub fn Airway.track(edit self, spot_of: fn(Bird) -> Spot) {
+  claim @approaches.size == old @approaches.size
+  claim every k, mine in @approaches { mine == Approach { ..(old @approaches)[k], at: mine.at } }
   claim @last_entry == old @last_entry
 
   for edit approach in @approaches { approach.at = spot_of(approach.bird) }
@@ -100,6 +102,12 @@ pub fn Airway.land(edit self, now: Int) -> Landing? {
       and any mine in old @approaches { mine.bird == bird and mine.arrival == @last_entry }
   } else {
     @last_entry == old @last_entry
+  }
+
+  claim if result is some(:crowded(bird)) {
+    any mine in old @approaches {
+      mine.bird == bird and mine.arrival < @last_entry + tightest_gap
+    }
   }
 
   first = copy try @approaches.min_by(approach => approach.arrival)

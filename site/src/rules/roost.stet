@@ -96,6 +96,10 @@ pub fn Roost.admit(edit self, bird: Bird, chimney: Chimney, wanted: Int) -> Bool
 // Moves a bird to a free foothold in the next row down, at most one column to the side.
 pub fn Roost.shuffle_down(edit self, bird: Bird, sideways: Int) -> Bool {
   require -1 <= sideways <= 1
+  claim result
+    == (old @perches[bird] is some(from)
+      and 0 <= from.column() + sideways < from.chimney.columns
+      and (old self).is_free(from.chimney, from.foothold + from.chimney.columns + sideways))
   claim if not result { identical(self, old self) }
   claim if result and old @perches[bird] is some(from) and @perches[bird] is some(to) {
     to.chimney == from.chimney
