@@ -56,6 +56,7 @@ fn count_along(tab: BrowserTab, from: Vec2, width: F32, is_wanted: fn(TestColor)
 
 fn is_dark(color: TestColor) -> Bool { brightness(color) < 85 }
 
+fn is_tin(color: TestColor) -> Bool { color.g > color.r and color.g > color.b }
 fn is_gold(color: TestColor) -> Bool { color.r > 200 and color.g > 180 and color.b < color.g }
 fn is_blue(color: TestColor) -> Bool { color.g > 150 and color.g > color.r and color.b > color.g }
 
@@ -145,13 +146,13 @@ test "a tap or a button lifts a cap, a second funnel forms, and the whole flock 
   tab = open_town()
   look_after(tab, 1s)
   cap = vec2(-64, -43)
-  expect color_at(tab, cap).g > color_at(tab, cap).r
+  expect is_tin(color_at(tab, cap))
 
   tap(tab, vec2(-64, -30))
   tab.click("Open the chapel chimney")
   tab.click("Fast forward")
   look_after(tab, 10s)
-  expect color_at(tab, vec2(-64, -41.7)).r > color_at(tab, vec2(-64, -41.7)).g
+  expect [-43, -48].sum(y => count_along(tab, vec2(-68, F32(y)), 8, is_tin)) == 0
   expect count_along(tab, vec2(-66, -36), 4, color => color.r > 150) > 10
   expect count_along(tab, vec2(-76, -58), 24, is_dark) >= 2
   expect states(tab).map(state => state.ends_with(" circling")) == [true, false, true, true]
@@ -212,11 +213,12 @@ test "a followed swift is ringed in white, and has a card with its own arrival" 
   expect tab.texts(css(".story p")) == ["Sees a gap, and commits!"]
   expect tab.count(css(".story .own")) == 1 and tab.count(css(".story .seen")) > 5
 
-  // The camera keeps it near the middle of the window.
+  // The camera keeps it near the middle of the window. Its ring is twice as tall as it is.
   look_after(tab, 2s)
-  rows = [-52, -48, -44, -40, -36, -32, -28]
-  expect rows.sum(y => count_along(tab, vec2(-14, F32(y)), 28, color => brightness(color) > 245))
-    > 0
+  rows = List
+    .filled_by(28, k => k - 58)
+    .filter(y => count_along(tab, vec2(-14, F32(y)), 28, color => brightness(color) > 245) > 0)
+  expect (rows.last() else 0) - (rows.first() else 0) >= 8
 }
 
 test "neighbors watch from a lawn with trees, and have gone home when the lamps shine at night" {

@@ -44,3 +44,12 @@ fn prospect(flock: Flock, one: Swift, chimney: Chimney) -> Prospect {
     dread: flock.dreads[Int(chimney)].to_int_clamped(0, 60_000),
   }
 }
+
+test "a bird counts the flight to a chimney, and leaves itself out of its own queue" {
+  var flock = Flock(1)
+  flock.queues = [10, 0, 500, 0]
+  one = Swift { ..flock.swifts[0], at: Vec3.of(town.mouth(:mill), 60), doing: :circling(:school) }
+  expect prospect(flock, one, :mill)
+    == Prospect { chimney: :mill, is_open: false, room: 648, queue: 10, flight: 3000 }
+  expect prospect(flock, one, :school).queue == 499
+}
