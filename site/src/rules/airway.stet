@@ -19,6 +19,10 @@ pub type Airway {
   pub readonly approaches: List<Approach> = [],
   pub readonly last_entry: Int = -tightest_gap,
 }
+  // No bird has two approaches.
+  claim every j, one in @approaches {
+    every k, other in @approaches { j == k or one.bird != other.bird }
+  }
 
 pub fn Airway.new() -> Airway { Airway {} }
 
@@ -42,12 +46,18 @@ spec fn is_clear(mine: Approach, others: [Approach], sight: Size) -> Bool {
   }
 }
 
+// The approaches of all the other birds, in the same order.
+spec fn without(approaches: [Approach], bird: Bird) -> [Approach] {
+  approaches.filter(approach => approach.bird != bird)
+}
+
 fn Approach.sees_clash(self, other: Approach, sight: Size) -> Bool {
   (@arrival - other.arrival).abs() < @gap and can_see(@at, other.at, sight)
 }
 
 // A swift commits if its predicted arrival is clear of the approaches that it can see.
 pub fn Airway.commit(edit self, mine: Approach, sight: Size) -> Bool {
+  require @approaches.all(other => other.bird != mine.bird)
   claim result == is_clear(mine, old @approaches, sight)
   claim if result { @approaches == old @approaches + [mine] } else { identical(self, old self) }
   claim @last_entry == old @last_entry
@@ -60,7 +70,10 @@ pub fn Airway.commit(edit self, mine: Approach, sight: Size) -> Bool {
 // Moves each approach to where its bird is now. Nobody's arrival changes.
 pub fn Airway.track(edit self, spot_of: fn(Bird) -> Spot) {
   claim @approaches.size == old @approaches.size
-  claim every k, mine in @approaches { mine == Approach { ..(old @approaches)[k], at: mine.at } }
+  claim every k, mine in old @approaches {
+    @approaches[k] == Approach { ..mine, at: spot_of(mine.bird) }
+  }
+
   claim @last_entry == old @last_entry
 
   for edit approach in @approaches { approach.at = spot_of(approach.bird) }
@@ -71,13 +84,24 @@ pub fn Airway.give_way(edit self, sight: Size) -> Bird? {
   claim (result is none)
     == every k, mine in old @approaches { is_clear(mine, (old @approaches)[..k], sight) }
 
+  // The bird that's returned saw such a clash, and its approach alone is dropped.
+  claim if result is some(bird) {
+    @approaches == without(old @approaches, bird) and any k, mine in old @approaches {
+      mine.bird == bird and not is_clear(mine, (old @approaches)[..k], sight)
+    }
+  } else {
+    identical(self, old self)
+  }
+
   // The bird that committed first is never the one to give way, so somebody always gets in.
   claim @approaches.first() == old @approaches.first()
   claim @last_entry == old @last_entry
 
   for k in 0..@approaches.size {
     if @approaches[..k].any(other => @approaches[k].sees_clash(other, sight)) {
-      return @approaches.remove(k).bird
+      bird = @approaches[k].bird
+      @withdraw(bird)
+      return bird
     }
   }
 
@@ -86,7 +110,7 @@ pub fn Airway.give_way(edit self, sight: Size) -> Bird? {
 
 // Drops a bird's approach, as when a hawk puts it off.
 pub fn Airway.withdraw(edit self, bird: Bird) {
-  claim @approaches == (old @approaches).filter(approach => approach.bird != bird)
+  claim @approaches == without(old @approaches, bird)
   claim @last_entry == old @last_entry
 
   @approaches.retain(approach => approach.bird != bird)
@@ -95,6 +119,17 @@ pub fn Airway.withdraw(edit self, bird: Bird) {
 // Ends the earliest approach, if its time has come.
 pub fn Airway.land(edit self, now: Int) -> Landing? {
   claim (result is none) == every approach in old @approaches { approach.arrival > now }
+
+  // The approach that ends is the earliest, and no other is touched.
+  claim if result is some(:clear(bird) | :crowded(bird)) {
+    @approaches == without(old @approaches, bird) and any mine in old @approaches {
+      mine.bird == bird
+        and mine.arrival <= now
+        and every other in old @approaches { mine.arrival <= other.arrival }
+    }
+  } else {
+    identical(self, old self)
+  }
 
   // Whatever the birds saw or missed, two never go through the mouth together.
   claim if result is some(:clear(bird)) {
