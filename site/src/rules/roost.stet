@@ -39,6 +39,10 @@ pub type Roost {
       if holder is some(bird) { @perches[bird] == Perch { chimney, foothold } }
     }
   }
+  // Birds that come and go never move a cap.
+  claim every pub method except [set_open] {
+    every any_chimney: Chimney { @is_open(any_chimney) == old @is_open(any_chimney) }
+  }
 
 fn Wall.new(chimney: Chimney) -> Wall {
   Wall { footholds: List.filled(chimney.capacity(), none), count: 0, is_open: chimney == :school }
@@ -46,6 +50,9 @@ fn Wall.new(chimney: Chimney) -> Wall {
 
 // Every bird starts outside, and only the school's chimney is open.
 pub fn Roost.new() -> Roost {
+  claim result.outside == flock_size
+  claim every chimney: Chimney { result.is_open(chimney) == (chimney == :school) }
+
   Roost {
     walls: [Wall(:mill), Wall(:bakery), Wall(:school), Wall(:chapel)],
     perches: List.filled(flock_size, none),
@@ -56,9 +63,19 @@ pub fn Roost.new() -> Roost {
 pub fn Roost.is_open(self, chimney: Chimney) -> Bool { @walls[Int(chimney)].is_open }
 pub fn Roost.count(self, chimney: Chimney) -> Size { @walls[Int(chimney)].count }
 pub fn Roost.room(self, chimney: Chimney) -> Int { chimney.capacity() - @count(chimney) }
-pub fn Roost.inside(self) -> Int { @walls.sum(wall => wall.count) }
+
+pub fn Roost.inside(self) -> Int {
+  claim result == @perches.count(perch => perch is not none)
+  claim result + @outside == flock_size
+
+  @walls.sum(wall => wall.count)
+}
 
 pub fn Roost.is_free(self, chimney: Chimney, foothold: Int) -> Bool {
+  claim result
+    == (0 <= foothold < chimney.capacity()
+      and every place in @perches { place != Perch { chimney, foothold } })
+
   0 <= foothold < chimney.capacity() and @walls[Int(chimney)].footholds[foothold] is none
 }
 
@@ -66,6 +83,7 @@ pub fn Roost.is_free(self, chimney: Chimney, foothold: Int) -> Bool {
 pub fn Roost.set_open(edit self, chimney: Chimney, is_open: Bool) -> Bool {
   claim result == (is_open or old @count(chimney) == 0)
   claim if result { @is_open(chimney) == is_open } else { identical(self, old self) }
+  claim every other: Chimney { other == chimney or @is_open(other) == old @is_open(other) }
   claim @perches == old @perches
 
   if not is_open and @count(chimney) > 0 { return false }
@@ -78,6 +96,7 @@ pub fn Roost.admit(edit self, bird: Bird, chimney: Chimney, wanted: Int) -> Bool
   // A full chimney admits nobody, and an open one with room turns nobody away.
   claim result == (old @perches[bird] is none and old @is_open(chimney) and old @room(chimney) > 0)
   claim if result { @perches[bird]?.chimney == chimney } else { identical(self, old self) }
+  claim if result and (old self).is_free(chimney, wanted) { @perches[bird]?.foothold == wanted }
   claim every other: Bird { other == bird or @perches[other] == (old @perches)[other] }
 
   if @perches[bird] is not none or not @is_open(chimney) { return false }
@@ -127,6 +146,11 @@ pub fn Roost.release(edit self, chimney: Chimney) -> Bird? {
   claim (result is none) == (old @count(chimney) == 0)
   claim if result is some(bird) {
     (old @perches)[bird]?.chimney == chimney and @perches[bird] is none
+  }
+
+  // It never has to climb past another.
+  claim if result is some(bird) and (old @perches)[bird] is some(from) {
+    every above in 0..from.foothold { @is_free(chimney, above) }
   }
 
   claim every other: Bird { result == other or @perches[other] == (old @perches)[other] }
