@@ -1,6 +1,6 @@
 // What one swift is doing and what it can see, for a viewer who's following it.
+import ./life/air
 import ./life/flock { Flock }
-import ./life/landing
 import ./life/swift { Setback }
 import ./rules/airway
 import ./rules/day
@@ -30,7 +30,7 @@ pub fn arrivals(world: World, bird: Bird) -> List<Arrival> {
     bird: other.bird,
     wait: other.arrival - world.now,
     gap: other.gap,
-    is_seen: airway.can_see(landing.spot_of(one.at), other.at, sight),
+    is_seen: airway.can_see(air.spot_of(one.at), other.at, sight),
   })
 }
 

@@ -73,11 +73,7 @@ fn resting_lift(flock: Flock, chimney: Chimney) -> F32 {
 // How far a chimney's cap has lifted, from 0.0 to 1.0.
 pub fn World.openness(self, chimney: Chimney) -> F32 { @caps_lifted[Int(chimney)] }
 
-// Takes a chimney's cap off or puts it on, and returns false if there are birds in the way.
-pub fn World.toggle_cap(edit self, chimney: Chimney) -> Bool {
-  if @flock.swifts.any(one => one.doing == :leaving(chimney)) { return false }
-  @flock.roost.set_open(chimney, not @flock.roost.is_open(chimney))
-}
+pub fn World.toggle_cap(edit self, chimney: Chimney) -> Bool { @flock.toggle_cap(chimney) }
 
 // Has the hawk follow a place, and calls it in if it isn't about.
 pub fn World.lead_hawk(edit self, to: Vec2, is_from_left: Bool) {

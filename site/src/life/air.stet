@@ -2,10 +2,18 @@
 // viewer, so that a ring of birds has a near side and a far side.
 import math { tau }
 import shading { Vec2, Vec3, cos, direction, mix, sin, smoothstep, sqrt, vec2, vec3 }
+import ../rules/airway { Spot }
 import ../rules/roost { flock_size }
 
 // The viewer is on the ground, so far things look lower than near ones.
 pub fn project(at: Vec3) -> Vec2 { vec2(at.x, at.y + at.z * 0.17) }
+
+// The world's units are meters.
+pub fn spot_of(at: Vec3) -> Spot {
+  Spot { x: centimeters(at.x), y: centimeters(at.y), z: centimeters(at.z) }
+}
+
+fn centimeters(meters: F32) -> i16 { i16((meters * 100).to_int_clamped(-32_000, 32_000)) }
 
 // How a bird would like to fly. `pull` is the acceleration that holds it in a turn.
 pub data Course { velocity: Vec3, pull: Vec3 = Vec3.zero() }

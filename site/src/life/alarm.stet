@@ -1,11 +1,5 @@
 // What a hawk does to the flock.
-import ../rules/chimneys { Chimney }
-import ../rules/roost { Bird, flock_size }
-import ../town
-import ./air
-import ./flock { Flock, Tick }
-import ./hawk { Hawk }
-import ./landing
+part of flock
 
 // Birds flee a hawk that's this near, and they mistrust a chimney that it comes this near to.
 const fleeing_reach: F32 = 19
@@ -15,7 +9,7 @@ const dread_reach: F32 = 38
 const most_dread: F32 = 60_000
 const dread_fading_seconds: F32 = 14
 
-pub fn raise(edit flock: Flock, threat: Hawk, tick: Tick) {
+fn raise_alarm(edit flock: Flock, threat: Hawk, tick: Tick) {
   for bird in 0..flock_size { startle(edit flock, bird, threat, tick) }
   for chimney in Chimney.all {
     nearness = min(threat.menace(town.mouth(chimney), dread_reach) * 2, 1)
@@ -23,7 +17,7 @@ pub fn raise(edit flock: Flock, threat: Hawk, tick: Tick) {
   }
 }
 
-pub fn fade(edit flock: Flock, tick: Tick) {
+fn fade_dread(edit flock: Flock, tick: Tick) {
   for edit dread in flock.dreads {
     dread = max(dread - most_dread / dread_fading_seconds * tick.step, 0)
   }
@@ -35,7 +29,7 @@ fn startle(edit flock: Flock, bird: Bird, threat: Hawk, tick: Tick) {
   if menace == 0 { return }
   match flock.swifts[bird].doing {
     :clinging | :leaving(_) => return
-    :diving(dive) => landing.break_off(edit flock, bird, dive.chimney)
+    :diving(dive) => break_off(edit flock, bird, dive.chimney)
     :roaming | :circling(_) => {}
   }
 

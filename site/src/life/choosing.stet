@@ -1,12 +1,5 @@
 // Choosing a chimney, and thinking better of it.
-import shading { Vec3 }
-import ../rules/chimneys { Chimney }
-import ../rules/choice { Prospect }
-import ../rules/day
-import ../rules/roost { Bird }
-import ../town
-import ./flock { Flock, Tick }
-import ./swift { Swift }
+part of flock
 
 // How many times a second a bird looks round at the chimneys. If they all did at once, they'd all
 // make for the same short queue.
@@ -15,7 +8,7 @@ const circling_glances: F32 = 0.3
 
 const milliseconds_per_meter: F32 = 50
 
-pub fn reconsider(edit flock: Flock, bird: Bird, tick: Tick) {
+fn reconsider(edit flock: Flock, bird: Bird, tick: Tick) {
   own = flock.swifts[bird].bound_for()
   is_unsettled = own is none or flock.swifts[bird].fright > 0.5
   glances = if is_unsettled { unsettled_glances } else { circling_glances }

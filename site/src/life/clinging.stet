@@ -1,7 +1,5 @@
 // Life inside a chimney: shuffling down the wall to make room, and leaving at dawn.
-import ../rules/chimneys { Chimney }
-import ../rules/roost { Bird, Perch, Roost }
-import ./flock { Flock, Tick }
+part of flock
 
 // Newcomers flutter to somewhere in this many rows at the top.
 const landing_rows = 7
@@ -14,7 +12,7 @@ const idle_pace: F32 = 1.6
 const emptying_seconds: F32 = 24
 
 // A newcomer looks over a few footholds near the top, and makes for the first that's free.
-pub fn pick_foothold(edit flock: Flock, chimney: Chimney) -> Int {
+fn pick_foothold(edit flock: Flock, chimney: Chimney) -> Int {
   for _ in 0..12 {
     foothold = flock.rng.below(chimney.columns * landing_rows)
     if flock.roost.is_free(chimney, foothold) { return foothold }
@@ -23,7 +21,7 @@ pub fn pick_foothold(edit flock: Flock, chimney: Chimney) -> Int {
   0
 }
 
-pub fn shuffle(edit flock: Flock, bird: Bird, tick: Tick) {
+fn shuffle(edit flock: Flock, bird: Bird, tick: Tick) {
   perch = copy flock.roost.perches[bird] else return
   pace = if is_pressed(flock.roost, perch) { pressed_pace } else { idle_pace }
   if flock.roll() > pace * tick.step { return }
@@ -42,7 +40,7 @@ fn is_pressed(roost: Roost, perch: Perch) -> Bool {
 }
 
 // The birds peel off the wall from the top down.
-pub fn wake(edit flock: Flock, chimney: Chimney, tick: Tick) {
+fn wake(edit flock: Flock, chimney: Chimney, tick: Tick) {
   due = F32(chimney.capacity()) / emptying_seconds * tick.step
   for _ in 0..(due + flock.roll()).floor().to_int_clamped() {
     bird = flock.roost.release(chimney) else return

@@ -1,27 +1,28 @@
 // The flock, and what each bird does from one moment to the next.
 import random { Rng }
-import ../rules/airway { Airway }
+import shading { Vec3, vec2 }
+import ../rules/airway { Airway, Approach }
 import ../rules/chimneys { Chimney, chimney_count }
+import ../rules/choice { Prospect }
 import ../rules/day { Dusk, Phase }
-import ../rules/roost { Bird, Roost, flock_size }
+import ../rules/roost { Bird, Perch, Roost, flock_size }
 import ../town
 import ./air { Funnel }
-import ./alarm
-import ./choosing
-import ./clinging
+import ./dive { Dive }
 import ./hawk { Hawk }
-import ./landing
-import ./swift { Swift }
+import ./swift { Setback, Swift }
 
-// The roost and the airways keep their own rules, so any module may call on them. `queues` counts
-// the birds that are bound for each chimney, and `dreads` is how much a hawk has put them off it.
-pub data Flock {
-  swifts: List<Swift>,
-  roost: Roost,
-  airways: List<Airway>,
+part alarm, choosing, clinging, landing
+
+// Only this module and its parts can change a swift, the roost or an airway. `queues` counts the
+// birds that are bound for each chimney, and `dreads` is how much a hawk has put them off it.
+pub type Flock {
+  pub readonly swifts: List<Swift>,
+  pub readonly roost: Roost,
+  pub readonly airways: List<Airway>,
   queues: List<Size>,
   dreads: List<F32>,
-  rng: Rng,
+  pub rng: Rng,
 }
 
 // One step of time. `now` is in milliseconds, and `step` is the step's length in seconds.
@@ -48,14 +49,20 @@ pub fn Flock.roll(edit self) -> F32 { F32(@rng.float()) }
 
 pub fn Flock.queue(self, chimney: Chimney) -> Size { @queues[Int(chimney)] }
 
+// Takes a chimney's cap off or puts it on, and returns false if there are birds in the way.
+pub fn Flock.toggle_cap(edit self, chimney: Chimney) -> Bool {
+  if @swifts.any(one => one.doing == :leaving(chimney)) { return false }
+  @roost.set_open(chimney, not @roost.is_open(chimney))
+}
+
 pub fn Flock.step(edit self, tick: Tick, threat: Hawk? = none) {
-  alarm.fade(edit self, tick)
-  if threat is some(near) { alarm.raise(edit self, near, tick) }
+  fade_dread(edit self, tick)
+  if threat is some(near) { raise_alarm(edit self, near, tick) }
   funnels = Chimney.all.map(chimney => Funnel(town.mouth(chimney), @queue(chimney), tick.seconds()))
   for bird in 0..flock_size { @move(bird, funnels, tick) }
   for chimney in Chimney.all {
-    landing.watch_mouth(edit self, chimney, tick)
-    if tick.phase() is :dawn | :daytime { clinging.wake(edit self, chimney, tick) }
+    watch_mouth(edit self, chimney, tick)
+    if tick.phase() is :dawn | :daytime { wake(edit self, chimney, tick) }
   }
 
   for bird in 0..flock_size { @decide(bird, tick) }
@@ -78,12 +85,11 @@ fn Flock.decide(edit self, bird: Bird, tick: Tick) {
   is_evening = tick.phase() == :evening
   match @swifts[bird].doing {
     :roaming if is_evening and @swifts[bird].is_ready_to_roost(tick.dusk()) =>
-      choosing.reconsider(edit self, bird, tick)
+      reconsider(edit self, bird, tick)
     :circling(_) if not is_evening => @swifts[bird].give_up()
-    :circling(chimney) if @swifts[bird].level == 0 =>
-      landing.try_for_gap(edit self, bird, chimney, tick)
-    :circling(_) => choosing.reconsider(edit self, bird, tick)
-    :clinging => clinging.shuffle(edit self, bird, tick)
+    :circling(chimney) if @swifts[bird].level == 0 => try_for_gap(edit self, bird, chimney, tick)
+    :circling(_) => reconsider(edit self, bird, tick)
+    :clinging => shuffle(edit self, bird, tick)
     else => {}
   }
 }

@@ -107,7 +107,9 @@ test "those left out fly all night, the rest pour out at dawn, and the next even
 }
 
 fn set_open(edit flock: Flock, chimneys: [Chimney], is_open: Bool) {
-  for chimney in chimneys { expect flock.roost.set_open(chimney, is_open) }
+  for chimney in chimneys {
+    expect flock.toggle_cap(chimney) and flock.roost.is_open(chimney) == is_open
+  }
 }
 
 test "some birds leave the school's queue for a fresh one, and most stay" {
