@@ -70,3 +70,32 @@ test "left alone, the hawk comes once on each evening after the first" {
 
   expect evenings == [1, 2]
 }
+
+// This goes by where the birds are, and not by what they're said to be doing.
+fn is_in_flue(at: Vec2, chimney: Chimney) -> Bool {
+  (at.x - town.mouth(chimney).x).abs() < town.width(chimney) / 2 and at.y > town.mouth(chimney).y
+}
+
+test "at dawn a cap waits for the last bird to fly up the flue, and then goes on" {
+  set_time_limit(3m)
+  chimney = each(Chimney.all)
+  var world = World(6)
+  if chimney != :school { expect world.toggle_cap(chimney) }
+  world.advance(day.night_ends)
+  expect not world.toggle_cap(chimney)
+
+  var last = 0
+  while world.flock.roost.count(chimney) > 0 {
+    for holder in world.flock.roost.walls[Int(chimney)].footholds { last = holder else last }
+    world.advance(50)
+  }
+
+  expect is_in_flue(world.flock.swifts[last].at.xy(), chimney)
+  while is_in_flue(world.flock.swifts[last].at.xy(), chimney) {
+    expect not world.toggle_cap(chimney) and world.flock.roost.is_open(chimney)
+    world.advance(50)
+  }
+
+  run(edit world, 2)
+  expect world.toggle_cap(chimney) and not world.flock.roost.is_open(chimney)
+}

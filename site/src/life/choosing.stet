@@ -9,6 +9,8 @@ const circling_glances: F32 = 0.3
 const milliseconds_per_meter: F32 = 50
 
 fn reconsider(edit flock: Flock, bird: Bird, tick: Tick) {
+  proved require flock.swifts[bird].doing is :roaming | :circling(_)
+
   own = flock.swifts[bird].bound_for()
   is_unsettled = own is none or flock.swifts[bird].fright > 0.5
   glances = if is_unsettled { unsettled_glances } else { circling_glances }

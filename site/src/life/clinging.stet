@@ -12,10 +12,10 @@ const idle_pace: F32 = 1.6
 const emptying_seconds: F32 = 24
 
 // A newcomer looks over a few footholds near the top, and makes for the first that's free.
-fn pick_foothold(edit flock: Flock, chimney: Chimney) -> Int {
+fn pick_foothold(roost: Roost, edit rng: Rng, chimney: Chimney) -> Int {
   for _ in 0..12 {
-    foothold = flock.rng.below(chimney.columns * landing_rows)
-    if flock.roost.is_free(chimney, foothold) { return foothold }
+    foothold = rng.below(chimney.columns * landing_rows)
+    if roost.is_free(chimney, foothold) { return foothold }
   }
 
   0

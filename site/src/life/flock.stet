@@ -23,7 +23,28 @@ pub type Flock {
   queues: List<Size>,
   dreads: List<F32>,
   pub rng: Rng,
-}
+} where swifts.size == flock_size and airways.size == chimney_count
+  // The birds that cling are just those that were admitted.
+  claim every bird, one in @swifts {
+    (one.doing is :clinging) == (@roost.perches[bird] is not none)
+  }
+  // The birds that dive are just those that committed, each for the mouth and time that it named.
+  claim every bird, one in @swifts {
+    if one.doing is :diving(dive) {
+      any mine in @airways[Int(dive.chimney)].approaches { mine.bird == bird }
+    }
+  }
+  claim every chimney: Chimney {
+    every mine in @airways[Int(chimney)].approaches {
+      @swifts[mine.bird].doing is :diving(dive)
+        and dive.chimney == chimney
+        and dive.arrival == mine.arrival
+    }
+  }
+  // No cap is ever on above a bird that's flying up the flue.
+  claim every one in @swifts {
+    if one.doing is :leaving(chimney) { @roost.is_open(chimney) }
+  }
 
 // One step of time. `now` is in milliseconds, and `step` is the step's length in seconds.
 pub data Tick { now: Size, step: F32 }
@@ -51,6 +72,12 @@ pub fn Flock.queue(self, chimney: Chimney) -> Size { @queues[Int(chimney)] }
 
 // Takes a chimney's cap off or puts it on, and returns false if there are birds in the way.
 pub fn Flock.toggle_cap(edit self, chimney: Chimney) -> Bool {
+  claim result
+    == (old @roost.count(chimney) == 0 and every one in @swifts { one.doing != :leaving(chimney) })
+  claim every other: Chimney {
+    (@roost.is_open(other) != old @roost.is_open(other)) == (result and other == chimney)
+  }
+
   if @swifts.any(one => one.doing == :leaving(chimney)) { return false }
   @roost.set_open(chimney, not @roost.is_open(chimney))
 }

@@ -26,6 +26,8 @@ pub data Swift {
 }
 
 pub fn Swift.new(edit rng: Rng) -> Swift {
+  claim result.doing == :roaming
+
   quirk = vec3(F32(rng.float()), F32(rng.float()), F32(rng.float()))
   at = air.place_in_cloud(quirk, 0)
   Swift { quirk, at, velocity: (air.place_in_cloud(quirk, 1) - at).normalize_or_zero() * 16 }

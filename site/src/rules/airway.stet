@@ -57,7 +57,7 @@ fn Approach.sees_clash(self, other: Approach, sight: Size) -> Bool {
 
 // A swift commits if its predicted arrival is clear of the approaches that it can see.
 pub fn Airway.commit(edit self, mine: Approach, sight: Size) -> Bool {
-  require @approaches.all(other => other.bird != mine.bird)
+  proved require @approaches.all(other => other.bird != mine.bird)
   claim result == is_clear(mine, old @approaches, sight)
   claim if result { @approaches == old @approaches + [mine] } else { identical(self, old self) }
   claim @last_entry == old @last_entry
