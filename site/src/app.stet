@@ -9,6 +9,16 @@ import ./panels
 import ./picture/scene
 import ./report { Report }
 import ./visit { Visit }
+import ./rules/airway
+import ./life/flock
+import ./life/swift
+import ./world
+
+// The flock's claims say when each of these may be called, and nothing on the page goes round them.
+claim never uses airway.Airway.commit except [flock.try_for_gap]
+claim never uses swift.Swift.begin_dive except [flock.try_for_gap]
+claim never uses flock.try_for_gap except [flock.Flock.step]
+claim never uses flock.Flock.step except [world.World.advance]
 
 // A hidden tab gets no frames, so the world skips any longer gap than this many milliseconds.
 const longest_frame = 250

@@ -1,5 +1,5 @@
 import random
-import ./life/flock { expect_bodies_to_match_rules }
+import ./life/flock { expect_bodies_to_match_rules, expect_no_clash_in_view }
 import ./report { Report }
 import ./story { Story }
 
@@ -76,6 +76,7 @@ test "whatever the viewer does for a day and a half, the bodies match the rules"
     if rng.chance(0.15) { visit.obey(any_order(edit rng)) }
     visit.advance(rng.below(120), Pace.all[rng.below(4)])
     expect_bodies_to_match_rules(visit.world.flock)
+    expect_no_clash_in_view(visit.world.flock, visit.world.now)
     shown = Report(visit)
     expect shown.outside + shown.tallies.sum(tally => tally.count) == 2400
   }

@@ -33,6 +33,11 @@ pub fn World.new(seed: Int) -> World {
 pub fn World.time_of_day(self) -> TimeOfDay { @now % day.day_length }
 
 pub fn World.advance(edit self, milliseconds: Size) {
+  claim @now == old @now + milliseconds
+
+  // The flock is told the world's own time, which sets its gaps and its sight.
+  claim before World.step(world, tick) { tick.now == world.now }
+
   end = @now + milliseconds
   while @now < end {
     length = min(end - @now, longest_step)
@@ -42,6 +47,8 @@ pub fn World.advance(edit self, milliseconds: Size) {
 }
 
 fn World.step(edit self, tick: Tick) {
+  claim before Flock.step(_, given, _) { given.now == tick.now }
+
   @move_hawk(tick)
   @flock.step(tick, threat: @hawk)
   if @now - @streaked_until >= shortest_streak {

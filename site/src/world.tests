@@ -1,9 +1,10 @@
-import ./life/flock { expect_bodies_to_match_rules }
+import ./life/flock { expect_bodies_to_match_rules, expect_no_clash_in_view }
 
 fn run(edit world: World, seconds: Size) {
   for _ in 0..seconds * 10 {
     world.advance(100)
     expect_bodies_to_match_rules(world.flock)
+    expect_no_clash_in_view(world.flock, world.now)
   }
 }
 

@@ -15,6 +15,8 @@ pub fn spot_of(at: Vec3) -> Spot {
 
 fn centimeters(meters: F32) -> i16 { i16((meters * 100).to_int_clamped(-32_000, 32_000)) }
 
+expect spot_of(vec3(1.5, -48, 200)) == Spot { x: 150, y: -4800, z: 20_000 }
+
 // How a bird would like to fly. `pull` is the acceleration that holds it in a turn.
 pub data Course { velocity: Vec3, pull: Vec3 = Vec3.zero() }
 

@@ -41,6 +41,8 @@ fn is_pressed(roost: Roost, perch: Perch) -> Bool {
 
 // The birds peel off the wall from the top down.
 fn wake(edit flock: Flock, chimney: Chimney, tick: Tick) {
+  claim stays_tracked(old flock, flock)
+
   due = F32(chimney.capacity()) / emptying_seconds * tick.step
   for _ in 0..(due + flock.roll()).floor().to_int_clamped() {
     bird = flock.roost.release(chimney) else return

@@ -83,16 +83,26 @@ pub fn Flock.toggle_cap(edit self, chimney: Chimney) -> Bool {
 }
 
 pub fn Flock.step(edit self, tick: Tick, threat: Hawk? = none) {
+  claim before try_for_gap(_, _, _, given) { given.now == tick.now }
+  claim before watch_mouth(_, _, given) { given.now == tick.now }
+
   fade_dread(edit self, tick)
   if threat is some(near) { raise_alarm(edit self, near, tick) }
   funnels = Chimney.all.map(chimney => Funnel(town.mouth(chimney), @queue(chimney), tick.seconds()))
   for bird in 0..flock_size { @move(bird, funnels, tick) }
-  for chimney in Chimney.all {
+  for done, chimney in Chimney.all {
+    invariant every watched: Chimney { Int(watched) >= done or is_tracked(self, watched) }
+
     watch_mouth(edit self, chimney, tick)
     if tick.phase() is :dawn | :daytime { wake(edit self, chimney, tick) }
   }
 
-  for bird in 0..flock_size { @decide(bird, tick) }
+  for bird in 0..flock_size {
+    invariant every chimney: Chimney { is_tracked(self, chimney) }
+
+    @decide(bird, tick)
+  }
+
   @count_queues()
 }
 
@@ -109,6 +119,9 @@ fn Flock.move(edit self, bird: Bird, funnels: [Funnel], tick: Tick) {
 }
 
 fn Flock.decide(edit self, bird: Bird, tick: Tick) {
+  proved require every chimney: Chimney { is_tracked(self, chimney) }
+  claim stays_tracked(old self, self)
+
   is_evening = tick.phase() == :evening
   match @swifts[bird].doing {
     :roaming if is_evening and @swifts[bird].is_ready_to_roost(tick.dusk()) =>

@@ -3,6 +3,7 @@ fn run(edit flock: Flock, from: Size, to: Size) {
   for now in from * 1000..to * 1000 by 50 {
     flock.step(Tick { now: now + 50, step: 0.05 })
     expect_bodies_to_match_rules(flock)
+    expect_no_clash_in_view(flock, now + 50)
   }
 }
 
@@ -54,26 +55,79 @@ test "birds get in faster as the light fails, until the school is full" {
   expect flock.swifts.any(one => one.setback == :turned_away)
 }
 
-// This goes by the birds' bodies alone, and not by what the airway was told.
-test "no bird starts a dive that clashes with one in plain view" {
-  set_time_limit(3m)
-  var flock = Flock(3), checked = 0
-  for now in 50..40_000 by 50 {
-    tick = Tick { now, step: 0.05 }
-    flock.step(tick)
-    divers = flock.swifts.filter(one => one.doing is :diving(_))
-    for one in divers {
-      :diving(mine) = one.doing else continue
-      for other in divers.filter(it => it != one and (it.at - one.at).length() < 12) {
-        if mine.began == now and other.doing is :diving(theirs) {
-          expect (mine.arrival - theirs.arrival).abs() >= day.gap_at(tick.dusk())
-          checked += 1
-        }
-      }
+// Two birds that are diving for one mouth. `spare_sight` is how many meters farther apart they
+// could be and still see each other, and `spare_time` is how much more than a gap is between them.
+data DivingPair { chimney: Chimney, is_new: Bool, spare_sight: F32, spare_time: Int }
+
+// This goes by the birds' bodies alone, and not by what the airways were told.
+fn diving_pairs(flock: Flock, now: Size) -> List<DivingPair> {
+  dusk = day.dusk_at(now % day.day_length)
+  divers =
+    flock.swifts.filter_map(one => if one.doing is :diving(dive) { (one.at, dive) } else { none })
+  var pairs = List<DivingPair>()
+  for k, (at, mine) in divers {
+    for (other_at, theirs) in divers[..k] {
+      if mine.chimney != theirs.chimney { continue }
+      pairs.push(DivingPair {
+        chimney: mine.chimney,
+        is_new: mine.began == now or theirs.began == now,
+        spare_sight: F32(day.sight_at(dusk)) / 100 - (at - other_at).length(),
+        spare_time: (mine.arrival - theirs.arrival).abs() - day.gap_at(dusk),
+      })
     }
   }
 
-  expect checked > 500
+  pairs
+}
+
+// The rules round each place to a centimeter, so a distance may be off by this many meters.
+const rounding: F32 = 0.04
+
+// Whether it has just committed or has come into sight since, no diver clashes with one in view.
+pub fn expect_no_clash_in_view(flock: Flock, now: Size) {
+  for pair in diving_pairs(flock, now) {
+    expect pair.spare_sight < rounding or pair.spare_time >= 0
+  }
+}
+
+test "all evening and at every mouth, a diver keeps its gap as far as it can see, and no farther" {
+  set_time_limit(3m)
+  var flock = Flock(3), fresh = List<DivingPair>()
+  opened: List<Chimney> = each([], [:mill, :bakery, :chapel])
+  set_open(edit flock, opened, true)
+  for now in 50..day.evening_ends by 50 {
+    flock.step(Tick { now, step: 0.05 })
+    expect_no_clash_in_view(flock, now)
+    fresh.append(diving_pairs(flock, now).filter(pair => pair.is_new))
+  }
+
+  for chimney in opened + [Chimney.school] {
+    here = fresh.filter(pair => pair.chimney == chimney)
+    expect here.count(pair => pair.spare_sight > rounding) > 500
+    expect here.any(pair => pair.spare_sight > rounding and pair.spare_time < 3)
+  }
+
+  expect fresh.count(pair => rounding < pair.spare_sight < 1) > 100
+  expect fresh.any(pair => -1 < pair.spare_sight < 0 and pair.spare_time < 0)
+}
+
+test "a dive runs from where the bird was, without a jump, to its own chimney's mouth" {
+  set_time_limit(3m)
+  var flock = Flock(10), chimneys = Set<Chimney>()
+  set_open(edit flock, [:mill, :bakery, :chapel], true)
+  for now in 50..60_000 by 50 {
+    flock.step(Tick { now, step: 0.05 })
+    for one in flock.swifts {
+      :diving(dive) = one.doing else continue
+      expect (dive.place_at(now) - one.at).length() < 0.001
+      expect dive.from.xy().length() <= 22.001
+      miss = dive.place_at(dive.arrival).xy() - town.mouth(dive.chimney)
+      expect miss.x.abs() < town.cutaway_size(dive.chimney).x / 2 and 0 < miss.y < 1
+      chimneys.add(dive.chimney)
+    }
+  }
+
+  expect chimneys.size == 4
 }
 
 test "birds shuffle down, so the wall fills from the bottom and the top stays clear" {

@@ -4,10 +4,55 @@ part of flock
 // A bird that's farther than this from the mouth goes round again without trying.
 const longest_dive: F32 = 22
 
+// If this bird is diving, its dive began now, and each other diver for that mouth is out of its
+// sight, or arrives a whole gap before or after it. The gap and the sight are those of this hour.
+spec fn has_its_gap(swifts: [Swift], bird: Bird, now: Size) -> Bool {
+  require swifts.size == flock_size
+
+  :diving(mine) = swifts[bird].doing else return true
+  dusk = day.dusk_at(now % day.day_length)
+  mine.began == now and every k, other in swifts {
+    if k != bird and other.doing is :diving(theirs) and theirs.chimney == mine.chimney {
+      not airway.can_see(air.spot_of(swifts[bird].at), air.spot_of(other.at), day.sight_at(dusk))
+        or theirs.arrival + day.gap_at(dusk) <= mine.arrival
+        or mine.arrival + day.gap_at(dusk) <= theirs.arrival
+    }
+  }
+}
+
+// Whether each approach to this mouth is where its bird is.
+spec fn is_tracked(flock: Flock, chimney: Chimney) -> Bool {
+  every mine in flock.airways[Int(chimney)].approaches {
+    mine.at == air.spot_of(flock.swifts[mine.bird].at)
+  }
+}
+
+spec fn stays_tracked(was: Flock, now: Flock) -> Bool {
+  every chimney: Chimney { not is_tracked(was, chimney) or is_tracked(now, chimney) }
+}
+
 // A bird at the foot of its funnel predicts its arrival, and commits if that looks clear.
 fn try_for_gap(edit flock: Flock, bird: Bird, chimney: Chimney, tick: Tick) {
   proved require flock.swifts[bird].doing == :circling(chimney)
-  claim before Swift.begin_dive(_, _) { Airway.commit returned true }
+  proved require is_tracked(flock, chimney)
+  claim has_its_gap(flock.swifts, bird, tick.now)
+
+  // It asks for no more than the light allows, and dives just as it said it would.
+  spec dusk = day.dusk_at(tick.now % day.day_length)
+  claim before Airway.commit(asked, mine, sight) {
+    asked == old flock.airways[Int(chimney)]
+      and mine.bird == bird
+      and mine.at == air.spot_of(old flock.swifts[bird].at)
+      and mine.gap == day.gap_at(dusk)
+      and sight == day.sight_at(dusk)
+  }
+
+  claim before Swift.begin_dive(one, dive) {
+    last Airway.commit(_, mine, _) returned true
+      and identical(one, old flock.swifts[bird])
+      and dive.chimney == chimney
+      and dive.arrival == mine.arrival
+  }
 
   at = flock.swifts[bird].at
   aim = town.mouth(chimney) + vec2((flock.roll() - 0.5) * town.width(chimney) * 0.5, 0.9)
@@ -24,6 +69,12 @@ fn try_for_gap(edit flock: Flock, bird: Bird, chimney: Chimney, tick: Tick) {
 
 // The divers watch each other on the way down, and those whose time has come reach the mouth.
 fn watch_mouth(edit flock: Flock, chimney: Chimney, tick: Tick) {
+  claim is_tracked(flock, chimney) and stays_tracked(old flock, flock)
+
+  // They look round until none sees a clash, and no bird is kept waiting past its time.
+  claim last Airway.give_way returned none
+  claim every mine in flock.airways[Int(chimney)].approaches { mine.arrival > tick.now }
+
   flock.airways[Int(chimney)].track(bird => air.spot_of(flock.swifts[bird].at))
   while give_way(edit flock, chimney, tick) {}
   while reach_mouth(edit flock, chimney, tick) {}
@@ -31,6 +82,12 @@ fn watch_mouth(edit flock: Flock, chimney: Chimney, tick: Tick) {
 
 // One bird that has spotted a clash pulls out. Returns false if there's none.
 fn give_way(edit flock: Flock, chimney: Chimney, tick: Tick) -> Bool {
+  proved require is_tracked(flock, chimney)
+  claim stays_tracked(old flock, flock)
+  claim before Airway.give_way(_, sight) {
+    sight == day.sight_at(day.dusk_at(tick.now % day.day_length))
+  }
+
   bird = flock.airways[Int(chimney)].give_way(day.sight_at(tick.dusk())) else return false
   go_round(edit flock.swifts[bird], edit flock.rng, chimney, :gave_way)
   true
@@ -39,6 +96,7 @@ fn give_way(edit flock: Flock, chimney: Chimney, tick: Tick) -> Bool {
 // The next bird that's due goes in, or is turned back. Returns false if none is due.
 fn reach_mouth(edit flock: Flock, chimney: Chimney, tick: Tick) -> Bool {
   claim before Swift.drop_in(_) { Roost.admit returned true }
+  claim stays_tracked(old flock, flock)
 
   landing = flock.airways[Int(chimney)].land(tick.now) else return false
   match landing {
