@@ -13,11 +13,18 @@ import ./rules/airway
 import ./life/flock
 import ./life/swift
 import ./world
+import ./rules/roost
 
 // The flock's claims say when each of these may be called, and nothing on the page goes round them.
 claim never uses airway.Airway.commit except [flock.try_for_gap]
 claim never uses swift.Swift.begin_dive except [flock.try_for_gap]
+claim never uses roost.Roost.admit except [flock.reach_mouth]
+claim never uses roost.Roost.release except [flock.wake]
+claim never uses roost.Roost.set_open except [flock.Flock.toggle_cap]
 claim never uses flock.try_for_gap except [flock.Flock.step]
+claim never uses flock.reach_mouth except [flock.watch_mouth]
+claim never uses flock.watch_mouth except [flock.Flock.step]
+claim never uses flock.wake except [flock.Flock.step]
 claim never uses flock.Flock.step except [world.World.advance]
 
 // A hidden tab gets no frames, so the world skips any longer gap than this many milliseconds.

@@ -41,6 +41,12 @@ fn is_pressed(roost: Roost, perch: Perch) -> Bool {
 
 // The birds peel off the wall from the top down.
 fn wake(edit flock: Flock, chimney: Chimney, tick: Tick) {
+  // Each bird that leaves a wall flies up that chimney's own flue.
+  claim every bird, place in old flock.roost.perches {
+    flock.roost.perches[bird] == place
+      or (place?.chimney == chimney and flock.swifts[bird].doing == :leaving(chimney))
+  }
+
   claim stays_tracked(old flock, flock)
 
   due = F32(chimney.capacity()) / emptying_seconds * tick.step

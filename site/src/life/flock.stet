@@ -83,7 +83,10 @@ pub fn Flock.toggle_cap(edit self, chimney: Chimney) -> Bool {
 }
 
 pub fn Flock.step(edit self, tick: Tick, threat: Hawk? = none) {
-  claim before try_for_gap(_, _, _, given) { given.now == tick.now }
+  // Dives begin only in the evening, and nobody is woken before dawn.
+  spec time = tick.now % day.day_length
+  claim before try_for_gap(_, _, _, given) { given.now == tick.now and time < day.evening_ends }
+  claim before wake(_, _, _) { time >= day.night_ends }
   claim before watch_mouth(_, _, given) { given.now == tick.now }
 
   fade_dread(edit self, tick)

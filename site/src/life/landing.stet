@@ -96,6 +96,19 @@ fn give_way(edit flock: Flock, chimney: Chimney, tick: Tick) -> Bool {
 // The next bird that's due goes in, or is turned back. Returns false if none is due.
 fn reach_mouth(edit flock: Flock, chimney: Chimney, tick: Tick) -> Bool {
   claim before Swift.drop_in(_) { Roost.admit returned true }
+
+  // Only the bird that was just cleared is let in, and it's never refused without asking the roost.
+  claim before Roost.admit(_, bird, _, _) { last Airway.land returned some(:clear(bird)) }
+  claim not Airway.land returned some(:clear(_)) or Roost.admit called
+
+  // A bird only gets inside at the end of its own dive, and by the mouth that it dived for.
+  claim every bird, place in flock.roost.perches {
+    place == old flock.roost.perches[bird]
+      or (old flock.swifts[bird].doing is :diving(dive)
+        and place?.chimney == dive.chimney
+        and dive.arrival <= tick.now)
+  }
+
   claim stays_tracked(old flock, flock)
 
   landing = flock.airways[Int(chimney)].land(tick.now) else return false
