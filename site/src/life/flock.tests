@@ -202,3 +202,48 @@ test "newcomers spread across the wall, and don't heap up on one side" {
   left = flock.roost.perches.count(place => place is some(perch) and perch.column() < 11)
   expect (left * 2 - flock.roost.inside()).abs() < 60
 }
+
+// How many milliseconds a bird adds to each chimney's queue for fear of the hawk.
+fn dreads_felt(flock: Flock) -> List<Size> {
+  Chimney.all.map(chimney => prospect(flock, flock.swifts[0], chimney).dread)
+}
+
+fn hold_hawk(edit flock: Flock, at: Chimney, from: Size, to: Size) {
+  hawk = Hawk { at: town.mouth(at), heading: 0, speed: 0, errand: :leaving, presence: 1 }
+  for now in from * 1000..to * 1000 by 50 {
+    flock.step(Tick { now: now + 50, step: 0.05 }, threat: hawk)
+  }
+}
+
+test "mistrust is kept for the chimney that the hawk was at, and is gone 14 s after it" {
+  var flock = Flock(11)
+  hold_hawk(edit flock, :chapel, 0, 1)
+  expect dreads_felt(flock) == [0, 0, 0, 60_000]
+
+  run(edit flock, 1, 8)
+  expect 29_990 < dreads_felt(flock)[3] < 30_010
+  run(edit flock, 8, 14)
+  expect dreads_felt(flock)[3] > 4000
+  run(edit flock, 14, 15)
+  expect dreads_felt(flock)[3] < 10
+  run(edit flock, 15, 30)
+  expect dreads_felt(flock) == [0, 0, 0, 0]
+}
+
+test "birds shun a chimney just after a hawk has left it, and later come back" {
+  set_time_limit(3m)
+  var flock = Flock(12)
+  run(edit flock, 0, 59)
+  hold_hawk(edit flock, :chapel, 59, 60)
+  set_open(edit flock, [:chapel], true)
+  var trusting = copy flock
+  trusting.dreads.fill(0)
+
+  run(edit flock, 60, 63)
+  run(edit trusting, 60, 63)
+  expect flock.queue(:chapel) < trusting.queue(:chapel) * 7 / 10
+
+  run(edit flock, 63, 78)
+  run(edit trusting, 63, 78)
+  expect flock.queue(:chapel) > trusting.queue(:chapel) * 7 / 10
+}
