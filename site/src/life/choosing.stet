@@ -11,6 +11,27 @@ const milliseconds_per_meter: F32 = 50
 fn reconsider(edit flock: Flock, bird: Bird, tick: Tick) {
   proved require flock.swifts[bird].doing is :roaming | :circling(_)
 
+  // It weighs every chimney as that really is, and knows which one is its own.
+  claim before choice.better_chimney(mine, prospects, gap, loyalty) {
+    mine?.chimney == old flock.swifts[bird].bound_for()
+      and (mine is none or any same in prospects { mine == same })
+      and every chimney: Chimney {
+        prospects.has(prospect(old flock, old flock.swifts[bird], chimney))
+      }
+      and gap == day.gap_at(day.dusk_at(tick.now % day.day_length))
+      and loyalty == old flock.swifts[bird].loyalty()
+  }
+
+  // It acts on its choice, and never sets off for a chimney that's full or capped.
+  claim every choice.better_chimney(_, _, _, _) returned chosen {
+    chosen is none or flock.swifts[bird].bound_for() == chosen
+  }
+
+  claim if flock.swifts[bird].doing is :circling(chimney) {
+    old flock.swifts[bird].bound_for() == chimney
+      or (flock.roost.is_open(chimney) and flock.roost.room(chimney) > 0)
+  }
+
   own = flock.swifts[bird].bound_for()
   is_unsettled = own is none or flock.swifts[bird].fright > 0.5
   glances = if is_unsettled { unsettled_glances } else { circling_glances }
@@ -28,6 +49,9 @@ fn reconsider(edit flock: Flock, bird: Bird, tick: Tick) {
 }
 
 fn prospect(flock: Flock, one: Swift, chimney: Chimney) -> Prospect {
+  claim result.chimney == chimney
+  claim result.is_open == flock.roost.is_open(chimney) and result.room == flock.roost.room(chimney)
+
   distance = (Vec3.of(town.mouth(chimney), 0) - one.at).length()
   itself = if one.bound_for() == chimney { 1 } else { 0 }
   Prospect {

@@ -1,7 +1,8 @@
 // How a swift decides whether another chimney's queue is worth the flight. Every cost is in
 // milliseconds that the bird would rather not spend.
 import ./chimneys { Chimney }
-import ./day { Gap }
+import ./day { Gap, day_length }
+import ./roost { flock_size }
 
 // What a swift can tell about a chimney from where it is. `queue` counts the other birds that are
 // bound for it, and `dread` stands for a hawk that was lately seen there.
@@ -26,6 +27,16 @@ pub fn Prospect.cost(self, gap: Gap) -> Int {
   wait = @queue * gap
   risk = if @queue < @room { 0 } else { shut_out_cost * (@queue + 1 - @room) / (@queue + 1) }
   @flight * flight_weight + wait + risk + @dread
+}
+
+// A longer queue, a longer flight, a hawk or less room never makes a chimney more tempting.
+pub proof fn worse_never_costs_less(better: Prospect, worse: Prospect, gap: Gap) {
+  require better.queue <= worse.queue and better.room >= worse.room
+  require better.flight <= worse.flight and better.dread <= worse.dread
+
+  // Far larger numbers than these, which no flock has, would overflow.
+  require worse.queue <= flock_size and max(gap, max(worse.flight, worse.dread)) <= day_length
+  claim better.cost(gap) <= worse.cost(gap)
 }
 
 // Returns the chimney to leave for, or none to carry on as it is. `mine` is the chimney that the
