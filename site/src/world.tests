@@ -39,6 +39,14 @@ test "nobody gets in past a hawk that's held at the mouth, and they do once it's
   expect world.flock.roost.inside() > inside + 60
 }
 
+test "a hawk that's sent makes for the biggest funnel, even at a small chimney" {
+  var world = World(7)
+  expect world.toggle_cap(:school) and world.toggle_cap(:chapel)
+  run(edit world, 10)
+  world.send_hawk()
+  expect world.hawk?.errand == :stooping(town.mouth(:chapel) - vec2(0, 15))
+}
+
 test "a hawk that's led into the ground stays in the air" {
   var world = World(3)
   for k in 0..100 {

@@ -208,10 +208,13 @@ fn dreads_felt(flock: Flock) -> List<Size> {
   Chimney.all.map(chimney => prospect(flock, flock.swifts[0], chimney).dread)
 }
 
+fn hawk_at(chimney: Chimney) -> Hawk {
+  Hawk { at: town.mouth(chimney), heading: 0, speed: 0, errand: :leaving, presence: 1 }
+}
+
 fn hold_hawk(edit flock: Flock, at: Chimney, from: Size, to: Size) {
-  hawk = Hawk { at: town.mouth(at), heading: 0, speed: 0, errand: :leaving, presence: 1 }
   for now in from * 1000..to * 1000 by 50 {
-    flock.step(Tick { now: now + 50, step: 0.05 }, threat: hawk)
+    flock.step(Tick { now: now + 50, step: 0.05 }, threat: hawk_at(at))
   }
 }
 
@@ -246,4 +249,43 @@ test "birds shun a chimney just after a hawk has left it, and later come back" {
   run(edit flock, 63, 78)
   run(edit trusting, 63, 78)
   expect flock.queue(:chapel) > trusting.queue(:chapel) * 7 / 10
+}
+
+fn is_near(one: Swift, chimney: Chimney) -> Bool {
+  (air.project(one.at) - town.mouth(chimney)).length() < 15
+}
+
+test "at any mouth a hawk breaks off dives, spares the birds inside, and the fright wears off" {
+  set_time_limit(3m)
+  var flock = Flock(13)
+  set_open(edit flock, [:mill, :bakery, :chapel], true)
+  run(edit flock, 0, 45)
+  chimney = each(Chimney.all)
+  before = copy flock.swifts
+  flock.step(Tick { now: 45_050, step: 0.05 }, threat: hawk_at(chimney))
+
+  expect before.any(one => one.doing is :diving(_) and is_near(one, chimney))
+  expect before.any(one => one.doing == :clinging and is_near(one, chimney))
+  for bird, was in before {
+    one = flock.swifts[bird]
+    if was.doing == :clinging { expect one.doing == :clinging and one.fright == 0 }
+    if was.doing is :diving(dive) and is_near(was, chimney) {
+      expect one.doing is :circling(_) and one.setback == :hawk and one.laps == was.laps + 1
+      expect not flock.airways[Int(dive.chimney)].approaches.any(mine => mine.bird == bird)
+    }
+  }
+
+  // Fright lasts a little over 2 s of circling, and doesn't fade during a dive.
+  expect flock.swifts.any(one => one.fright > 0.9)
+  for now in 45_100..50_000 by 50 { flock.step(Tick { now, step: 0.05 }) }
+  expect flock.swifts.all(one => one.fright == 0)
+}
+
+test "a swift bolts straight away from a hawk" {
+  var flock = Flock(14)
+  side: F32 = each(-1.0, 1.0)
+  flock.swifts[0].at = Vec3.of(town.mouth(:school) + vec2(side * 5, 0), 0)
+  flock.swifts[0].velocity = Vec3.zero()
+  raise_alarm(edit flock, hawk_at(:school), Tick { now: 50, step: 0.05 })
+  expect flock.swifts[0].velocity.x * side > 10 and flock.swifts[0].velocity.y == 0
 }
