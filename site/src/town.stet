@@ -56,3 +56,11 @@ test "every foothold is in its chimney's cutaway, above the ground" {
     expect margin.x > 0.3 and margin.y > 0.6 and place.y < -1
   }
 }
+
+test "no two footholds are drawn in one place" {
+  chimney = each(Chimney.all)
+  places = List.filled_by(chimney.capacity(), foothold => place_of(Perch { chimney, foothold }))
+  for k, place in places {
+    expect places[..k].all(other => (other - place).length() > 0.45)
+  }
+}

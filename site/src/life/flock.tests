@@ -195,6 +195,45 @@ test "when the only open chimney is capped, the funnel comes apart" {
   expect flock.swifts.all(one => one.doing == :roaming)
 }
 
+test "birds that find their chimney capped late in the evening give it up" {
+  set_time_limit(3m)
+  var flock = Flock(15)
+  run(edit flock, 0, 130)
+  set_open(edit flock, [:chapel], true)
+  run(edit flock, 130, 131)
+  expect flock.queue(:chapel) > 100
+  set_open(edit flock, [:chapel], false)
+  run(edit flock, 131, 149)
+  expect flock.queue(:chapel) < 10 and flock.roost.count(:chapel) == 0
+}
+
+test "each failed try adds a lap and gives its true reason, and each newcomer lands near the top" {
+  set_time_limit(3m)
+  var flock = Flock(16), reasons = Set<(Chimney, Setback?)>()
+  set_open(edit flock, [:mill, :bakery], true)
+  for now in 50..day.evening_ends by 50 {
+    (before, roost) = (copy flock.swifts, copy flock.roost)
+    flock.step(Tick { now, step: 0.05 })
+    for bird, one in flock.swifts {
+      was = before[bird]
+      if was.doing is :diving(dive) and one.doing is :circling(_) {
+        is_turned_away = one.setback == :turned_away and flock.roost.room(dive.chimney) == 0
+        expect one.laps == was.laps + 1 and (one.setback == :gave_way or is_turned_away)
+        reasons.add((dive.chimney, one.setback))
+      } else if one.laps != was.laps {
+        expect one.laps == was.laps + 1 and one.setback == :no_gap and was.doing is :circling(_)
+      }
+
+      // It may shuffle down a row as soon as it lands. In a crowd it takes what's left.
+      if roost.perches[bird] is none and flock.roost.perches[bird] is some(perch) {
+        expect perch.row() <= 7 or roost.room(perch.chimney) < perch.chimney.capacity() / 2
+      }
+    }
+  }
+
+  expect reasons.has((:mill, :gave_way)) and reasons.has((:bakery, :turned_away))
+}
+
 test "newcomers spread across the wall, and don't heap up on one side" {
   set_time_limit(3m)
   var flock = Flock(9)

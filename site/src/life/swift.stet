@@ -41,6 +41,11 @@ pub fn Swift.is_ready_to_roost(self, dusk: Dusk) -> Bool {
 // How many milliseconds it would have to save to give up its place for another queue.
 pub fn Swift.loyalty(self) -> Size { (1500 + @quirk.y * 22_000).to_int_clamped(0, 30_000) }
 
+test "loyalty runs from a second and a half to over twenty" {
+  one = Swift { quirk: Vec3.zero(), at: Vec3.zero(), velocity: Vec3.zero() }
+  expect (one.loyalty(), Swift { ..one, quirk: vec3(0, 1, 0) }.loyalty()) == (1500, 23_500)
+}
+
 // The chimney whose queue it's in.
 pub fn Swift.bound_for(self) -> Chimney? {
   match @doing {
