@@ -17,7 +17,7 @@ pub data Report {
   story: Story?,
 }
 
-pub data Tally { key chimney: Chimney, is_open: Bool, count: Size, queue: Size }
+pub data Tally { key chimney: Chimney, is_open: Bool, is_occupied: Bool, count: Size, queue: Size }
 
 pub fn Report.new(visit: Visit) -> Report {
   world = visit.world
@@ -31,6 +31,7 @@ pub fn Report.new(visit: Visit) -> Report {
     tallies: Chimney.all.map(chimney => Tally {
       chimney,
       is_open: roost.is_open(chimney),
+      is_occupied: world.flock.is_occupied(chimney),
       count: roost.count(chimney),
       queue: world.flock.queue(chimney),
     }),
@@ -79,7 +80,7 @@ fn swifts(count: Int) -> Text { count.with_noun("swift", "swifts") }
 
 // What choosing this chimney would do.
 pub fn Tally.deed(self) -> Text {
-  verb = if @count > 0 { "Look inside" } else if @is_open { "Cap" } else { "Open" }
+  verb = if @is_occupied { "Look inside" } else if @is_open { "Cap" } else { "Open" }
   "{verb} the {@chimney.name} chimney"
 }
 

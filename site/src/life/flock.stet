@@ -70,6 +70,11 @@ pub fn Flock.roll(edit self) -> F32 { F32(@rng.float()) }
 
 pub fn Flock.queue(self, chimney: Chimney) -> Size { @queues[Int(chimney)] }
 
+// Whether any bird is on this chimney's wall, or still flying up its flue.
+pub fn Flock.is_occupied(self, chimney: Chimney) -> Bool {
+  @roost.count(chimney) > 0 or @swifts.any(one => one.doing == :leaving(chimney))
+}
+
 // Takes a chimney's cap off or puts it on, and returns false if there are birds in the way.
 pub fn Flock.toggle_cap(edit self, chimney: Chimney) -> Bool {
   claim result
@@ -78,7 +83,7 @@ pub fn Flock.toggle_cap(edit self, chimney: Chimney) -> Bool {
     (@roost.is_open(other) != old @roost.is_open(other)) == (result and other == chimney)
   }
 
-  if @swifts.any(one => one.doing == :leaving(chimney)) { return false }
+  if @is_occupied(chimney) { return false }
   @roost.set_open(chimney, not @roost.is_open(chimney))
 }
 
