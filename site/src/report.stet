@@ -2,6 +2,7 @@
 import ./picture/light
 import ./rules/chimneys { Chimney }
 import ./rules/day
+import ./rules/roost { flock_size }
 import ./story { Story }
 import ./visit { Visit }
 import ./world { World }
@@ -20,6 +21,8 @@ pub data Report {
 pub data Tally { key chimney: Chimney, is_open: Bool, is_occupied: Bool, count: Size, queue: Size }
 
 pub fn Report.new(visit: Visit) -> Report {
+  claim result.inside + result.outside == flock_size
+
   world = visit.world
   (time, roost) = (world.time_of_day(), world.flock.roost)
   Report {

@@ -1,3 +1,4 @@
+import ./life/air
 import ./life/flock { expect_bodies_to_match_rules, expect_no_clash_in_view }
 
 fn run(edit world: World, seconds: Size) {
@@ -63,6 +64,21 @@ test "short steps leave no more streaks than ordinary ones" {
   for _ in 0..50 { world.advance(12) }
   for _ in 0..600 { slowed.advance(1) }
   expect 500 < slowed.streaks.size < world.streaks.size * 3 / 2
+}
+
+test "divers leave gold trails, and blue ones last only just after a bird pulls out" {
+  var world = World(8)
+  run(edit world, 60)
+  for one in world.flock.swifts {
+    streak = world.streaks.last_where(it => it.to == air.project(one.at))
+    if one.doing is :diving(_) { expect streak?.is_pulling_out == false }
+    if one.doing is :circling(_) and one.veer > 0 { expect streak?.is_pulling_out == true }
+  }
+
+  expect world.streaks.any(it => it.is_pulling_out)
+    and world.streaks.any(it => not it.is_pulling_out)
+  world.advance(100_000)
+  expect world.streaks.is_empty()
 }
 
 test "left alone, the hawk comes once on each evening after the first" {
