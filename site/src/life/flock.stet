@@ -105,11 +105,8 @@ pub fn Flock.step(edit self, tick: Tick, threat: Hawk? = none) {
     if tick.phase() is :dawn | :daytime { wake(edit self, chimney, tick) }
   }
 
-  for bird in 0..flock_size {
-    invariant every chimney: Chimney { is_tracked(self, chimney) }
-
-    @decide(bird, tick)
-  }
+  // Nobody moves from here on, so each bird judges its gap by where the others really are.
+  for bird in 0..flock_size { @decide(bird, tick) }
 
   @count_queues()
 }

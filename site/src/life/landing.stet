@@ -27,6 +27,7 @@ spec fn is_tracked(flock: Flock, chimney: Chimney) -> Bool {
   }
 }
 
+// Whether every mouth that was tracked still is.
 spec fn stays_tracked(was: Flock, now: Flock) -> Bool {
   every chimney: Chimney { not is_tracked(was, chimney) or is_tracked(now, chimney) }
 }
