@@ -5,15 +5,15 @@ import graphics
 import widgets/tooltips
 import ./controls
 import ./help
+import ./life/flock
+import ./life/swift
 import ./panels
 import ./picture/scene
 import ./report { Report }
-import ./visit { Visit }
 import ./rules/airway
-import ./life/flock
-import ./life/swift
-import ./world
 import ./rules/roost
+import ./visit { Visit }
+import ./world
 
 // The flock's claims say when each of these may be called, and nothing on the page goes round them.
 claim never uses airway.Airway.commit except [flock.try_for_gap]

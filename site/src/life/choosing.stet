@@ -15,6 +15,7 @@ fn reconsider(edit flock: Flock, bird: Bird, tick: Tick) {
   claim before choice.better_chimney(mine, prospects, gap, loyalty) {
     mine?.chimney == old flock.swifts[bird].bound_for()
       and (mine is none or any same in prospects { mine == same })
+      and prospects.size == chimney_count
       and every chimney: Chimney {
         prospects.has(prospect(old flock, old flock.swifts[bird], chimney))
       }

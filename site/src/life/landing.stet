@@ -76,6 +76,12 @@ fn watch_mouth(edit flock: Flock, chimney: Chimney, tick: Tick) {
   claim last Airway.give_way returned none
   claim every mine in flock.airways[Int(chimney)].approaches { mine.arrival > tick.now }
 
+  // Both go by the time that it is now.
+  claim before Airway.land(_, now) { now == tick.now }
+  claim before Airway.give_way(_, sight) {
+    sight == day.sight_at(day.dusk_at(tick.now % day.day_length))
+  }
+
   flock.airways[Int(chimney)].track(bird => air.spot_of(flock.swifts[bird].at))
   while give_way(edit flock, chimney, tick) {}
   while reach_mouth(edit flock, chimney, tick) {}
@@ -85,9 +91,6 @@ fn watch_mouth(edit flock: Flock, chimney: Chimney, tick: Tick) {
 fn give_way(edit flock: Flock, chimney: Chimney, tick: Tick) -> Bool {
   proved require is_tracked(flock, chimney)
   claim stays_tracked(old flock, flock)
-  claim before Airway.give_way(_, sight) {
-    sight == day.sight_at(day.dusk_at(tick.now % day.day_length))
-  }
 
   bird = flock.airways[Int(chimney)].give_way(day.sight_at(tick.dusk())) else return false
   go_round(edit flock.swifts[bird], edit flock.rng, chimney, :gave_way)
@@ -99,7 +102,10 @@ fn reach_mouth(edit flock: Flock, chimney: Chimney, tick: Tick) -> Bool {
   claim before Swift.drop_in(_) { Roost.admit returned true }
 
   // Only the bird that was just cleared is let in, and it's never refused without asking the roost.
-  claim before Roost.admit(_, bird, _, _) { last Airway.land returned some(:clear(bird)) }
+  claim before Roost.admit(_, bird, entered, _) {
+    last Airway.land returned some(:clear(bird)) and entered == chimney
+  }
+
   claim not Airway.land returned some(:clear(_)) or Roost.admit called
 
   // A bird only gets inside at the end of its own dive, and by the mouth that it dived for.
