@@ -282,3 +282,16 @@ test "on a phone every button is on the screen, and two fingers zoom" {
   expect tab.is_visible("Back") and news(tab) == "Sunset. The swifts are gathering."
   expect tab.bounding_boxes(css("footer button")).all(box => 0.0 <= box.x <= 360.0 - box.width)
 }
+
+test "the finger that's left at the end of a pinch doesn't call the hawk" {
+  set_time_limit(15m)
+  tab = open_town()
+  wait(1s)
+  tab.finger_down(css("canvas"), 450.0, 200.0)
+  tab.finger_down(css("canvas"), 510.0, 200.0, finger: 2)
+  tab.finger_move(css("canvas"), 600.0, 200.0, finger: 2)
+  tab.finger_up(finger: 2)
+  tab.finger_move(css("canvas"), 449.0, 200.0)
+  wait(250ms)
+  expect tab.is_visible("Back") and news(tab) == "Sunset. The swifts are gathering."
+}
