@@ -1,3 +1,4 @@
+import random
 import shading { Vec2, vec2 }
 import test_tabs { BrowserTab, TestColor, css, open_blank_tab, open_tab, wait }
 
@@ -294,4 +295,36 @@ test "the finger that's left at the end of a pinch doesn't call the hawk" {
   tab.finger_move(css("canvas"), 449.0, 200.0)
   wait(250ms)
   expect tab.is_visible("Back") and news(tab) == "Sunset. The swifts are gathering."
+}
+
+// Puts this many fingers down, and then moves and lifts them in any order, with a frame after each
+// move. Returns whether a hawk came.
+fn touch_at_random(tab: BrowserTab, edit rng: random.Rng, count: Int) -> Bool {
+  var down = List.filled_by(count, k => k + 1), saw_hawk = false
+  for finger in down {
+    tab.finger_down(css("canvas"), F64(finger) * 180.0, 340.0, finger: finger)
+  }
+
+  rng.shuffle(edit down)
+  while not down.is_empty() {
+    (x, y) = (rng.float() * 1000.0, rng.float() * 300.0)
+    tab.finger_move(css("canvas"), x, y, finger: down[rng.below(down.size)])
+    wait(250ms)
+    saw_hawk = saw_hawk or news(tab) == "A hawk! The swifts scatter."
+    if rng.chance(0.6) { tab.finger_up(finger: down.remove(0)) }
+  }
+
+  saw_hawk
+}
+
+test "one finger's drag calls the hawk, and a touch by several never does, or moves a cap" {
+  set_time_limit(15m)
+  tab = open_town()
+  wait(1s)
+  var rng = random.new(1)
+  for count in [2, 1, 3, 2, 2, 4, 1, 3, 2, 1] {
+    expect touch_at_random(tab, edit rng, count) == (count == 1)
+    wait(3s)
+    expect states(tab).map(state => state == "Capped") == [true, true, false, true]
+  }
 }
