@@ -8,6 +8,9 @@ pub var has_played = false
 var orders: List<Order> = []
 var pointers = gestures.Pointers.new()
 
+// Fingers never lift together, so a pinch lasts until the last of them has.
+var is_pinching = false
+
 pub fn give(order: Order) {
   @orders.push(order)
   @has_played = true
@@ -17,11 +20,14 @@ pub fn take_orders() -> List<Order> { replace(edit @orders, []) }
 
 pub fn set_pace(chosen: Pace) { @pace = chosen }
 
-pub fn press(event: PointerEvent) { @pointers.press(event) }
+pub fn press(event: PointerEvent) {
+  @pointers.press(event)
+  @is_pinching = @pointers.count() > 1
+}
 
 pub fn move(event: PointerEvent) {
   motion = @pointers.move(event) else return
-  if motion.pointer_count > 1 { return pinch(motion, event) }
+  if @is_pinching { return pinch(motion, event) }
   give(:lead_hawk(point_of(event), motion.dx >= 0.0))
 }
 
