@@ -328,3 +328,18 @@ test "one finger's drag calls the hawk, and a touch by several never does, or mo
     expect states(tab).map(state => state == "Capped") == [true, true, false, true]
   }
 }
+
+test "a right click on a chimney leaves its cap alone" {
+  set_time_limit(15m)
+  tab = open_town()
+
+  // At this size the school's chimney is in the middle of the window.
+  tab.resize(1000, 700)
+  wait(1s)
+  tab.right_click(css("canvas"))
+  wait(250ms)
+  expect states(tab)[2].ends_with(" circling")
+  tab.click(css("canvas"))
+  wait(250ms)
+  expect states(tab)[2] == "Capped"
+}
