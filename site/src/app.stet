@@ -2,6 +2,7 @@
 import browser
 import gpu
 import graphics
+import extra/gestures
 import widgets/tooltips
 import ./controls
 import ./help
@@ -26,6 +27,9 @@ claim never uses flock.reach_mouth except [flock.watch_mouth]
 claim never uses flock.watch_mouth except [flock.Flock.step]
 claim never uses flock.wake except [flock.Flock.step]
 claim never uses flock.Flock.step except [world.World.advance]
+
+// Likewise, every tap and drag begins at controls.press.
+claim never uses gestures.Pointers.press except [controls.press]
 
 // A hidden tab gets no frames, so the world skips any longer gap than this many milliseconds.
 const longest_frame = 250

@@ -21,6 +21,9 @@ pub fn take_orders() -> List<Order> { replace(edit @orders, []) }
 pub fn set_pace(chosen: Pace) { @pace = chosen }
 
 pub fn press(event: PointerEvent) {
+  // Only a finger, a pen or the mouse's main button can begin a tap or a drag.
+  claim before gestures.Pointers.press(_, pressed) { pressed.button == 0 }
+
   @pointers.press(event)
   @is_pinching = @pointers.count() > 1
 }
