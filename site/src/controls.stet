@@ -24,6 +24,7 @@ pub fn press(event: PointerEvent) {
   // Only a finger, a pen or the mouse's main button can begin a tap or a drag.
   claim before gestures.Pointers.press(_, pressed) { pressed.button == 0 }
 
+  if event.button != 0 { return }
   @pointers.press(event)
   @is_pinching = @pointers.count() > 1
 }
