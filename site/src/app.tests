@@ -343,3 +343,17 @@ test "a right click on a chimney leaves its cap alone" {
   wait(250ms)
   expect states(tab)[2] == "Capped"
 }
+
+test "a key that's held down moves a cap or pauses just once" {
+  set_time_limit(15m)
+  tab = open_town()
+  wait(1s)
+  for key in ["p", "2"] {
+    tab.key_down(key)
+    tab.key_repeat(key)
+    tab.key_up(key)
+  }
+
+  wait(250ms)
+  expect states(tab)[1] == "Open" and tab.attribute("Pause", "aria-pressed") == "true"
+}
