@@ -6,7 +6,7 @@ with test_tabs
 
 // At this size the window shows from x = -100 to 100, and from y = -97 to 17, with five pixels to
 // each of the world's units.
-fn open_town() -> BrowserTab {
+pub fn open_town() -> BrowserTab {
   tab = open_blank_tab()
   tab.add_touch_screen()
   tab.add_gpu()
