@@ -25,6 +25,9 @@ pub fn open() { @is_open = true }
 
 pub fn hear(event: KeyEvent) {
   deed = @listener.press(event, commands) else return
+
+  // Most keys undo themselves at a second press, so one that's held acts only once.
+  if event.repeat { return }
   match deed {
     :give(order) => controls.give(order)
     :pause => controls.set_pace(if controls.pace == :paused { :normal } else { :paused })
