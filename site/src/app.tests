@@ -357,3 +357,20 @@ test "a key that's held down moves a cap or pauses just once" {
   wait(250ms)
   expect states(tab)[1] == "Open" and tab.attribute("Pause", "aria-pressed") == "true"
 }
+
+test "a cap that's lifted during a pause is drawn off, and the news waits for the hawk" {
+  set_time_limit(15m)
+  tab = open_town()
+  wait(1s)
+  tab.click("Pause")
+  tap(tab, vec2(-64, -30))
+  look_after(tab, 2s)
+  expect states(tab)[0] == "Open" and not is_tin(color_at(tab, vec2(-64, -43)))
+
+  tab.click("Hawk")
+  wait(1s)
+  expect news(tab) == "Sunset. The swifts are gathering."
+  tab.click("Normal speed")
+  wait(500ms)
+  expect news(tab) == "A hawk! The swifts scatter."
+}
