@@ -81,3 +81,20 @@ test "whatever the viewer does for a day and a half, the bodies match the rules"
     expect shown.outside + shown.tallies.sum(tally => tally.count) == 2400
   }
 }
+
+test "at any speed, the picture soon shows the caps and the hawk that the words tell of" {
+  set_time_limit(5m)
+  pace = each(Pace.all)
+  var rng = random.new(4), visit = visit_after(0)
+  for _ in 0..60 {
+    visit.obey(any_order(edit rng))
+    visit.advance(1000, pace)
+    shown = Report(visit)
+    for tally in shown.tallies {
+      openness = visit.world.openness(tally.chimney)
+      expect if tally.is_open { openness > 0.95 } else { openness < 0.05 }
+    }
+
+    if shown.news.contains("hawk") { expect (visit.world.hawk?.presence else 0) > 0 }
+  }
+}
