@@ -65,7 +65,7 @@ fn evening_news(world: World) -> Text {
   open = Chimney.all.filter(chimney => roost.is_open(chimney))
   room = open.sum(chimney => roost.room(chimney))
   if roost.outside == 0 { return "Every swift is in before dark." }
-  if world.hawk is not none { return "A hawk! The swifts scatter." }
+  if world.is_hawk_in_sight() { return "A hawk! The swifts scatter." }
   if open.is_empty() { return "Every chimney is capped. Open one." }
   if room == 0 {
     return "No room for the last {swifts(roost.outside)}. Open another chimney!"

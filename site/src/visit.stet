@@ -1,5 +1,5 @@
 // One viewer's time with the world: what they ask for, and what they're looking at.
-import shading { Vec2, vec2 }
+import shading { Vec2, exp, vec2 }
 import ./camera { Camera }
 import ./life/air
 import ./life/swift { Swift }
@@ -34,10 +34,15 @@ pub type Visit {
   pub readonly world: World,
   pub camera: Camera,
   pub readonly gaze: Gaze = :whole_town,
+  caps_lifted: List<F32>,
   unspent: Size = 0,
 }
 
-pub fn Visit.new(seed: Int) -> Visit { Visit { world: World(seed), camera: Camera() } }
+pub fn Visit.new(seed: Int) -> Visit {
+  world = World(seed)
+  caps_lifted = Chimney.all.map(chimney => resting_lift(world, chimney))
+  Visit { world, camera: Camera(), caps_lifted }
+}
 
 pub fn Visit.obey(edit self, order: Order) {
   match order {
@@ -99,8 +104,25 @@ pub fn Visit.advance(edit self, milliseconds: Size, pace: Pace) {
   @world.advance(@unspent / 4)
   @unspent %= 4
 
-  @aim_camera(F32(milliseconds) / 1000)
+  // These answer the viewer, so they go by the viewer's time, and move even during a pause.
+  seconds = F32(milliseconds) / 1000
+  @move_caps(seconds)
+  @aim_camera(seconds)
 }
+
+fn Visit.move_caps(edit self, seconds: F32) {
+  for chimney in Chimney.all {
+    edit lift = @caps_lifted[Int(chimney)]
+    lift += (resting_lift(@world, chimney) - lift) * (1 - exp(seconds * -5))
+  }
+}
+
+fn resting_lift(world: World, chimney: Chimney) -> F32 {
+  if world.flock.roost.is_open(chimney) { 1 } else { 0 }
+}
+
+// How far a chimney's cap has lifted, from 0.0 to 1.0.
+pub fn Visit.openness(self, chimney: Chimney) -> F32 { @caps_lifted[Int(chimney)] }
 
 fn Visit.aim_camera(edit self, seconds: F32) {
   match @gaze {

@@ -91,7 +91,7 @@ test "at any speed, the picture soon shows the caps and the hawk that the words 
     visit.advance(1000, pace)
     shown = Report(visit)
     for tally in shown.tallies {
-      openness = visit.world.openness(tally.chimney)
+      openness = visit.openness(tally.chimney)
       expect if tally.is_open { openness > 0.95 } else { openness < 0.05 }
     }
 

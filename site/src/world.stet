@@ -20,15 +20,11 @@ pub type World {
   pub readonly flock: Flock,
   pub readonly streaks: List<Streak> = [],
   pub readonly hawk: Hawk? = none,
-  caps_lifted: List<F32>,
   streaked_until: Size = 0,
   wild_hawk_due: Size = day.day_length + 50_000,
 }
 
-pub fn World.new(seed: Int) -> World {
-  flock = Flock(seed)
-  World { flock, caps_lifted: Chimney.all.map(chimney => resting_lift(flock, chimney)) }
-}
+pub fn World.new(seed: Int) -> World { World { flock: Flock(seed) } }
 
 pub fn World.time_of_day(self) -> TimeOfDay { @now % day.day_length }
 
@@ -55,11 +51,6 @@ fn World.step(edit self, tick: Tick) {
     trails.extend(edit @streaks, @flock.swifts, F32(@now - @streaked_until) / 1000)
     @streaked_until = @now
   }
-
-  for chimney in Chimney.all {
-    edit lift = @caps_lifted[Int(chimney)]
-    lift += (resting_lift(@flock, chimney) - lift) * tick.step * 5
-  }
 }
 
 fn World.move_hawk(edit self, tick: Tick) {
@@ -73,12 +64,8 @@ fn World.move_hawk(edit self, tick: Tick) {
   if @hawk?.has_gone() == true { @hawk = none }
 }
 
-fn resting_lift(flock: Flock, chimney: Chimney) -> F32 {
-  if flock.roost.is_open(chimney) { 1 } else { 0 }
-}
-
-// How far a chimney's cap has lifted, from 0.0 to 1.0.
-pub fn World.openness(self, chimney: Chimney) -> F32 { @caps_lifted[Int(chimney)] }
+// A hawk that's called during a pause doesn't come into sight until the world goes on.
+pub fn World.is_hawk_in_sight(self) -> Bool { @hawk is some(flying) and flying.presence > 0 }
 
 pub fn World.toggle_cap(edit self, chimney: Chimney) -> Bool { @flock.toggle_cap(chimney) }
 

@@ -33,7 +33,7 @@ pub fn draw(canvas: HTMLCanvasElement, visit: Visit) {
     draw_pieces(edit pass, buildings.all, light)
     draw_streaks(edit pass, world, light)
     draw_fliers(edit pass, fliers(world, light, one => one.doing != :clinging), light)
-    draw_chimneys(edit pass, world, light)
+    draw_chimneys(edit pass, visit, light)
     draw_roost(edit pass, world, light)
     draw_fliers(edit pass, fliers(world, light, one => is_rising_in_flue(one)), light)
     draw_foreground(edit pass, world, light)
@@ -89,11 +89,11 @@ fn draw_pieces(edit pass: RenderPass, parts: [Piece], light: Light) {
   )
 }
 
-fn draw_chimneys(edit pass: RenderPass, world: World, light: Light) {
-  brickwork = Chimney.all.flat_map(chimney => stacks.pieces_of(chimney, world.openness(chimney)))
+fn draw_chimneys(edit pass: RenderPass, visit: Visit, light: Light) {
+  brickwork = Chimney.all.flat_map(chimney => stacks.pieces_of(chimney, visit.openness(chimney)))
   draw_pieces(edit pass, brickwork, light)
   pass.draw_quads(
-    Buffer.of(Chimney.all.map(chimney => Cutaway(chimney, world.openness(chimney)))),
+    Buffer.of(Chimney.all.map(chimney => Cutaway(chimney, visit.openness(chimney)))),
     :alpha,
     cutaway => cutaway.quad(),
     (pixel, cutaway) => cutaway.color_at(pixel.position_2d(), light),
