@@ -98,3 +98,21 @@ test "at any speed, the picture soon shows the caps and the hawk that the words 
     if shown.news.contains("hawk") { expect (visit.world.hawk?.presence else 0) > 0 }
   }
 }
+
+fn point_over(visit: Visit, at: Vec2) -> Vec2 {
+  view = visit.camera.view()
+  (at - view.top_left) / view.size
+}
+
+fn zoom_in(edit visit: Visit, at: Vec2, scale: F32) {
+  visit.obey(:pinch(point_over(visit, at), vec2(0.5, 0.5), scale))
+}
+
+test "close up, a tap on a swift that's well above a chimney follows it" {
+  var visit = visit_after(60)
+  above = town.mouth(:school) - vec2(0, 4)
+  zoom_in(edit visit, above, 10)
+  bird = visit.best_bird(one => (air.project(one.at) - above).length())
+  visit.obey(:tap(point_over(visit, air.project(visit.world.flock.swifts[bird].at))))
+  expect visit.gaze == :following(bird)
+}
