@@ -1,5 +1,6 @@
 import random
 import ./life/flock { expect_bodies_to_match_rules, expect_no_clash_in_view }
+import ./picture/stacks
 import ./report { Report }
 import ./story { Story }
 
@@ -115,4 +116,50 @@ test "close up, a tap on a swift that's well above a chimney follows it" {
   bird = visit.best_bird(one => (air.project(one.at) - above).length())
   visit.obey(:tap(point_over(visit, air.project(visit.world.flock.swifts[bird].at))))
   expect visit.gaze == :following(bird)
+}
+
+// How far a place is from what's drawn of the nearest chimney or cap.
+fn distance_to_stacks(visit: Visit, at: Vec2) -> F32 {
+  pieces = Chimney.all.flat_map(chimney => stacks.pieces_of(chimney, visit.openness(chimney)))
+  distances = pieces.filter(piece => piece.opacity > 0.5).map(piece => {
+    beyond = (at - piece.foot + vec2(0, piece.size.y / 2)).abs() - piece.size / 2
+    max(beyond.x, beyond.y)
+  })
+
+  distances.min_by(distance => distance) else panic("there are chimneys")
+}
+
+test "at any zoom, a tap on a chimney chooses it, and one on a swift that's clear of it follows" {
+  set_time_limit(5m)
+  var evening = visit_after(0), followed = 0
+  evening.obey(:choose(:mill))
+  evening.advance(60_000, :normal)
+  for chimney in Chimney.all {
+    for scale in [1.0, 2.5, 6.0, 12.0] {
+      var visit = copy evening, chosen = copy evening
+      zoom_in(edit visit, town.mouth(chimney), F32(scale))
+      zoom_in(edit chosen, town.mouth(chimney), F32(scale))
+      chosen.obey(:choose(chimney))
+      for piece in stacks.pieces_of(chimney, visit.openness(chimney)) {
+        if piece.opacity < 0.5 { continue }
+        for corner in [vec2(-0.5, -1), vec2(0.5, -1)] {
+          var tapped = copy visit
+          tapped.obey(:tap(point_over(visit, piece.foot + piece.size * corner)))
+          expect tapped.gaze == chosen.gaze and tapped.world.flock.roost == chosen.world.flock.roost
+        }
+      }
+
+      fingertip = visit.camera.view().size.y * 0.05
+      for bird, one in evening.world.flock.swifts {
+        at = air.project(one.at)
+        if fingertip < distance_to_stacks(visit, at) < fingertip + 3 {
+          visit.obey(:tap(point_over(visit, at)))
+          expect visit.gaze == :following(bird)
+          followed += 1
+        }
+      }
+    }
+  }
+
+  expect followed > 200
 }
