@@ -29,12 +29,13 @@ pub fn cutaway_center(chimney: Chimney) -> Vec2 {
   mouth(chimney) + vec2(0, crown_height + cutaway_size(chimney).y / 2)
 }
 
-// The chimney that's drawn at a place, with some slack for a finger.
-pub fn chimney_at(at: Vec2) -> Chimney? {
-  Chimney.all.first_where(
-    chimney => (at.x - mouth(chimney).x).abs() < width(chimney) / 2 + 3
-      and mouth(chimney).y - 5 < at.y < 0
-  )
+// The cap overhangs all of the brickwork.
+pub fn cap_size(chimney: Chimney) -> Vec2 { vec2(width(chimney) + 2.6, 2.4) }
+
+// How far a place is outside the box that holds a chimney, and its cap if that's on.
+pub fn distance_to(chimney: Chimney, is_open: Bool, at: Vec2) -> F32 {
+  top = mouth(chimney).y - (if is_open { 0 } else { cap_size(chimney).y })
+  max((at.x - mouth(chimney).x).abs() - cap_size(chimney).x / 2, max(top - at.y, at.y))
 }
 
 // A bird that has gone in is hidden until it's this low.

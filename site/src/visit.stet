@@ -8,6 +8,9 @@ import ./rules/roost { Bird, flock_size }
 import ./town
 import ./world { World }
 
+// A tap may miss a chimney by this many meters in the view of the whole town.
+const fingertip: F32 = 2.5
+
 // A point in the window runs from (0, 0) at the top left to (1, 1).
 pub type Order =
   | choose(Chimney)
@@ -61,10 +64,18 @@ pub fn Visit.obey(edit self, order: Order) {
 }
 
 fn Visit.tap(edit self, at: Vec2) {
-  if town.chimney_at(at) is some(chimney) { return @choose(chimney) }
+  if @chimney_at(at) is some(chimney) { return @choose(chimney) }
   nearest = @best_bird(one => (air.project(one.at) - at).length())
   is_hit = (air.project(@world.flock.swifts[nearest].at) - at).length() < 3
   @gaze = if is_hit { :following(nearest) } else { :whole_town }
+}
+
+// A fingertip covers less of the world as the camera closes in.
+fn Visit.chimney_at(self, at: Vec2) -> Chimney? {
+  roost = @world.flock.roost
+  Chimney.all.first_where(
+    chimney => town.distance_to(chimney, roost.is_open(chimney), at) < fingertip / @camera.zoom
+  )
 }
 
 // The bird that committed last has the whole of its dive still to come.

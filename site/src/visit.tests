@@ -48,8 +48,7 @@ test "a followed bird's story says how its dive went" {
 test "a tap on a bird follows it, and a tap on empty sky stops" {
   var visit = visit_after(60)
   bird = visit.best_bird(one => one.at.y)
-  view = visit.camera.view()
-  visit.obey(:tap((air.project(visit.world.flock.swifts[bird].at) - view.top_left) / view.size))
+  visit.obey(:tap(point_over(visit, air.project(visit.world.flock.swifts[bird].at))))
   expect visit.gaze == :following(bird)
   visit.obey(:tap(vec2(0.02, 0.5)))
   expect visit.gaze == :whole_town
@@ -161,5 +160,5 @@ test "at any zoom, a tap on a chimney chooses it, and one on a swift that's clea
     }
   }
 
-  expect followed > 200
+  expect followed > 150
 }

@@ -16,7 +16,7 @@ table brick_color(chimney: Chimney) -> u32 {
 // `openness` goes from 0.0 to 1.0 as the tin cap lifts off.
 pub fn pieces_of(chimney: Chimney, openness: F32) -> List<Piece> {
   (mouth, width, color) = (town.mouth(chimney), town.width(chimney), brick_color(chimney))
-  cap = Piece(:slate, 0x6fa595, mouth - vec2(0, openness * 5), vec2(width + 2.6, 2.4), taper: 0.1)
+  cap = Piece(:slate, 0x6fa595, mouth - vec2(0, openness * 5), town.cap_size(chimney), taper: 0.1)
   [
     Piece(
       :brick,
