@@ -40,3 +40,12 @@ test "the news says when every chimney is capped" {
   visit.obey(:choose(:school))
   expect Report(visit).news == "Every chimney is capped. Open one."
 }
+
+test "the button of the chimney that's being looked into offers to step back" {
+  var visit = Visit(1)
+  visit.advance(20_000, :normal)
+  visit.obey(:choose(:school))
+  expect Report(visit).tallies[Int(Chimney.school)].deed() == "Step back from the school chimney"
+  visit.obey(:choose(:school))
+  expect visit.gaze == :whole_town
+}
