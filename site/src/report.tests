@@ -1,3 +1,5 @@
+import random
+
 test "through the dawn, a chimney's button says what choosing it will do" {
   set_time_limit(3m)
   var visit = Visit(1)
@@ -48,4 +50,34 @@ test "the button of the chimney that's being looked into offers to step back" {
   expect Report(visit).tallies[Int(Chimney.school)].deed() == "Step back from the school chimney"
   visit.obey(:choose(:school))
   expect visit.gaze == :whole_town
+}
+
+// Chooses a chimney, and says what came of that.
+fn verb_for_choosing(edit visit: Visit, chimney: Chimney) -> Text {
+  (was_open, gaze) = (visit.world.flock.roost.is_open(chimney), copy visit.gaze)
+  visit.obey(:choose(chimney))
+  if visit.world.flock.roost.is_open(chimney) != was_open {
+    expect visit.gaze == gaze
+    return if was_open { "Cap" } else { "Open" }
+  }
+
+  expect visit.gaze != gaze
+  if visit.gaze == :inside(chimney) { "Look inside" } else { "Step back from" }
+}
+
+test "all day and wherever the camera is, each chimney's button does what it says" {
+  set_time_limit(3m)
+  var rng = random.new(1), visit = Visit(4), verbs = Set<Text>()
+  while visit.world.now < day.day_length {
+    chimney = Chimney.all[rng.below(4)]
+    promised = Report(visit).tallies[Int(chimney)].deed()
+    verb = verb_for_choosing(edit visit, chimney)
+    expect promised == "{verb} the {chimney.name} chimney"
+    verbs.add(verb)
+
+    if rng.chance(0.1) { visit.obey(:follow) }
+    visit.advance(rng.below(500), :normal)
+  }
+
+  expect verbs.size == 4
 }
