@@ -4,7 +4,7 @@ import ./rules/chimneys { Chimney }
 import ./rules/day
 import ./rules/roost { flock_size }
 import ./story { Story }
-import ./visit { Visit }
+import ./visit { Offer, Visit }
 import ./world { World }
 
 pub data Report {
@@ -18,7 +18,7 @@ pub data Report {
   story: Story?,
 }
 
-pub data Tally { key chimney: Chimney, is_open: Bool, is_occupied: Bool, count: Size, queue: Size }
+pub data Tally { key chimney: Chimney, is_open: Bool, offer: Offer, count: Size, queue: Size }
 
 pub fn Report.new(visit: Visit) -> Report {
   claim result.inside + result.outside == flock_size
@@ -34,7 +34,7 @@ pub fn Report.new(visit: Visit) -> Report {
     tallies: Chimney.all.map(chimney => Tally {
       chimney,
       is_open: roost.is_open(chimney),
-      is_occupied: world.flock.is_occupied(chimney),
+      offer: visit.offer(chimney),
       count: roost.count(chimney),
       queue: world.flock.queue(chimney),
     }),
@@ -82,10 +82,7 @@ fn evening_news(world: World) -> Text {
 fn swifts(count: Int) -> Text { count.with_noun("swift", "swifts") }
 
 // What choosing this chimney would do.
-pub fn Tally.deed(self) -> Text {
-  verb = if @is_occupied { "Look inside" } else if @is_open { "Cap" } else { "Open" }
-  "{verb} the {@chimney.name} chimney"
-}
+pub fn Tally.deed(self) -> Text { "{@offer.verb} the {@chimney.name} chimney" }
 
 pub fn Tally.status(self) -> Text {
   if not @is_open { return "Capped" }

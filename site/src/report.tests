@@ -1,5 +1,18 @@
 import random
 
+// Chooses a chimney, and says what came of that.
+fn verb_for_choosing(edit visit: Visit, chimney: Chimney) -> Text {
+  (was_open, gaze) = (visit.world.flock.roost.is_open(chimney), copy visit.gaze)
+  visit.obey(:choose(chimney))
+  if visit.world.flock.roost.is_open(chimney) != was_open {
+    expect visit.gaze == gaze
+    return if was_open { "Cap" } else { "Open" }
+  }
+
+  expect visit.gaze != gaze
+  if visit.gaze == :inside(chimney) { "Look inside" } else { "Step back from" }
+}
+
 test "through the dawn, a chimney's button says what choosing it will do" {
   set_time_limit(3m)
   var visit = Visit(1)
@@ -7,8 +20,7 @@ test "through the dawn, a chimney's button says what choosing it will do" {
   while visit.world.flock.roost.is_open(:school) {
     expect visit.world.now < 200_000
     deed = Report(visit).tallies[Int(Chimney.school)].deed()
-    visit.obey(:choose(:school))
-    verb = if visit.world.flock.roost.is_open(:school) { "Look inside" } else { "Cap" }
+    verb = verb_for_choosing(edit visit, :school)
     expect deed == "{verb} the school chimney"
     visit.advance(100, :normal)
   }
@@ -50,19 +62,6 @@ test "the button of the chimney that's being looked into offers to step back" {
   expect Report(visit).tallies[Int(Chimney.school)].deed() == "Step back from the school chimney"
   visit.obey(:choose(:school))
   expect visit.gaze == :whole_town
-}
-
-// Chooses a chimney, and says what came of that.
-fn verb_for_choosing(edit visit: Visit, chimney: Chimney) -> Text {
-  (was_open, gaze) = (visit.world.flock.roost.is_open(chimney), copy visit.gaze)
-  visit.obey(:choose(chimney))
-  if visit.world.flock.roost.is_open(chimney) != was_open {
-    expect visit.gaze == gaze
-    return if was_open { "Cap" } else { "Open" }
-  }
-
-  expect visit.gaze != gaze
-  if visit.gaze == :inside(chimney) { "Look inside" } else { "Step back from" }
 }
 
 test "all day and wherever the camera is, each chimney's button does what it says" {

@@ -25,6 +25,14 @@ pub type Order =
 // What the camera is on. It's `free` when the viewer has zoomed it by hand.
 pub type Gaze = whole_town | free | inside(Chimney) | following(Bird)
 
+// What choosing a chimney would do. Both its button's words and the deed itself come from this.
+pub table Offer | verb: Str {
+  open          | "Open"
+  cap           | "Cap"
+  look_inside   | "Look inside"
+  step_back     | "Step back from"
+}
+
 pub table Pace | label: Str | title: Str     | quarters: Size {
   paused       | "Pause"    | "Pause"        | 0
   slow         | "¼×"       | "Slow motion"  | 1
@@ -102,9 +110,20 @@ pub fn Visit.followed(self) -> Bird? {
 }
 
 // An empty chimney is opened or capped. One with birds in it can't be, so the viewer looks inside.
+pub fn Visit.offer(self, chimney: Chimney) -> Offer {
+  if @world.flock.is_occupied(chimney) {
+    return if @gaze == :inside(chimney) { :step_back } else { :look_inside }
+  }
+
+  if @world.flock.roost.is_open(chimney) { :cap } else { :open }
+}
+
 fn Visit.choose(edit self, chimney: Chimney) {
-  if @world.toggle_cap(chimney) { return }
-  @gaze = if @gaze == :inside(chimney) { :whole_town } else { :inside(chimney) }
+  match @offer(chimney) {
+    :open | :cap => _ = @world.toggle_cap(chimney)
+    :look_inside => @gaze = :inside(chimney)
+    :step_back => @gaze = :whole_town
+  }
 }
 
 pub fn Visit.advance(edit self, milliseconds: Size, pace: Pace) {
