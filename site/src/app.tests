@@ -374,3 +374,22 @@ test "a cap that's lifted during a pause is drawn off, and the news waits for th
   wait(500ms)
   expect news(tab) == "A hawk! The swifts scatter."
 }
+
+// The news is at its longest, and the followed swift's card has its strip of arrivals.
+fn follow_when_school_is_full() -> BrowserTab {
+  tab = open_town()
+  tab.click("Fast forward")
+  wait(33s)
+  tab.click("Pause")
+  tab.click("Follow")
+  wait(250ms)
+  expect news(tab).starts_with("No room for the last") and tab.count(css(".story svg")) == 1
+  tab
+}
+
+test "on a phone, a followed swift's card doesn't cover the counts" {
+  set_time_limit(15m)
+  tab = follow_when_school_is_full()
+  tab.resize(390, 750)
+  expect not tab.bounding_box(css(".story")).overlaps(tab.bounding_box(css(".figures")))
+}
