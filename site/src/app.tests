@@ -1,6 +1,6 @@
 import random
 import shading { Vec2, vec2 }
-import test_tabs { BrowserTab, TestColor, css, open_blank_tab, open_tab, wait }
+import test_tabs { BoundingBox, BrowserTab, TestColor, css, open_blank_tab, open_tab, wait }
 
 with test_tabs
 
@@ -392,4 +392,33 @@ test "on a phone, a followed swift's card doesn't cover the counts" {
   tab = follow_when_school_is_full()
   tab.resize(390, 750)
   expect not tab.bounding_box(css(".story")).overlaps(tab.bounding_box(css(".figures")))
+}
+
+const window_sizes: [(Int, Int); 12] = [
+  (320, 568), (360, 640), (390, 750), (568, 320), (667, 330), (700, 500),
+  (740, 360), (844, 340), (768, 1024), (800, 500), (1000, 570), (1366, 650),
+]
+
+test "in any window, the panels fit, and cover neither each other nor the followed swift" {
+  set_time_limit(15m)
+  tab = follow_when_school_is_full()
+  for (width, height) in window_sizes {
+    tab.resize(width, height)
+    (right, bottom) = (F64(width), F64(height))
+
+    // The camera keeps the swift near the middle.
+    middle = BoundingBox {
+      x: right / 2.0 - 15.0,
+      y: bottom / 2.0 - 15.0,
+      width: 30.0,
+      height: 30.0,
+    }
+
+    boxes = tab.bounding_boxes(css("hgroup, .figures, .story, .chimney, .tools > *"))
+    expect boxes.size == 12
+    for k, box in boxes {
+      expect 0.0 <= box.x <= right - box.width and 0.0 <= box.y <= bottom - box.height
+      expect not box.overlaps(middle) and not boxes[..k].any(other => other.overlaps(box))
+    }
+  }
 }
