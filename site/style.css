@@ -3,19 +3,19 @@
 
 :root { --font-heading: Georgia, "Times New Roman", serif; --glass: rgb(20 16 38 / 0.86); }
 html, body { height: 100%; margin: 0; overflow: hidden; background: #141230; }
-main { color: #fff6ea; font-variant-numeric: tabular-nums; }
+
+/* The panels are stacked in one column, so that none can cover another. */
+main { position: fixed; inset: 0; display: flex; flex-direction: column; color: #fff6ea; font-variant-numeric: tabular-nums; }
 canvas { position: fixed; inset: 0; width: 100%; height: 100%; touch-action: none; cursor: crosshair; }
 .no-gpu { position: fixed; inset: 45% 0 auto; text-align: center; }
 
 /* The panels let the pointer through to the sky, except where they have a button. */
-main > header, main > footer {
-  position: fixed; display: flex; flex-wrap: wrap; justify-content: space-between;
-  gap: 0.5rem 1rem; pointer-events: none; user-select: none;
-}
+main > header, main > footer, .story { position: relative; pointer-events: none; user-select: none; }
 main button { pointer-events: auto; }
+main > header, main > footer { display: flex; flex-wrap: wrap; justify-content: space-between; gap: 0.5rem 1rem; }
 
 main > header {
-  inset: 0 0 auto; padding: 0.9rem 1.25rem 2rem; align-items: start;
+  margin-bottom: -1.7rem; padding: 0.9rem 1.25rem 2rem; align-items: start;
   background: linear-gradient(rgb(14 18 52 / 0.4), transparent);
   text-shadow: 0 1px 5px rgb(14 18 52 / 0.7);
 }
@@ -27,7 +27,7 @@ h1 { margin: 0; font-size: 1.6rem; font-weight: 400; font-style: italic; color: 
 .figures dt { font-size: 0.72rem; color: inherit; opacity: 0.9; }
 .figures dd { margin: 0; font-size: 1.15rem; white-space: nowrap; }
 
-main > footer { inset: auto 0 0; padding: 0.6rem 1.25rem; align-items: end; }
+main > footer { margin-top: auto; padding: 0.6rem 1.25rem; align-items: end; }
 .chimneys, .tools { display: flex; gap: 0.4rem; }
 .tools button { color: inherit; }
 .tools > * { background: var(--glass); }
@@ -47,9 +47,10 @@ main > footer { inset: auto 0 0; padding: 0.6rem 1.25rem; align-items: end; }
 .gauge > span { display: block; height: 100%; border-radius: inherit; background: #ffc670; }
 
 .story {
-  position: absolute; bottom: 100%; left: 1.25rem; width: min(25rem, 100% - 2.5rem); margin: 0;
+  width: min(25rem, 40% - 1.25rem); margin: auto 1.25rem 0;
   padding: 0.5rem 0.75rem; font-size: 0.85rem; background: var(--glass); border-radius: var(--radius);
 }
+.story + footer { margin-top: 0; }
 .story h2 { margin: 0; font-family: var(--font-heading); font-size: 1rem; font-weight: 400; font-style: italic; color: #ffc670; }
 .story p { margin: 0; }
 .story svg { display: block; width: 100%; margin-top: 0.3rem; background: rgb(255 255 255 / 0.07); }
@@ -82,6 +83,16 @@ main > footer { inset: auto 0 0; padding: 0.6rem 1.25rem; align-items: end; }
   .chimney, .tools > button { flex: 1; }
   .tools { gap: 0.25rem; }
   .tools button { min-width: 2.2rem; padding-inline: 0.35rem; }
-  .story { position: fixed; inset: 8rem 0.6rem auto; width: auto; }
+  .story { margin-inline: 0.6rem; }
   .guide .shortcuts { display: none; }
+}
+
+/* The followed swift is in the middle, so its card goes above it if there's no room beside it. */
+@media (max-width: 700px) and (orientation: portrait) {
+  .story { width: auto; margin-block: 0 auto; }
+}
+
+@media (max-height: 420px), (max-width: 700px) and (max-height: 620px) {
+  main > header { padding-top: 0.4rem; }
+  main:has(.story) h1, .story small { display: none; }
 }

@@ -406,14 +406,10 @@ test "in any window, the panels fit, and cover neither each other nor the follow
     tab.resize(width, height)
     (right, bottom) = (F64(width), F64(height))
 
-    // The camera keeps the swift near the middle.
-    middle = BoundingBox {
-      x: right / 2.0 - 15.0,
-      y: bottom / 2.0 - 15.0,
-      width: 30.0,
-      height: 30.0,
-    }
-
+    // The camera keeps the swift about this near to the middle.
+    reach = min(right, bottom) / 10.0
+    (x, y) = (right / 2.0 - reach, bottom / 2.0 - reach)
+    middle = BoundingBox { x, y, width: reach * 2.0, height: reach * 2.0 }
     boxes = tab.bounding_boxes(css("hgroup, .figures, .story, .chimney, .tools > *"))
     expect boxes.size == 12
     for k, box in boxes {

@@ -31,7 +31,6 @@ pub view Heading(now: Report) {
 
 pub view Toolbar(now: Report) {
   <footer>
-    if now.story is some(told) { <StoryCard told={told}/> }
     <div class="chimneys">
       for tally in now.tallies { <ChimneyButton tally={tally}/> }
     </div>
@@ -93,7 +92,7 @@ view ChimneyButton(tally: Tally) {
 }
 
 // The strip's units are milliseconds, and each arrival slides left until it reaches the mouth.
-view StoryCard(told: Story) {
+pub view StoryCard(told: Story) {
   <aside class="story">
     <h2>"Swift no. {(told.bird + 1).with_commas()}"</h2>
     <p>{told.words}</p>
