@@ -1,4 +1,4 @@
-import test_tabs { wait }
+import test_tabs { css, wait }
 import ./app { open_town }
 
 test "no key does anything more while it's held" with test_tabs {
@@ -18,5 +18,18 @@ test "no key does anything more while it's held" with test_tabs {
     }
 
     tab.key_up(command.keys)
+  }
+}
+
+test "the guide opens at its top, even in a window that's too short for it" with test_tabs {
+  set_time_limit(15m)
+  tab = open_town()
+  for (width, height) in [(667, 320), (1366, 650), (1024, 500)] {
+    tab.resize(width, height)
+    tab.press("?")
+    wait(500ms)
+    (guide, title) = (tab.bounding_box(css("dialog")), tab.bounding_box(css("dialog h2")))
+    expect title.y > guide.y
+    tab.click("Close")
   }
 }
