@@ -60,7 +60,7 @@ main > footer { margin-top: auto; padding: 0.6rem 1.25rem; align-items: end; }
 .story .margin { fill: rgb(255 255 255 / 0.3); }
 
 .guide { background: #1b1630; }
-.guide h2 { font-family: var(--font-heading); font-weight: 400; font-style: italic; }
+.guide h2 { font-family: var(--font-heading); font-weight: 400; font-style: italic; outline: none; }
 .guide .dives { color: #ffd866; }
 .guide .pulls-out { color: #7fe4ff; }
 .guide p { color: inherit; }

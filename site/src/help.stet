@@ -38,7 +38,7 @@ pub fn hear(event: KeyEvent) {
 pub view Guide() {
   if @is_open {
     <dialog.Dialog class="guide" aria-label="About the swifts" on.close={@is_open = false}>
-      <h2>"About the swifts"</h2>
+      <h2 tabindex="-1" autofocus>"About the swifts"</h2>
       <p>
         "At the foot of the funnel, each swift predicts when it would reach the mouth. If that's clear of the approaches it can see, it "
         <b class="dives">"dives"</b> ". If it then spots a bird that it had missed, it "
