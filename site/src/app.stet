@@ -37,7 +37,7 @@ claim never uses airway.Airway.withdraw except [
   flock.raise_alarm,
 ]
 
-// Likewise, every tap and drag begins at controls.press.
+// Every tap and drag begins at controls.press, whose claim says which buttons count.
 claim never uses gestures.Pointers.press except [controls.press]
 
 // A hidden tab gets no frames, so the world skips any longer gap than this many milliseconds.
