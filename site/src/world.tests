@@ -1,5 +1,6 @@
 import ./life/air
 import ./life/flock { expect_bodies_to_match_rules, expect_no_clash_in_view }
+import ./rules/roost { Bird }
 
 fn run(edit world: World, seconds: Size) {
   for _ in 0..seconds * 10 {
@@ -123,4 +124,65 @@ test "at dawn a cap waits for the last bird to fly up the flue, and then goes on
 
   run(edit world, 2)
   expect world.toggle_cap(chimney) and not world.flock.roost.is_open(chimney)
+}
+
+// The bakery is opened at 40 s. At 42.5 s it's still empty, and birds are diving for it.
+pub fn rush_for_bakery() -> World {
+  var world = World(1)
+  world.advance(40_000)
+  expect world.toggle_cap(:bakery)
+  world.advance(2500)
+  expect world.flock.roost.count(:bakery) == 0 and divers(world, :bakery).size > 5
+  world
+}
+
+fn divers(world: World, chimney: Chimney) -> List<Bird> {
+  world.flock.airways[Int(chimney)].approaches.map(approach => approach.bird)
+}
+
+test "a cap makes its own divers pull out in blue, and no more dives begin there" {
+  set_time_limit(3m)
+  var world = rush_for_bakery()
+  (at_bakery, at_school) = (divers(world, :bakery), divers(world, :school))
+  expect world.toggle_cap(:bakery)
+  expect divers(world, :bakery).is_empty()
+  expect divers(world, :school) == at_school and at_school.size > 5
+
+  world.advance(50)
+  for bird in at_bakery {
+    at = air.project(world.flock.swifts[bird].at)
+    expect world.streaks.last_where(it => it.to == at)?.is_pulling_out == true
+  }
+
+  while world.now < 75_000 {
+    expect divers(world, :bakery).is_empty()
+    world.advance(50)
+  }
+}
+
+test "when a cap comes off again, dives begin again and birds get in" {
+  set_time_limit(3m)
+  var world = rush_for_bakery()
+  expect world.toggle_cap(:bakery)
+  world.advance(2500)
+  expect world.toggle_cap(:bakery) and divers(world, :bakery).is_empty()
+  run(edit world, 1)
+  expect not divers(world, :bakery).is_empty()
+  run(edit world, 4)
+  expect world.flock.roost.count(:bakery) > 5
+}
+
+test "a cap that goes on and off during a pause ends the dives there, and moves nobody" {
+  set_time_limit(3m)
+  var world = rush_for_bakery()
+  places = world.flock.swifts.map(one => one.at)
+  for _ in 0..2 {
+    expect world.toggle_cap(:bakery)
+    world.advance(0)
+  }
+
+  expect world.flock.roost.is_open(:bakery) and divers(world, :bakery).is_empty()
+  expect world.flock.swifts.map(one => one.at) == places
+  run(edit world, 1)
+  expect not divers(world, :bakery).is_empty()
 }
