@@ -41,6 +41,10 @@ pub type Flock {
         and dive.arrival == mine.arrival
     }
   }
+  // No swift is ever diving for a capped chimney.
+  claim every one in @swifts {
+    if one.doing is :diving(dive) { @roost.is_open(dive.chimney) }
+  }
   // No cap is ever on above a bird that's flying up the flue.
   claim every one in @swifts {
     if one.doing is :leaving(chimney) { @roost.is_open(chimney) }

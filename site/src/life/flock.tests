@@ -15,6 +15,7 @@ pub fn expect_bodies_to_match_rules(flock: Flock) {
     expect one.at.x.abs() < 200 and -160 < one.at.y < 0
     if one.doing is :diving(dive) {
       divers += 1
+      expect flock.roost.is_open(dive.chimney)
       approaches = flock.airways[Int(dive.chimney)].approaches
       expect approaches.any(mine => mine.bird == bird and mine.arrival == dive.arrival)
     }
