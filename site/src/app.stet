@@ -28,13 +28,14 @@ claim never uses flock.watch_mouth except [flock.Flock.step]
 claim never uses flock.wake except [flock.Flock.step]
 claim never uses flock.Flock.step except [world.World.advance]
 
-// Only the viewer moves a cap, and a dive ends only at the mouth, for another bird or for a hawk.
+// Only the viewer moves a cap, and a dive ends only at the mouth, or for a clash, a hawk or a cap.
 claim never uses flock.Flock.toggle_cap except [visit.Visit.obey]
 
 claim never uses airway.Airway.withdraw except [
   airway.Airway.land,
   airway.Airway.give_way,
   flock.raise_alarm,
+  flock.Flock.toggle_cap,
 ]
 
 // Every tap and drag begins at controls.press, whose claim says which buttons count.

@@ -55,4 +55,5 @@ table excuse(setback: Setback?) -> Str {
   some(:gave_way)    => "It pulled out for a bird that it hadn't seen."
   some(:turned_away) => "It was turned away at the mouth."
   some(:hawk)        => "The hawk spoiled its dive."
+  some(:saw_cap)     => "It saw the cap."
 }

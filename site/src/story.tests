@@ -1,3 +1,6 @@
+import ./rules/chimneys { Chimney }
+import ./world { rush_for_bakery }
+
 test "on any evening, a swift is shown the divers for its own mouth, and which of them it can see" {
   set_time_limit(3m)
   var world = World(1), seen = Set<Bool>()
@@ -24,4 +27,35 @@ test "on any evening, a swift is shown the divers for its own mouth, and which o
   }
 
   expect seen.size == 2
+}
+
+test "a swift that pulls out or holds back for a cap says so, until it has newer news" {
+  set_time_limit(3m)
+  var world = rush_for_bakery()
+  diver = world.flock.airways[Int(Chimney.bakery)].approaches[0].bird
+  expect world.toggle_cap(:bakery)
+  lap = world.flock.swifts[diver].laps + 1
+  expect Story(world, diver).words == "Lap {lap}, for the bakery. It saw the cap."
+
+  var held_back = 0
+  for _ in 0..20 {
+    before = copy world.flock.swifts
+    world.advance(50)
+    for bird, one in world.flock.swifts {
+      if before[bird].doing == :circling(:bakery) and one.laps > before[bird].laps {
+        expect Story(world, bird).words == "Lap {one.laps + 1}, for the bakery. It saw the cap."
+        held_back += 1
+      }
+    }
+  }
+
+  expect held_back > 50
+  expect world.toggle_cap(:bakery)
+  while world.flock.swifts[diver].setback == :saw_cap
+      and world.flock.swifts[diver].doing is :circling(_) {
+    expect Story(world, diver).words.ends_with(" It saw the cap.")
+    world.advance(50)
+  }
+
+  expect not Story(world, diver).words.contains("cap")
 }

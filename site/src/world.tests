@@ -186,3 +186,10 @@ test "a cap that goes on and off during a pause ends the dives there, and moves 
   run(edit world, 1)
   expect not divers(world, :bakery).is_empty()
 }
+
+test "a cap that's refused disturbs nobody" {
+  var world = rush_for_bakery()
+  before = copy world.flock
+  expect not world.toggle_cap(:school) and not divers(world, :school).is_empty()
+  expect world.flock.swifts == before.swifts and world.flock.airways == before.airways
+}

@@ -29,7 +29,7 @@ fn startle(edit flock: Flock, bird: Bird, threat: Hawk, tick: Tick) {
   if menace == 0 { return }
   match flock.swifts[bird].doing {
     :clinging | :leaving(_) => return
-    :diving(dive) => break_off(edit flock, bird, dive.chimney)
+    :diving(dive) => break_off(edit flock, bird, dive.chimney, :hawk)
     :roaming | :circling(_) => {}
   }
 

@@ -87,7 +87,26 @@ pub fn Flock.toggle_cap(edit self, chimney: Chimney) -> Bool {
     (@roost.is_open(other) != old @roost.is_open(other)) == (result and other == chimney)
   }
 
+  // The birds that were diving for that mouth pull out where they are, and nobody else is
+  // disturbed.
+  claim if not result { identical(self, old self) }
+  claim every bird, was in old @swifts {
+    if result and was.doing is :diving(dive) and dive.chimney == chimney {
+      @swifts[bird].doing == :circling(chimney)
+        and @swifts[bird].setback == :saw_cap
+        and identical(@swifts[bird].at, was.at)
+    } else {
+      identical(@swifts[bird], was)
+    }
+  }
+
   if @is_occupied(chimney) { return false }
+  for bird in 0..flock_size {
+    if @swifts[bird].doing is :diving(dive) and dive.chimney == chimney {
+      break_off(edit self, bird, chimney, :saw_cap)
+    }
+  }
+
   @roost.set_open(chimney, not @roost.is_open(chimney))
 }
 

@@ -329,3 +329,16 @@ test "a swift bolts straight away from a hawk" {
   raise_alarm(edit flock, hawk_at(:school), Tick { now: 50, step: 0.05 })
   expect flock.swifts[0].velocity.x * side > 10 and flock.swifts[0].velocity.y == 0
 }
+
+test "a cap ends the fright of a diver that had been fleeing, so that its card tells of the cap" {
+  var flock = Flock(17), now = 0
+  while flock.airways[Int(Chimney.school)].approaches.is_empty() {
+    now += 50
+    flock.step(Tick { now, step: 0.05 })
+  }
+
+  diver = flock.airways[Int(Chimney.school)].approaches[0].bird
+  flock.swifts[diver].fright = 1
+  set_open(edit flock, [:school], false)
+  expect flock.swifts[diver].setback == :saw_cap and flock.swifts[diver].fright == 0
+}

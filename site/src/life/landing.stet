@@ -32,7 +32,8 @@ spec fn stays_tracked(was: Flock, now: Flock) -> Bool {
   every chimney: Chimney { not is_tracked(was, chimney) or is_tracked(now, chimney) }
 }
 
-// A bird at the foot of its funnel predicts its arrival, and commits if that looks clear.
+// A bird at the foot of its funnel holds back from a cap. Otherwise it predicts its arrival, and
+// commits if that looks clear.
 fn try_for_gap(edit flock: Flock, bird: Bird, chimney: Chimney, tick: Tick) {
   proved require flock.swifts[bird].doing == :circling(chimney)
   proved require is_tracked(flock, chimney)
@@ -58,6 +59,9 @@ fn try_for_gap(edit flock: Flock, bird: Bird, chimney: Chimney, tick: Tick) {
   at = flock.swifts[bird].at
   aim = town.mouth(chimney) + vec2((flock.roll() - 0.5) * town.width(chimney) * 0.5, 0.9)
   if (at.xy() - aim).length() > longest_dive { return flock.swifts[bird].join(chimney, 0.3) }
+  if not flock.roost.is_open(chimney) {
+    return go_round(edit flock.swifts[bird], edit flock.rng, chimney, :saw_cap)
+  }
 
   dive = Dive(chimney, at, Vec3.of(aim, 0), tick.now, flock.roll())
   mine = Approach { bird, at: air.spot_of(at), arrival: dive.arrival, gap: day.gap_at(tick.dusk()) }
@@ -134,11 +138,11 @@ fn reach_mouth(edit flock: Flock, chimney: Chimney, tick: Tick) -> Bool {
   true
 }
 
-fn break_off(edit flock: Flock, bird: Bird, chimney: Chimney) {
+fn break_off(edit flock: Flock, bird: Bird, chimney: Chimney, why: Setback) {
   proved require flock.swifts[bird].doing is :diving(dive) and dive.chimney == chimney
 
   flock.airways[Int(chimney)].withdraw(bird)
-  go_round(edit flock.swifts[bird], edit flock.rng, chimney, :hawk)
+  go_round(edit flock.swifts[bird], edit flock.rng, chimney, why)
 }
 
 // This takes the swift and not the flock, whose claims don't hold again until it has pulled out.

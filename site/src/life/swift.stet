@@ -9,7 +9,7 @@ import ./dive { Dive }
 pub type Doing = roaming | circling(Chimney) | diving(Dive) | clinging | leaving(Chimney)
 
 // Why a bird had to go round again.
-pub type Setback = no_gap | gave_way | turned_away | hawk
+pub type Setback = no_gap | gave_way | turned_away | hawk | saw_cap
 
 // `quirk` is three numbers from 0.0 to 1.0 that set this bird apart, and `level` is how high it is
 // in its funnel. `veer` fades from 1.0 after it pulls out of a dive, and `fright` after a hawk.
@@ -81,6 +81,9 @@ pub fn Swift.pull_out(edit self, chimney: Chimney, why: Setback, level: F32) {
   @join(chimney, level)
   @laps += 1
   @setback = why
+
+  // The cap is newer news than any hawk that it was still fleeing.
+  if why == :saw_cap { @fright = 0 }
 }
 
 // ## Moving
