@@ -193,3 +193,32 @@ test "a cap that's refused disturbs nobody" {
   expect not world.toggle_cap(:school) and not divers(world, :school).is_empty()
   expect world.flock.swifts == before.swifts and world.flock.airways == before.airways
 }
+
+fn bound_for(world: World, chimney: Chimney) -> Int {
+  world.flock.swifts.count(one => one.bound_for() == chimney)
+}
+
+test "a capped chimney's funnel thins out, and its birds go to one that has room" {
+  set_time_limit(3m)
+  var world = rush_for_bakery()
+  expect world.toggle_cap(:bakery)
+  world.advance(500)
+  expect bound_for(world, :bakery) > 500
+  world.advance(9500)
+  expect bound_for(world, :bakery) == 0
+  expect bound_for(world, :school) == world.flock.roost.outside
+}
+
+test "a capped chimney's funnel is gone in 10 s, even if no other has room" {
+  set_time_limit(3m)
+  var world = World(1)
+  world.advance(125_000)
+  expect world.flock.roost.room(:school) == 0 and world.toggle_cap(:mill)
+  world.advance(2000)
+  funnel = bound_for(world, :mill)
+  expect funnel > 300 and world.toggle_cap(:mill)
+  world.advance(10_000)
+  expect bound_for(world, :mill) == 0
+  expect world.flock.swifts.count(one => one.doing == :roaming) == funnel
+  expect (world.flock.roost.inside(), world.flock.roost.outside) == (1540, 860)
+}
