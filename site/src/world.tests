@@ -1,3 +1,4 @@
+import random
 import ./life/air
 import ./life/flock { expect_bodies_to_match_rules, expect_no_clash_in_view }
 import ./rules/roost { Bird }
@@ -221,4 +222,37 @@ test "a capped chimney's funnel is gone in 10 s, even if no other has room" {
   expect bound_for(world, :mill) == 0
   expect world.flock.swifts.count(one => one.doing == :roaming) == funnel
   expect (world.flock.roost.inside(), world.flock.roost.outside) == (1540, 860)
+}
+
+test "at any cap, on any evening and at any length of step, the funnel thins out within 10 s" {
+  set_time_limit(5m)
+  var rng = random.new(1), evening = World(9)
+  expect evening.toggle_cap(:school)
+  for opened in [20_000, 80_000, 135_000, day.day_length + 30_000] {
+    evening.advance(opened - evening.now)
+    for chimney in Chimney.all {
+      var world = copy evening
+      expect world.toggle_cap(chimney)
+      world.advance(700)
+      expect world.toggle_cap(chimney)
+      if rng.chance(0.5) { expect world.toggle_cap(Chimney.all[(Int(chimney) + 1) % 4]) }
+      if rng.chance(0.3) { world.send_hawk() }
+
+      (funnel, step) = (bound_for(world, chimney), 10 + rng.below(41))
+      expect funnel > 200
+      for elapsed in step..=10_000 by step {
+        before = bound_for(world, chimney)
+        world.advance(step)
+        left = bound_for(world, chimney)
+        expect 0 <= before - left < funnel / 10 and (left > 0 or elapsed > 3000)
+
+        // A cap that comes off and goes on again during a pause buys them no time.
+        if rng.chance(0.02) {
+          expect world.toggle_cap(chimney) and world.toggle_cap(chimney)
+        }
+      }
+
+      expect bound_for(world, chimney) == 0
+    }
+  }
 }
