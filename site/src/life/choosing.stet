@@ -8,6 +8,11 @@ const circling_glances: F32 = 0.3
 
 const milliseconds_per_meter: F32 = 50
 
+// Whether this bird is bound for a chimney that hasn't been open in the last 10 s.
+spec fn lingers(flock: Flock, bird: Bird, now: Size) -> Bool {
+  flock.swifts[bird].bound_for() is some(chimney) and now - flock.last_open[Int(chimney)] >= 10_000
+}
+
 fn reconsider(edit flock: Flock, bird: Bird, tick: Tick) {
   proved require flock.swifts[bird].doing is :roaming | :circling(_)
 
@@ -36,7 +41,7 @@ fn reconsider(edit flock: Flock, bird: Bird, tick: Tick) {
   own = flock.swifts[bird].bound_for()
   is_unsettled = own is none or flock.swifts[bird].fright > 0.5
   glances = if is_unsettled { unsettled_glances } else { circling_glances }
-  if flock.roll() > glances * tick.step { return }
+  if flock.roll() > glances * tick.step and not is_tired_of_cap(flock, bird, tick) { return }
 
   prospects = Chimney.all.map(chimney => prospect(flock, flock.swifts[bird], chimney))
   mine = prospects.first_where(it => it.chimney == own)
@@ -47,6 +52,12 @@ fn reconsider(edit flock: Flock, bird: Bird, tick: Tick) {
   } else if mine?.is_open == false {
     flock.swifts[bird].give_up()
   }
+}
+
+// Whether its chimney has been capped for so long that it looks round now, and not just by chance.
+fn is_tired_of_cap(flock: Flock, bird: Bird, tick: Tick) -> Bool {
+  one = flock.swifts[bird]
+  one.bound_for() is some(chimney) and tick.now - flock.last_open[Int(chimney)] >= one.patience()
 }
 
 fn prospect(flock: Flock, one: Swift, chimney: Chimney) -> Prospect {

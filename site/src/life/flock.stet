@@ -16,14 +16,19 @@ part alarm, choosing, clinging, landing
 
 // Only this module and its parts can change a swift, the roost or an airway. `queues` counts the
 // birds that are bound for each chimney, and `dreads` is how much a hawk has put them off it.
+// `last_open` is the time of the latest step at which its cap was off.
 pub type Flock {
   pub readonly swifts: List<Swift>,
   pub readonly roost: Roost,
   pub readonly airways: List<Airway>,
   queues: List<Size>,
   dreads: List<F32>,
+  last_open: List<Size>,
   pub rng: Rng,
-} where swifts.size == flock_size and airways.size == chimney_count
+}
+  where swifts.size == flock_size
+    and airways.size == chimney_count
+    and last_open.size == chimney_count
   // The birds that cling are just those that were admitted.
   claim every bird, one in @swifts {
     (one.doing is :clinging) == (@roost.perches[bird] is not none)
@@ -49,6 +54,8 @@ pub type Flock {
   claim every one in @swifts {
     if one.doing is :leaving(chimney) { @roost.is_open(chimney) }
   }
+  // Time under a cap is counted only in steps, so a cap that's moved during a pause resets nothing.
+  claim every pub method except [step] { @last_open == old @last_open }
 
 // One step of time. `now` is in milliseconds, and `step` is the step's length in seconds.
 pub data Tick { now: Size, step: F32 }
@@ -65,6 +72,7 @@ pub fn Flock.new(seed: Int) -> Flock {
     airways: List.filled(chimney_count, Airway()),
     queues: List.filled(chimney_count, 0),
     dreads: List.filled(chimney_count, 0),
+    last_open: List.filled(chimney_count, 0),
     rng,
   }
 }
@@ -117,6 +125,14 @@ pub fn Flock.step(edit self, tick: Tick, threat: Hawk? = none) {
   claim before wake(_, _, _) { time >= day.night_ends }
   claim before watch_mouth(_, _, given) { given.now == tick.now }
 
+  // After 10 s under a cap, no bird is bound for that chimney.
+  claim every chimney: Chimney {
+    @last_open[Int(chimney)]
+      == if @roost.is_open(chimney) { tick.now } else { old @last_open[Int(chimney)] }
+  }
+
+  claim every bird: Bird { not lingers(self, bird, tick.now) }
+
   fade_dread(edit self, tick)
   if threat is some(near) { raise_alarm(edit self, near, tick) }
   funnels = Chimney.all.map(chimney => Funnel(town.mouth(chimney), @queue(chimney), tick.seconds()))
@@ -128,8 +144,16 @@ pub fn Flock.step(edit self, tick: Tick, threat: Hawk? = none) {
     if tick.phase() is :dawn | :daytime { wake(edit self, chimney, tick) }
   }
 
+  for chimney in Chimney.all {
+    if @roost.is_open(chimney) { @last_open[Int(chimney)] = tick.now }
+  }
+
   // Nobody moves from here on, so each bird judges its gap by where the others really are.
-  for bird in 0..flock_size { @decide(bird, tick) }
+  for bird in 0..flock_size {
+    invariant every decided in 0..bird { not lingers(self, decided, tick.now) }
+
+    @decide(bird, tick)
+  }
 
   @count_queues()
 }
@@ -148,14 +172,23 @@ fn Flock.move(edit self, bird: Bird, funnels: [Funnel], tick: Tick) {
 
 fn Flock.decide(edit self, bird: Bird, tick: Tick) {
   proved require every chimney: Chimney { is_tracked(self, chimney) }
+  proved require every chimney: Chimney {
+    not @roost.is_open(chimney) or @last_open[Int(chimney)] == tick.now
+  }
+
   claim stays_tracked(old self, self)
+  claim not lingers(self, bird, tick.now)
+  claim every other: Bird {
+    other == bird or identical(@swifts[other], old @swifts[other])
+  }
 
   is_evening = tick.phase() == :evening
   match @swifts[bird].doing {
     :roaming if is_evening and @swifts[bird].is_ready_to_roost(tick.dusk()) =>
       reconsider(edit self, bird, tick)
     :circling(_) if not is_evening => @swifts[bird].give_up()
-    :circling(chimney) if @swifts[bird].level == 0 => try_for_gap(edit self, bird, chimney, tick)
+    :circling(chimney) if @swifts[bird].level == 0 and not is_tired_of_cap(self, bird, tick) =>
+      try_for_gap(edit self, bird, chimney, tick)
     :circling(_) => reconsider(edit self, bird, tick)
     :clinging => shuffle(edit self, bird, tick)
     else => {}

@@ -46,6 +46,9 @@ test "loyalty runs from a second and a half to over twenty" {
   expect (one.loyalty(), Swift { ..one, quirk: vec3(0, 1, 0) }.loyalty()) == (1500, 23_500)
 }
 
+// The most milliseconds that it will circle above a cap. Birds differ, so that a funnel thins out.
+pub fn Swift.patience(self) -> Size { (2000 + @quirk.z * 5000).to_int_clamped(2000, 7000) }
+
 // The chimney whose queue it's in.
 pub fn Swift.bound_for(self) -> Chimney? {
   match @doing {
