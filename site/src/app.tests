@@ -41,7 +41,7 @@ fn tap(tab: BrowserTab, at: Vec2) {
 
 fn figures(tab: BrowserTab) -> List<Text> { tab.texts(css(".figures dd")) }
 fn states(tab: BrowserTab) -> List<Text> { tab.texts(css(".chimney .state")) }
-fn news(tab: BrowserTab) -> Text { tab.texts(css(".news")).join("") }
+pub fn news(tab: BrowserTab) -> Text { tab.texts(css(".news")).join("") }
 
 fn brightness(color: TestColor) -> Int { (Int(color.r) + color.g + color.b) / 3 }
 

@@ -1,0 +1,62 @@
+import test_tabs { BrowserTab, css, wait }
+import ./app { news, open_town }
+
+with test_tabs
+
+// The frames are 20 ms apart, so that several come while the fingers land.
+fn open_town_for_fingers() -> BrowserTab {
+  tab = open_town()
+  wait(1s)
+  tab.set_frame_rate(50)
+  wait(500ms)
+  tab
+}
+
+// Waits for this many milliseconds, and returns how many had passed when a hawk was first told of.
+fn time_to_hawk(tab: BrowserTab, milliseconds: Int) -> Int? {
+  var first: Int? = none
+  for elapsed in 10..=milliseconds by 10 {
+    wait(10ms)
+    if first is none and news(tab) == "A hawk! The swifts scatter." { first = elapsed }
+  }
+
+  first
+}
+
+test "a pinch whose first finger slides before the second lands zooms, and calls no hawk" {
+  set_time_limit(15m)
+  tab = open_town_for_fingers()
+  tab.finger_down(css("canvas"), 485.0, 160.0)
+  tab.finger_move(css("canvas"), 460.0, 160.0)
+  expect time_to_hawk(tab, 100) is none
+  tab.finger_down(css("canvas"), 520.0, 160.0, finger: 2)
+  tab.finger_move(css("canvas"), 600.0, 160.0, finger: 2)
+  expect time_to_hawk(tab, 200) is none
+  tab.finger_up()
+  tab.finger_up(finger: 2)
+  expect time_to_hawk(tab, 200) is none and tab.is_visible("Back")
+}
+
+test "a quick swipe does nothing, and a longer drag calls the hawk" {
+  set_time_limit(15m)
+  tab = open_town_for_fingers()
+  tab.finger_down(css("canvas"), 485.0, 160.0)
+  tab.finger_move(css("canvas"), 600.0, 160.0)
+  expect time_to_hawk(tab, 90) is none
+  tab.finger_up()
+  expect time_to_hawk(tab, 300) is none
+  expect tab.count(css(".hint")) == 1 and not tab.is_visible("Back")
+
+  tab.finger_down(css("canvas"), 485.0, 160.0)
+  tab.finger_move(css("canvas"), 600.0, 160.0)
+  expect time_to_hawk(tab, 500) is not none and tab.count(css(".hint")) == 0
+}
+
+test "a drag of the mouse calls the hawk at the next frame" {
+  set_time_limit(15m)
+  tab = open_town_for_fingers()
+  tab.point_at(css("canvas"), 485.0, 160.0)
+  tab.pointer_down()
+  tab.point_at(css("canvas"), 510.0, 160.0)
+  expect time_to_hawk(tab, 20) is not none
+}
