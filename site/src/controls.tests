@@ -1,3 +1,4 @@
+import random
 import test_tabs { BrowserTab, css, wait }
 import ./app { news, open_town }
 
@@ -59,4 +60,45 @@ test "a drag of the mouse calls the hawk at the next frame" {
   tab.pointer_down()
   tab.point_at(css("canvas"), 510.0, 160.0)
   expect time_to_hawk(tab, 20) is not none
+}
+
+// How a finger's time alone on the screen ends.
+type Ending = lifted | joined | interrupted
+
+fn end_touch(tab: BrowserTab, ending: Ending) {
+  match ending {
+    :lifted => tab.finger_up()
+    :interrupted => tab.cancel_touch()
+    :joined => {
+      tab.finger_down(css("canvas"), 700.0, 160.0, finger: 2)
+      tab.finger_move(css("canvas"), 760.0, 160.0, finger: 2)
+    }
+  }
+}
+
+test "at any speed, a finger that has slid calls the hawk just when it's been alone for 150 ms" {
+  set_time_limit(15m)
+  tab = open_town_for_fingers()
+  var rng = random.new(1)
+  for alone in [20, 80, 140, 180, 240, 320] {
+    for ending in Ending.all {
+      tab.click(["Slow motion", "Normal speed", "Fast forward"][rng.below(3)])
+      tab.finger_down(css("canvas"), 485.0, 160.0)
+      still = rng.below(alone / 20) * 20
+      expect time_to_hawk(tab, still) is none
+      tab.finger_move(css("canvas"), 100.0 + rng.float() * 350.0, rng.float() * 300.0)
+
+      // It comes at the first frame after it's due, though the finger has stopped moving.
+      came = time_to_hawk(tab, alone - still).map(elapsed => still + elapsed)
+      due = max(still, 150)
+      expect if alone < 150 { came is none } else { came is some(time) and due <= time <= due + 20 }
+
+      end_touch(tab, ending)
+      if alone < 150 { expect time_to_hawk(tab, 200) is none }
+      tab.click("Fast forward")
+      wait(700ms)
+      expect time_to_hawk(tab, 20) is none
+      if ending == :joined { tab.cancel_touch() }
+    }
+  }
 }
