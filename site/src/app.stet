@@ -75,7 +75,7 @@ task play {
 
     graphics.resize_to_display(canvas)
     visit.camera.resize(F32(max(canvas.width, 1)) / F32(max(canvas.height, 1)))
-    for order in controls.take_orders() { visit.obey(order) }
+    for order in controls.take_orders(now) { visit.obey(order) }
     visit.advance(elapsed, controls.pace)
     scene.draw(canvas, visit)
     @latest = Report(visit)

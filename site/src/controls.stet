@@ -3,6 +3,13 @@ import shading { Vec2, vec2 }
 import extra/gestures
 import ./visit { Order, Pace }
 
+// Fingers seldom land together, so one calls no hawk until it's been alone for this many
+// milliseconds.
+const wait_for_second_finger = 150.0
+
+// A finger that may yet be the first of a pinch. `lead` is the order that its drag is holding back.
+data EarlyFinger { id: Int, landed: F64, lead: Order? = none }
+
 pub var pace = Pace.normal
 pub var has_played = false
 var orders: List<Order> = []
@@ -10,13 +17,22 @@ var pointers = gestures.Pointers.new()
 
 // Fingers never lift together, so a pinch lasts until the last of them has.
 var is_pinching = false
+var early_finger: EarlyFinger? = none
 
 pub fn give(order: Order) {
   @orders.push(order)
   @has_played = true
 }
 
-pub fn take_orders() -> List<Order> { replace(edit @orders, []) }
+// `now` is the frame's time. A finger that has stopped sends no events, so its wait ends here.
+pub fn take_orders(now: Int) -> List<Order> {
+  if @early_finger is some(finger) and F64(now) - finger.landed >= wait_for_second_finger {
+    if finger.lead is some(lead) { give(lead) }
+    @early_finger = none
+  }
+
+  replace(edit @orders, [])
+}
 
 pub fn set_pace(chosen: Pace) { @pace = chosen }
 
@@ -27,12 +43,18 @@ pub fn press(event: PointerEvent) {
   if event.button != 0 { return }
   @pointers.press(event)
   @is_pinching = @pointers.count() > 1
+  @early_finger = if event.touch and not @is_pinching {
+    EarlyFinger { id: event.id, landed: event.time_stamp }
+  } else {
+    none
+  }
 }
 
 pub fn move(event: PointerEvent) {
   motion = @pointers.move(event) else return
   if @is_pinching { return pinch(motion, event) }
-  give(:lead_hawk(point_of(event), motion.dx >= 0.0))
+  lead = Order.lead_hawk(point_of(event), motion.dx >= 0.0)
+  if edit @early_finger is some(finger) { finger.lead = lead } else { give(lead) }
 }
 
 pub fn turn_wheel(event: PointerEvent) { pinch(gestures.wheel(event, always_zooms: true), event) }
@@ -44,12 +66,17 @@ fn pinch(motion: gestures.Motion, event: PointerEvent) {
 }
 
 pub fn lift(event: PointerEvent) {
-  if @pointers.lift(event) { give(:tap(point_of(event))) } else { give(:release_hawk) }
+  if @pointers.lift(event) { give(:tap(point_of(event))) } else { end_drag(event) }
 }
 
 pub fn cancel(event: PointerEvent) {
   @pointers.cancel(event)
-  give(:release_hawk)
+  end_drag(event)
+}
+
+// A swipe that's over before it has called the hawk does nothing.
+fn end_drag(event: PointerEvent) {
+  if @early_finger?.id == event.id { @early_finger = none } else { give(:release_hawk) }
 }
 
 fn point_of(event: PointerEvent) -> Vec2 { point_at(event.x, event.y, event) }
