@@ -205,6 +205,23 @@ test "choosing an occupied chimney looks inside it, and the wheel zooms" {
   expect tab.is_visible("Back")
 }
 
+test "close up, a tap on a clinging swift brings up its card" {
+  set_time_limit(15m)
+  tab = open_town()
+  wait(70s)
+  tap(tab, vec2(-3, -8))
+  wait(3s)
+  expect tab.is_visible("Step back from the school chimney") and tab.count(css(".story")) == 0
+
+  // The settled crowd now fills the bottom of the window.
+  tab.point_at(css("canvas"), 500.0, 420.0)
+  tab.pointer_down()
+  tab.pointer_up()
+  wait(250ms)
+  expect tab.has_text(css(".story h2"), "Swift no. ")
+    and tab.has_text(css(".story p"), "Clinging in row ")
+}
+
 test "a followed swift is ringed in white, and has a card with its own arrival" {
   set_time_limit(15m)
   tab = open_town()

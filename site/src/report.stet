@@ -38,7 +38,7 @@ pub fn Report.new(visit: Visit) -> Report {
       count: roost.count(chimney),
       queue: world.flock.queue(chimney),
     }),
-    is_close_up: visit.gaze != :whole_town,
+    is_close_up: visit.is_close_up(),
     story: visit.followed().map(bird => Story(world, bird)),
   }
 }

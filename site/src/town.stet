@@ -29,6 +29,11 @@ pub fn cutaway_center(chimney: Chimney) -> Vec2 {
   mouth(chimney) + vec2(0, crown_height + cutaway_size(chimney).y / 2)
 }
 
+pub fn is_in_cutaway(chimney: Chimney, at: Vec2) -> Bool {
+  margin = cutaway_size(chimney) / 2 - (at - cutaway_center(chimney)).abs()
+  margin.x >= 0 and margin.y >= 0
+}
+
 // The cap overhangs all of the brickwork.
 pub fn cap_size(chimney: Chimney) -> Vec2 { vec2(width(chimney) + 2.6, 2.4) }
 

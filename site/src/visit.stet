@@ -11,6 +11,9 @@ import ./world { World }
 // A tap may miss a chimney by this many meters in the view of the whole town.
 const fingertip: F32 = 2.5
 
+// A tap inside a cutaway may miss a clinging swift by this many meters.
+const reach_on_wall: F32 = 1
+
 // A point in the window runs from (0, 0) at the top left to (1, 1).
 pub type Order =
   | choose(Chimney)
@@ -72,10 +75,35 @@ pub fn Visit.obey(edit self, order: Order) {
 }
 
 fn Visit.tap(edit self, at: Vec2) {
+  // A tap that picks a swift never moves a cap, and one that moves a cap leaves the view alone.
+  claim if Visit.clinging_bird_at returned some(_) or Visit.best_bird called {
+    identical(@world, old @world)
+  }
+
+  claim identical(@world, old @world) or @gaze == old @gaze
+
+  if @clinging_bird_at(at) is some(bird) {
+    @gaze = :following(bird)
+    return
+  }
+
   if @chimney_at(at) is some(chimney) { return @choose(chimney) }
   nearest = @best_bird(one => (air.project(one.at) - at).length())
-  is_hit = (air.project(@world.flock.swifts[nearest].at) - at).length() < 3
+  is_hit = @distance_to_bird(nearest, at) < 3
   @gaze = if is_hit { :following(nearest) } else { :whole_town }
+}
+
+// From afar the birds on a wall are too small to pick, so there a tap is meant for the chimney.
+fn Visit.clinging_bird_at(self, at: Vec2) -> Bird? {
+  if not @is_close_up() { return none }
+  chimney = try Chimney.all.first_where(it => town.is_in_cutaway(it, at))
+  clinging = @world.flock.roost.walls[Int(chimney)].footholds.filter_map(holder => holder)
+  nearest = try clinging.min_by(bird => @distance_to_bird(bird, at))
+  if @distance_to_bird(nearest, at) <= reach_on_wall { nearest } else { none }
+}
+
+fn Visit.distance_to_bird(self, bird: Bird, at: Vec2) -> F32 {
+  (air.project(@world.flock.swifts[bird].at) - at).length()
 }
 
 // A fingertip covers less of the world as the camera closes in.
@@ -104,6 +132,9 @@ fn Visit.best_bird(self, score: fn(Swift) -> F32) -> Bird {
 
   best
 }
+
+// Back is offered in just these views.
+pub fn Visit.is_close_up(self) -> Bool { @gaze != :whole_town }
 
 pub fn Visit.followed(self) -> Bird? {
   if @gaze is :following(bird) { bird } else { none }

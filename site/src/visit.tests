@@ -1,7 +1,9 @@
 import random
 import ./life/flock { expect_bodies_to_match_rules, expect_no_clash_in_view }
+import ./picture/shapes
 import ./picture/stacks
 import ./report { Report }
+import ./rules/roost { Perch }
 import ./story { Story }
 
 fn visit_after(seconds: Size) -> Visit {
@@ -161,4 +163,76 @@ test "at any zoom, a tap on a chimney chooses it, and one on a swift that's clea
   }
 
   expect followed > 150
+}
+
+fn tap_on(edit visit: Visit, at: Vec2) { visit.obey(:tap(point_over(visit, at))) }
+
+test "a tap on the crowd looks inside, one on a swift there follows it, and the brickwork steps back" {
+  var visit = visit_after(70)
+  tap_on(edit visit, town.place_of(Perch { chimney: :school, foothold: 65 * 22 + 11 }))
+  expect visit.gaze == :inside(:school)
+  visit.advance(2000, :paused)
+
+  for (row, column) in [(62, 5), (64, 21)] {
+    perch = Perch { chimney: :school, foothold: (row - 1) * 22 + column }
+    bird = visit.world.flock.roost.walls[Int(Chimney.school)].footholds[perch.foothold]
+      else panic("the row is full")
+    tap_on(edit visit, town.place_of(perch))
+    expect Report(visit).story is some(told)
+      and told.bird == bird
+      and told.words.ends_with("Clinging in row {row} of 70.")
+  }
+
+  // This is just outside the cutaway, and less than a meter from the swift at the end of the row.
+  visit.obey(:choose(:school))
+  tap_on(
+    edit visit,
+    town.place_of(Perch { chimney: :school, foothold: 64 * 22 - 1 }) + vec2(0.8, 0),
+  )
+  expect visit.gaze == :whole_town
+}
+
+// The swift that the viewer would see nearest to a place in the drawn cutaway, if it's within 1 m.
+fn swift_drawn_near(visit: Visit, chimney: Chimney, at: Vec2) -> Bird? {
+  cutaway = stacks.Cutaway(chimney, 1)
+  if shapes.box(at - cutaway.center, cutaway.size / 2) > 0 { return none }
+  var nearest: Bird? = none, least: F32 = 1
+  for bird, one in visit.world.flock.swifts {
+    distance = (one.at.xy() - at).length()
+    if visit.world.flock.roost.perches[bird]?.chimney == chimney and distance < least {
+      (nearest, least) = (bird, distance)
+    }
+  }
+
+  nearest
+}
+
+test "in every view, a tap on a chimney follows a clinging swift or else does what its button does" {
+  set_time_limit(5m)
+  var rng = random.new(1), day = visit_after(0), followed = Set<Chimney>(), missed = 0
+  for chimney in [Chimney.mill, :chapel] { day.obey(:choose(chimney)) }
+  for second in [15, 60, 140, 185] {
+    day.advance(second * 1000 - day.world.now, :normal)
+    for _ in 0..250 {
+      var tapped = copy day
+      chimney = Chimney.all[rng.below(4)]
+      tapped.gaze = [Gaze.whole_town, :free, :inside(:school), :following(7)][rng.below(4)]
+      spread = vec2(F32(rng.float()), F32(rng.float())) - 0.5
+      at = town.cutaway_center(chimney) + spread * (town.cutaway_size(chimney) + 2)
+
+      var chosen = copy tapped
+      chosen.obey(:choose(chimney))
+      is_close = Report(tapped).is_close_up
+      tap_on(edit tapped, at)
+      if is_close and swift_drawn_near(day, chimney, at) is some(bird) {
+        expect tapped.gaze == :following(bird) and tapped.world.flock.roost == day.world.flock.roost
+        followed.add(chimney)
+      } else {
+        expect tapped.gaze == chosen.gaze and tapped.world.flock.roost == chosen.world.flock.roost
+        if is_close and day.world.flock.roost.count(chimney) > 0 { missed += 1 }
+      }
+    }
+  }
+
+  expect followed.size == 3 and missed > 100
 }
