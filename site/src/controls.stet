@@ -11,6 +11,7 @@ const wait_for_second_finger = 150.0
 data EarlyFinger { id: Int, landed: F64, lead: Order? = none }
 
 pub var pace = Pace.normal
+var last_running_pace = Pace.normal
 pub var has_played = false
 var orders: List<Order> = []
 var pointers = gestures.Pointers.new()
@@ -34,7 +35,12 @@ pub fn take_orders(now: Int) -> List<Order> {
   replace(edit @orders, [])
 }
 
-pub fn set_pace(chosen: Pace) { @pace = chosen }
+pub fn set_pace(chosen: Pace) {
+  @pace = chosen
+  if chosen != :paused { @last_running_pace = chosen }
+}
+
+pub fn toggle_pause() { set_pace(if @pace == :paused { @last_running_pace } else { :paused }) }
 
 pub fn press(event: PointerEvent) {
   // Only a finger, a pen or the mouse's main button can begin a tap or a drag.

@@ -30,7 +30,7 @@ pub fn hear(event: KeyEvent) {
   if event.repeat { return }
   match deed {
     :give(order) => controls.give(order)
-    :pause => controls.set_pace(if controls.pace == :paused { :normal } else { :paused })
+    :pause => controls.toggle_pause()
     :explain => open()
   }
 }
