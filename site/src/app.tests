@@ -239,6 +239,25 @@ test "a followed swift is ringed in white, and has a card with its own arrival" 
   expect (rows.last() else 0) - (rows.first() else 0) >= 8
 }
 
+test "a followed diver's card says at once that it saw the cap, even during a pause" {
+  set_time_limit(15m)
+  tab = open_town()
+  wait(250ms)
+  tab.click("Cap the school chimney")
+  wait(40s)
+  tab.click("Open the bakery chimney")
+  wait(2500ms)
+  tab.click("Pause")
+  tab.click("Follow")
+  wait(250ms)
+  expect tab.texts(css(".story p")) == ["Sees a gap, and commits!"]
+
+  tab.click("Cap the bakery chimney")
+  wait(250ms)
+  expect tab.has_text(css(".story p"), ", for the bakery. It saw the cap.")
+  expect tab.count(css(".story rect")) == 0
+}
+
 test "neighbors watch from a lawn with trees, and have gone home when the lamps shine at night" {
   set_time_limit(15m)
   tab = open_town()

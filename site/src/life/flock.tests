@@ -205,7 +205,7 @@ test "birds that find their chimney capped late in the evening give it up" {
   expect flock.queue(:chapel) > 100
   set_open(edit flock, [:chapel], false)
   run(edit flock, 131, 149)
-  expect flock.queue(:chapel) < 10 and flock.roost.count(:chapel) == 0
+  expect flock.queue(:chapel) == 0 and flock.roost.count(:chapel) == 0
 }
 
 test "each failed try adds a lap and gives its true reason, and each newcomer lands near the top" {
