@@ -40,7 +40,9 @@ pub fn set_pace(chosen: Pace) {
   if chosen != :paused { @last_running_pace = chosen }
 }
 
-pub fn toggle_pause() { set_pace(if @pace == :paused { @last_running_pace } else { :paused }) }
+pub fn toggle_pause() {
+  set_pace(if @pace == :paused { @last_running_pace } else { :paused })
+}
 
 pub fn press(event: PointerEvent) {
   // Only a finger, a pen or the mouse's main button can begin a tap or a drag.
