@@ -87,6 +87,7 @@ fn watch_mouth(edit flock: Flock, chimney: Chimney, tick: Tick) {
   }
 
   flock.airways[Int(chimney)].track(bird => air.spot_of(flock.swifts[bird].at))
+  prove is_tracked(flock, chimney) and stays_tracked(old flock, flock)
   while give_way(edit flock, chimney, tick) {}
   while reach_mouth(edit flock, chimney, tick) {}
 }
