@@ -28,14 +28,20 @@ claim never uses flock.watch_mouth except [flock.Flock.step]
 claim never uses flock.wake except [flock.Flock.step]
 claim never uses flock.Flock.step except [world.World.advance]
 
-// Only the viewer moves a cap, and a dive ends only at the mouth, or for a clash, a hawk or a cap.
+// Only the viewer moves a cap, and only the passing of time lights a stove or puts it out.
 claim never uses flock.Flock.toggle_cap except [visit.Visit.obey]
+claim never uses roost.Roost.light except [flock.Flock.light_stove]
+claim never uses roost.Roost.put_out except [flock.Flock.put_out_stove]
+claim never uses flock.Flock.light_stove except [world.World.advance]
+claim never uses flock.Flock.put_out_stove except [world.World.advance]
 
+// A dive ends only at the mouth, or for a clash, a hawk, a cap or a stove.
 claim never uses airway.Airway.withdraw except [
   airway.Airway.land,
   airway.Airway.give_way,
   flock.raise_alarm,
   flock.Flock.toggle_cap,
+  flock.Flock.light_stove,
 ]
 
 // Every tap and drag begins at controls.press, whose claim says which buttons count.

@@ -56,4 +56,5 @@ table excuse(setback: Setback?) -> Str {
   some(:turned_away) => "It was turned away at the mouth."
   some(:hawk)        => "The hawk spoiled its dive."
   some(:saw_cap)     => "It saw the cap."
+  some(:saw_smoke)   => "It saw the smoke."
 }

@@ -1,5 +1,5 @@
 import ./rules/chimneys { Chimney }
-import ./world { rush_for_bakery }
+import ./world { rush_for_bakery, rush_for_stove }
 
 test "on any evening, a swift is shown the divers for its own mouth, and which of them it can see" {
   set_time_limit(3m)
@@ -58,4 +58,26 @@ test "a swift that pulls out or holds back for a cap says so, until it has newer
   }
 
   expect not Story(world, diver).words.contains("cap")
+}
+
+test "a swift that holds back from a lit chimney saw the smoke, or the cap if that's on" {
+  set_time_limit(3m)
+  var world = rush_for_stove()
+  world.advance(1)
+  for seen in ["smoke", "cap", "smoke"] {
+    var held_back = 0
+    for _ in 0..20 {
+      before = copy world.flock.swifts
+      world.advance(50)
+      for bird, one in world.flock.swifts {
+        if before[bird].doing == :circling(:bakery) and one.laps > before[bird].laps {
+          expect Story(world, bird).words
+            == "Lap {one.laps + 1}, for the bakery. It saw the {seen}."
+          held_back += 1
+        }
+      }
+    }
+
+    expect held_back > 10 and world.toggle_cap(:bakery)
+  }
 }

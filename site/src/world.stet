@@ -5,6 +5,7 @@ import ./life/hawk { Hawk }
 import ./life/trails { Streak }
 import ./rules/chimneys { Chimney }
 import ./rules/day { TimeOfDay }
+import ./rules/stove { Lighting }
 import ./town
 
 // Flight goes unsteady if a step is much longer than this many milliseconds.
@@ -14,50 +15,71 @@ const longest_step = 50
 const shortest_streak = 12
 
 // `now` is in milliseconds since the first sunset. After the first evening, the hawk also comes
-// once each evening of its own accord.
+// once each evening of its own accord. `lighting` is what came of the latest stove.
 pub type World {
   pub readonly now: Size = 0,
   pub readonly flock: Flock,
   pub readonly streaks: List<Streak> = [],
   pub readonly hawk: Hawk? = none,
+  pub readonly lighting: Lighting? = none,
   streaked_until: Size = 0,
   wild_hawk_due: Size = day.day_length + 50_000,
 }
+  // Each evening's stove is tried at 30 s. If it's lit, it burns until 70 s, and no other does.
+  claim if @time_of_day() >= 30_000 { @lighting?.chimney == stove.wanted_on(@evening()) }
+  claim if 30_000 <= @time_of_day() < 70_000 and @lighting is some(tried) and tried.was_lit {
+    @flock.roost.lit == tried.chimney
+  } else {
+    @flock.roost.lit is none
+  }
 
 pub fn World.new(seed: Int) -> World { World { flock: Flock(seed) } }
 
 pub fn World.time_of_day(self) -> TimeOfDay { @now % day.day_length }
 
+pub fn World.evening(self) -> Size { day.evening_at(@now) }
+
 pub fn World.advance(edit self, milliseconds: Size) {
   claim @now == old @now + milliseconds
 
-  // The flock is told the world's own time, which sets its gaps and its sight.
-  claim before World.step(world, tick) { tick.now == world.now }
-
   end = @now + milliseconds
   while @now < end {
-    length = min(end - @now, longest_step)
-    @now += length
-    @step(Tick { now: @now, step: F32(length) / 1000 })
+    // A step ends just as a stove is due, so a bird that arrives a moment later can't spoil it.
+    @step(min(min(end - @now, longest_step), stove.time_to_change(@time_of_day())))
   }
 }
 
-fn World.step(edit self, tick: Tick) {
-  claim before Flock.step(_, given, _) { given.now == tick.now }
+fn World.step(edit self, length: Size) {
+  proved require 0 < length <= min(longest_step, stove.time_to_change(@time_of_day()))
+  claim @now == old @now + length
 
+  // The flock is told the world's own time, which sets its gaps and its sight.
+  claim before Flock.step(_, given, _) { given.now == old @now + length }
+
+  tick = Tick { now: @now + length, step: F32(length) / 1000 }
   @move_hawk(tick)
   @flock.step(tick, threat: @hawk)
+  @now = tick.now
+  if @now % day.day_length == stove.lit_at {
+    @lighting = try_stove(edit @flock, day.evening_at(@now))
+  }
+
+  if @now % day.day_length == stove.out_at { @flock.put_out_stove() }
   if @now - @streaked_until >= shortest_streak {
     trails.extend(edit @streaks, @flock.swifts, F32(@now - @streaked_until) / 1000)
     @streaked_until = @now
   }
 }
 
+fn try_stove(edit flock: Flock, evening: Size) -> Lighting? {
+  chimney = try stove.wanted_on(evening)
+  Lighting { chimney, was_lit: flock.light_stove(chimney) }
+}
+
 fn World.move_hawk(edit self, tick: Tick) {
-  if @now >= @wild_hawk_due {
+  if tick.now >= @wild_hawk_due {
     if @hawk is none and @flock.roost.outside > 0 { @send_hawk() }
-    @wild_hawk_due =
-      (@now / day.day_length + 1) * day.day_length + 35_000 + @flock.rng.below(50_000)
+    @wild_hawk_due = day.evening_at(tick.now) * day.day_length + 35_000 + @flock.rng.below(50_000)
   }
 
   if edit @hawk is some(flying) { flying.fly(tick.step) }

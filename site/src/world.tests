@@ -2,6 +2,7 @@ import random
 import ./life/air
 import ./life/flock { expect_bodies_to_match_rules, expect_no_clash_in_view }
 import ./rules/roost { Bird }
+import ./story { Story }
 
 fn run(edit world: World, seconds: Size) {
   for _ in 0..seconds * 10 {
@@ -228,7 +229,7 @@ test "at any cap, on any evening and at any length of step, the funnel thins out
   set_time_limit(5m)
   var rng = random.new(1), evening = World(9)
   expect evening.toggle_cap(:school)
-  for opened in [20_000, 80_000, 135_000, day.day_length + 30_000] {
+  for opened in [20_000, 80_000, 135_000, day.day_length + 70_000] {
     evening.advance(opened - evening.now)
     for chimney in Chimney.all {
       var world = copy evening
@@ -255,4 +256,104 @@ test "at any cap, on any evening and at any length of step, the funnel thins out
       expect bound_for(world, chimney) == 0
     }
   }
+}
+
+// Runs the world to this many milliseconds after the sunset of this evening.
+pub fn run_to(edit world: World, evening: Size, time: Size) {
+  world.advance((evening - 1) * day.day_length + time - world.now)
+}
+
+// The three capped chimneys are opened at 30 s of the first evening.
+pub fn all_opened(seed: Int) -> World {
+  var world = World(seed)
+  run_to(edit world, 1, 30_000)
+  for chimney in [Chimney.mill, :bakery, :chapel] { expect world.toggle_cap(chimney) }
+  world
+}
+
+test "left alone, each stove burns in its turn from 30 s to 70 s, but the school's stays cold" {
+  set_time_limit(10m)
+  var world = World(1)
+  burning: List<Chimney?> = [none, :bakery, :chapel, :mill, none, :bakery]
+  for k, lit in burning {
+    for (time, expected) in [(29_999, none), (30_000, lit), (69_999, lit), (70_000, none)] {
+      run_to(edit world, k + 1, time)
+      expect world.flock.roost.lit == expected
+    }
+
+    if k == 4 {
+      expect world.lighting == Lighting { chimney: :school, was_lit: false }
+    }
+  }
+}
+
+test "birds know nothing of a stove that's due, and nobody is disturbed if it stays cold" {
+  set_time_limit(3m)
+  var world = all_opened(1)
+  run_to(edit world, 2, 0)
+  var stoveless = copy world.flock
+  while world.time_of_day() < 34_000 {
+    world.advance(50)
+    stoveless.step(Tick { now: world.now, step: 0.05 })
+    if world.time_of_day() == 30_000 { expect not divers(world, :bakery).is_empty() }
+  }
+
+  expect world.lighting == Lighting { chimney: :bakery, was_lit: false }
+  expect world.flock.swifts == stoveless.swifts and world.flock.roost == stoveless.roost
+}
+
+// The bakery is opened at 27.5 s of the second evening. Just before 30 s it's still empty, and
+// birds are diving for it.
+pub fn rush_for_stove() -> World {
+  var world = World(1)
+  run_to(edit world, 2, 27_500)
+  expect world.toggle_cap(:bakery)
+  run_to(edit world, 2, 29_999)
+  expect world.flock.roost.count(:bakery) == 0 and divers(world, :bakery).size > 2
+  world
+}
+
+test "smoke ends its own chimney's dives, its funnel thins out, and birds come back afterwards" {
+  set_time_limit(3m)
+  var world = rush_for_stove()
+  (at_bakery, at_school) = (divers(world, :bakery), divers(world, :school))
+  world.advance(1)
+  expect world.flock.roost.lit == :bakery and divers(world, :bakery).is_empty()
+  expect at_school.size > 2 and at_school.all(bird => divers(world, :school).has(bird))
+  for bird in at_bakery {
+    expect Story(world, bird).words.ends_with(", for the bakery. It saw the smoke.")
+  }
+
+  run(edit world, 3)
+  expect bound_for(world, :bakery) > 100 and world.toggle_cap(:bakery)
+  run(edit world, 3)
+  expect world.toggle_cap(:bakery)
+  run(edit world, 4)
+  while world.time_of_day() < 70_000 {
+    expect bound_for(world, :bakery) == 0
+    run(edit world, 1)
+  }
+
+  expect world.flock.roost.count(:bakery) == 0
+  run(edit world, 15)
+  expect world.flock.roost.count(:bakery) > 0
+}
+
+test "a bird that's due by 30 s spoils the stove and a later one doesn't, however the steps fall" {
+  set_time_limit(3m)
+  var early = World(1), outcomes = Set<Bool>()
+  run_to(edit early, 2, 26_500)
+  while early.time_of_day() < 27_800 {
+    var world = copy early
+    expect world.toggle_cap(:bakery)
+    run_to(edit world, 2, 29_960)
+    is_spoiled = world.flock.roost.count(:bakery) > 0
+      or world.flock.airways[Int(Chimney.bakery)].approaches.any(it => it.arrival <= 250_000)
+    world.advance(100)
+    expect world.lighting == Lighting { chimney: :bakery, was_lit: not is_spoiled }
+    outcomes.add(is_spoiled)
+    early.advance(13)
+  }
+
+  expect outcomes.size == 2
 }

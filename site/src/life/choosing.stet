@@ -8,9 +8,10 @@ const circling_glances: F32 = 0.3
 
 const milliseconds_per_meter: F32 = 50
 
-// Whether this bird is bound for a chimney that hasn't been open in the last 10 s.
+// Whether this bird is bound for a chimney that hasn't been usable in the last 10 s.
 spec fn lingers(flock: Flock, bird: Bird, now: Size) -> Bool {
-  flock.swifts[bird].bound_for() is some(chimney) and now - flock.last_open[Int(chimney)] >= 10_000
+  flock.swifts[bird].bound_for() is some(chimney)
+    and now - flock.last_usable[Int(chimney)] >= 10_000
 }
 
 fn reconsider(edit flock: Flock, bird: Bird, tick: Tick) {
@@ -28,20 +29,22 @@ fn reconsider(edit flock: Flock, bird: Bird, tick: Tick) {
       and loyalty == old flock.swifts[bird].loyalty()
   }
 
-  // It acts on its choice, and never sets off for a chimney that's full or capped.
+  // It acts on its choice, and never sets off for a chimney that's full, capped or lit.
   claim every choice.better_chimney(_, _, _, _) returned chosen {
     chosen is none or flock.swifts[bird].bound_for() == chosen
   }
 
   claim if flock.swifts[bird].doing is :circling(chimney) {
     old flock.swifts[bird].bound_for() == chimney
-      or (flock.roost.is_open(chimney) and flock.roost.room(chimney) > 0)
+      or (flock.roost.is_open(chimney)
+        and flock.roost.lit != chimney
+        and flock.roost.room(chimney) > 0)
   }
 
   own = flock.swifts[bird].bound_for()
   is_unsettled = own is none or flock.swifts[bird].fright > 0.5
   glances = if is_unsettled { unsettled_glances } else { circling_glances }
-  if flock.roll() > glances * tick.step and not is_tired_of_cap(flock, bird, tick) { return }
+  if flock.roll() > glances * tick.step and not is_tired_of_waiting(flock, bird, tick) { return }
 
   prospects = Chimney.all.map(chimney => prospect(flock, flock.swifts[bird], chimney))
   mine = prospects.first_where(it => it.chimney == own)
@@ -49,26 +52,28 @@ fn reconsider(edit flock: Flock, bird: Bird, tick: Tick) {
   if choice.better_chimney(mine, prospects, gap, flock.swifts[bird].loyalty()) is some(chimney) {
     level = 0.15 + flock.roll() * 0.85
     flock.swifts[bird].join(chimney, level)
-  } else if mine?.is_open == false {
+  } else if mine?.is_usable == false {
     flock.swifts[bird].give_up()
   }
 }
 
-// Whether its chimney has been capped for so long that it looks round now, and not just by chance.
-fn is_tired_of_cap(flock: Flock, bird: Bird, tick: Tick) -> Bool {
+// Whether its chimney has had a cap or smoke for so long that it looks round now, and not just by
+// chance.
+fn is_tired_of_waiting(flock: Flock, bird: Bird, tick: Tick) -> Bool {
   one = flock.swifts[bird]
-  one.bound_for() is some(chimney) and tick.now - flock.last_open[Int(chimney)] >= one.patience()
+  one.bound_for() is some(chimney) and tick.now - flock.last_usable[Int(chimney)] >= one.patience()
 }
 
 fn prospect(flock: Flock, one: Swift, chimney: Chimney) -> Prospect {
   claim result.chimney == chimney
-  claim result.is_open == flock.roost.is_open(chimney) and result.room == flock.roost.room(chimney)
+  claim result.is_usable == (flock.roost.is_open(chimney) and flock.roost.lit != chimney)
+  claim result.room == flock.roost.room(chimney)
 
   distance = (Vec3.of(town.mouth(chimney), 0) - one.at).length()
   itself = if one.bound_for() == chimney { 1 } else { 0 }
   Prospect {
     chimney,
-    is_open: flock.roost.is_open(chimney),
+    is_usable: flock.roost.is_usable(chimney),
     room: flock.roost.room(chimney),
     queue: flock.queue(chimney) - itself,
     flight: (distance * milliseconds_per_meter).to_int_clamped(0, 60_000),
@@ -81,6 +86,6 @@ test "a bird counts the flight to a chimney, and leaves itself out of its own qu
   flock.queues = [10, 0, 500, 0]
   one = Swift { ..flock.swifts[0], at: Vec3.of(town.mouth(:mill), 60), doing: :circling(:school) }
   expect prospect(flock, one, :mill)
-    == Prospect { chimney: :mill, is_open: false, room: 648, queue: 10, flight: 3000 }
+    == Prospect { chimney: :mill, is_usable: false, room: 648, queue: 10, flight: 3000 }
   expect prospect(flock, one, :school).queue == 499
 }

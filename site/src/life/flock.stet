@@ -16,19 +16,19 @@ part alarm, choosing, clinging, landing
 
 // Only this module and its parts can change a swift, the roost or an airway. `queues` counts the
 // birds that are bound for each chimney, and `dreads` is how much a hawk has put them off it.
-// `last_open` is the time of the latest step at which its cap was off.
+// `last_usable` is the time of the latest step at which it had no cap and no smoke.
 pub type Flock {
   pub readonly swifts: List<Swift>,
   pub readonly roost: Roost,
   pub readonly airways: List<Airway>,
   queues: List<Size>,
   dreads: List<F32>,
-  last_open: List<Size>,
+  last_usable: List<Size>,
   pub rng: Rng,
 }
   where swifts.size == flock_size
     and airways.size == chimney_count
-    and last_open.size == chimney_count
+    and last_usable.size == chimney_count
   // The birds that cling are just those that were admitted.
   claim every bird, one in @swifts {
     (one.doing is :clinging) == (@roost.perches[bird] is not none)
@@ -46,16 +46,17 @@ pub type Flock {
         and dive.arrival == mine.arrival
     }
   }
-  // No swift is ever diving for a capped chimney.
+  // No swift is ever diving for a capped chimney, or for one whose stove is lit.
   claim every one in @swifts {
-    if one.doing is :diving(dive) { @roost.is_open(dive.chimney) }
+    if one.doing is :diving(dive) { @roost.is_open(dive.chimney) and @roost.lit != dive.chimney }
   }
-  // No cap is ever on above a bird that's flying up the flue.
+  // A bird that's flying up the flue never has a cap above it, or a fire below it.
   claim every one in @swifts {
-    if one.doing is :leaving(chimney) { @roost.is_open(chimney) }
+    if one.doing is :leaving(chimney) { @roost.is_open(chimney) and @roost.lit != chimney }
   }
+  claim every pub method except [light_stove, put_out_stove] { @roost.lit == old @roost.lit }
   // Time under a cap is counted only in steps, so a cap that's moved during a pause resets nothing.
-  claim every pub method except [step] { @last_open == old @last_open }
+  claim every pub method except [step] { @last_usable == old @last_usable }
 
 // One step of time. `now` is in milliseconds, and `step` is the step's length in seconds.
 pub data Tick { now: Size, step: F32 }
@@ -72,7 +73,7 @@ pub fn Flock.new(seed: Int) -> Flock {
     airways: List.filled(chimney_count, Airway()),
     queues: List.filled(chimney_count, 0),
     dreads: List.filled(chimney_count, 0),
-    last_open: List.filled(chimney_count, 0),
+    last_usable: List.filled(chimney_count, 0),
     rng,
   }
 }
@@ -95,28 +96,34 @@ pub fn Flock.toggle_cap(edit self, chimney: Chimney) -> Bool {
     (@roost.is_open(other) != old @roost.is_open(other)) == (result and other == chimney)
   }
 
-  // The birds that were diving for that mouth pull out where they are, and nobody else is
-  // disturbed.
-  claim if not result { identical(self, old self) }
-  claim every bird, was in old @swifts {
-    if result and was.doing is :diving(dive) and dive.chimney == chimney {
-      @swifts[bird].doing == :circling(chimney)
-        and @swifts[bird].setback == :saw_cap
-        and identical(@swifts[bird].at, was.at)
-    } else {
-      identical(@swifts[bird], was)
-    }
+  claim if result {
+    have_pulled_out(old @swifts, @swifts, chimney, :saw_cap)
+  } else {
+    identical(self, old self)
   }
 
   if @is_occupied(chimney) { return false }
-  for bird in 0..flock_size {
-    if @swifts[bird].doing is :diving(dive) and dive.chimney == chimney {
-      break_off(edit self, bird, chimney, :saw_cap)
-    }
-  }
-
+  break_off_all(edit self, chimney, :saw_cap)
   @roost.set_open(chimney, not @roost.is_open(chimney))
 }
+
+// Lights a chimney's stove, capped or not, and returns false if there are birds in the way.
+pub fn Flock.light_stove(edit self, chimney: Chimney) -> Bool {
+  claim result
+    == (old @roost.count(chimney) == 0 and every one in @swifts { one.doing != :leaving(chimney) })
+  claim if result {
+    @roost.lit == chimney and have_pulled_out(old @swifts, @swifts, chimney, :saw_smoke)
+  } else {
+    identical(self, old self)
+  }
+
+  if @is_occupied(chimney) { return false }
+  break_off_all(edit self, chimney, :saw_smoke)
+  @roost.light(chimney)
+  true
+}
+
+pub fn Flock.put_out_stove(edit self) { @roost.put_out() }
 
 pub fn Flock.step(edit self, tick: Tick, threat: Hawk? = none) {
   // Dives begin only in the evening, and nobody is woken before dawn.
@@ -125,10 +132,14 @@ pub fn Flock.step(edit self, tick: Tick, threat: Hawk? = none) {
   claim before wake(_, _, _) { time >= day.night_ends }
   claim before watch_mouth(_, _, given) { given.now == tick.now }
 
-  // After 10 s under a cap, no bird is bound for that chimney.
+  // After 10 s of cap or smoke, in any succession, no bird is bound for that chimney.
   claim every chimney: Chimney {
-    @last_open[Int(chimney)]
-      == if @roost.is_open(chimney) { tick.now } else { old @last_open[Int(chimney)] }
+    @last_usable[Int(chimney)]
+      == if @roost.is_open(chimney) and @roost.lit != chimney {
+        tick.now
+      } else {
+        old @last_usable[Int(chimney)]
+      }
   }
 
   claim every bird: Bird { not lingers(self, bird, tick.now) }
@@ -145,7 +156,7 @@ pub fn Flock.step(edit self, tick: Tick, threat: Hawk? = none) {
   }
 
   for chimney in Chimney.all {
-    if @roost.is_open(chimney) { @last_open[Int(chimney)] = tick.now }
+    if @roost.is_usable(chimney) { @last_usable[Int(chimney)] = tick.now }
   }
 
   // Nobody moves from here on, so each bird judges its gap by where the others really are.
@@ -173,7 +184,7 @@ fn Flock.move(edit self, bird: Bird, funnels: [Funnel], tick: Tick) {
 fn Flock.decide(edit self, bird: Bird, tick: Tick) {
   proved require every chimney: Chimney { is_tracked(self, chimney) }
   proved require every chimney: Chimney {
-    not @roost.is_open(chimney) or @last_open[Int(chimney)] == tick.now
+    not @roost.is_usable(chimney) or @last_usable[Int(chimney)] == tick.now
   }
 
   claim stays_tracked(old self, self)
@@ -187,7 +198,7 @@ fn Flock.decide(edit self, bird: Bird, tick: Tick) {
     :roaming if is_evening and @swifts[bird].is_ready_to_roost(tick.dusk()) =>
       reconsider(edit self, bird, tick)
     :circling(_) if not is_evening => @swifts[bird].give_up()
-    :circling(chimney) if @swifts[bird].level == 0 and not is_tired_of_cap(self, bird, tick) =>
+    :circling(chimney) if @swifts[bird].level == 0 and not is_tired_of_waiting(self, bird, tick) =>
       try_for_gap(edit self, bird, chimney, tick)
     :circling(_) => reconsider(edit self, bird, tick)
     :clinging => shuffle(edit self, bird, tick)

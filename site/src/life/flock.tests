@@ -13,9 +13,13 @@ pub fn expect_bodies_to_match_rules(flock: Flock) {
   for bird, one in flock.swifts {
     expect (one.doing == :clinging) == (flock.roost.perches[bird] is not none)
     expect one.at.x.abs() < 200 and -160 < one.at.y < 0
+    if flock.roost.lit is some(lit) {
+      expect flock.roost.perches[bird]?.chimney != lit and one.doing != :leaving(lit)
+    }
+
     if one.doing is :diving(dive) {
       divers += 1
-      expect flock.roost.is_open(dive.chimney)
+      expect flock.roost.is_open(dive.chimney) and flock.roost.lit != dive.chimney
       approaches = flock.airways[Int(dive.chimney)].approaches
       expect approaches.any(mine => mine.bird == bird and mine.arrival == dive.arrival)
     }

@@ -32,8 +32,28 @@ spec fn stays_tracked(was: Flock, now: Flock) -> Bool {
   every chimney: Chimney { not is_tracked(was, chimney) or is_tracked(now, chimney) }
 }
 
-// A bird at the foot of its funnel holds back from a cap. Otherwise it predicts its arrival, and
-// commits if that looks clear.
+// Whether the birds that were diving for this mouth have pulled out where they were, for this
+// reason, and nobody else has been disturbed.
+spec fn have_pulled_out(before: [Swift], after: [Swift], chimney: Chimney, why: Setback) -> Bool {
+  before.size == after.size and every bird, was in before {
+    if was.doing is :diving(dive) and dive.chimney == chimney {
+      after[bird].doing == :circling(chimney)
+        and after[bird].setback == why
+        and identical(after[bird].at, was.at)
+    } else {
+      identical(after[bird], was)
+    }
+  }
+}
+
+// What a swift sees in the way at a chimney's mouth. A cap hides the smoke.
+fn obstacle_at(roost: Roost, chimney: Chimney) -> Setback? {
+  if not roost.is_open(chimney) { return :saw_cap }
+  if roost.lit == chimney { :saw_smoke } else { none }
+}
+
+// A bird at the foot of its funnel holds back from a cap or smoke. Otherwise it predicts its
+// arrival, and commits if that looks clear.
 fn try_for_gap(edit flock: Flock, bird: Bird, chimney: Chimney, tick: Tick) {
   proved require flock.swifts[bird].doing == :circling(chimney)
   proved require is_tracked(flock, chimney)
@@ -59,8 +79,8 @@ fn try_for_gap(edit flock: Flock, bird: Bird, chimney: Chimney, tick: Tick) {
   at = flock.swifts[bird].at
   aim = town.mouth(chimney) + vec2((flock.roll() - 0.5) * town.width(chimney) * 0.5, 0.9)
   if (at.xy() - aim).length() > longest_dive { return flock.swifts[bird].join(chimney, 0.3) }
-  if not flock.roost.is_open(chimney) {
-    return go_round(edit flock.swifts[bird], edit flock.rng, chimney, :saw_cap)
+  if obstacle_at(flock.roost, chimney) is some(seen) {
+    return go_round(edit flock.swifts[bird], edit flock.rng, chimney, seen)
   }
 
   dive = Dive(chimney, at, Vec3.of(aim, 0), tick.now, flock.roll())
@@ -137,6 +157,14 @@ fn reach_mouth(edit flock: Flock, chimney: Chimney, tick: Tick) -> Bool {
   }
 
   true
+}
+
+fn break_off_all(edit flock: Flock, chimney: Chimney, why: Setback) {
+  for bird in 0..flock_size {
+    if flock.swifts[bird].doing is :diving(dive) and dive.chimney == chimney {
+      break_off(edit flock, bird, chimney, why)
+    }
+  }
 }
 
 fn break_off(edit flock: Flock, bird: Bird, chimney: Chimney, why: Setback) {

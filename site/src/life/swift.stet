@@ -9,7 +9,7 @@ import ./dive { Dive }
 pub type Doing = roaming | circling(Chimney) | diving(Dive) | clinging | leaving(Chimney)
 
 // Why a bird had to go round again.
-pub type Setback = no_gap | gave_way | turned_away | hawk | saw_cap
+pub type Setback = no_gap | gave_way | turned_away | hawk | saw_cap | saw_smoke
 
 // `quirk` is three numbers from 0.0 to 1.0 that set this bird apart, and `level` is how high it is
 // in its funnel. `veer` fades from 1.0 after it pulls out of a dive, and `fright` after a hawk.
@@ -46,7 +46,8 @@ test "loyalty runs from a second and a half to over twenty" {
   expect (one.loyalty(), Swift { ..one, quirk: vec3(0, 1, 0) }.loyalty()) == (1500, 23_500)
 }
 
-// The most milliseconds that it will circle above a cap. Birds differ, so that a funnel thins out.
+// The most milliseconds that it will circle above a cap or smoke. Birds differ, so that a funnel
+// thins out.
 pub fn Swift.patience(self) -> Size { (2000 + @quirk.z * 5000).to_int_clamped(2000, 7000) }
 
 // The chimney whose queue it's in.
@@ -85,8 +86,8 @@ pub fn Swift.pull_out(edit self, chimney: Chimney, why: Setback, level: F32) {
   @laps += 1
   @setback = why
 
-  // The cap is newer news than any hawk that it was still fleeing.
-  if why == :saw_cap { @fright = 0 }
+  // A cap or smoke is newer news than any hawk that it was still fleeing.
+  if why is :saw_cap | :saw_smoke { @fright = 0 }
 }
 
 // ## Moving

@@ -108,7 +108,7 @@ pub fn Airway.give_way(edit self, sight: Size) -> Bird? {
   none
 }
 
-// Drops a bird's approach, as when a hawk or a cap puts it off.
+// Drops a bird's approach, as when a hawk, a cap or smoke puts it off.
 pub fn Airway.withdraw(edit self, bird: Bird) {
   claim @approaches == without(old @approaches, bird)
   claim @last_entry == old @last_entry

@@ -4,11 +4,12 @@ import ./chimneys { Chimney }
 import ./day { Gap, day_length }
 import ./roost { flock_size }
 
-// What a swift can tell about a chimney from where it is. `queue` counts the other birds that are
-// bound for it, and `dread` stands for a hawk that was lately seen there.
+// What a swift can tell about a chimney from where it is. It's usable if it has no cap and no
+// smoke. `queue` counts the other birds that are bound for it, and `dread` stands for a hawk that
+// was lately seen there.
 pub data Prospect {
   chimney: Chimney,
-  is_open: Bool,
+  is_usable: Bool,
   room: Size,
   queue: Size,
   flight: Size,
@@ -21,7 +22,7 @@ const flight_weight = 4
 // The cost of joining a queue that has no chance of fitting.
 const shut_out_cost = 60_000
 
-pub fn Prospect.has_room(self) -> Bool { @is_open and @room > 0 }
+pub fn Prospect.has_room(self) -> Bool { @is_usable and @room > 0 }
 
 pub fn Prospect.cost(self, gap: Gap) -> Int {
   wait = @queue * gap
@@ -46,7 +47,7 @@ pub fn better_chimney(mine: Prospect?, prospects: [Prospect], gap: Gap, loyalty:
   claim if result is some(chimney) {
     any best in prospects {
       best.chimney == chimney
-        and best.is_open
+        and best.is_usable
         and best.room > 0
         and every other in prospects { not other.has_room() or best.cost(gap) <= other.cost(gap) }
     }
@@ -59,9 +60,9 @@ pub fn better_chimney(mine: Prospect?, prospects: [Prospect], gap: Gap, loyalty:
     }
   }
 
-  // No loyalty keeps a bird at a full or capped chimney when there's a foothold elsewhere.
-  claim if result is none and any other in prospects { other.is_open and other.room > 0 } {
-    mine is some(own) and own.is_open and own.room > 0
+  // No loyalty keeps a bird at a full, capped or lit chimney when there's a foothold elsewhere.
+  claim if result is none and any other in prospects { other.is_usable and other.room > 0 } {
+    mine is some(own) and own.is_usable and own.room > 0
   }
 
   best = try prospects.filter(other => other.has_room()).min_by(other => other.cost(gap))

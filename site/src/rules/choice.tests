@@ -1,5 +1,5 @@
-const school = Prospect { chimney: :school, is_open: true, room: 1000, queue: 400, flight: 0 }
-const mill = Prospect { chimney: :mill, is_open: true, room: 600, queue: 0, flight: 3000 }
+const school = Prospect { chimney: :school, is_usable: true, room: 1000, queue: 400, flight: 0 }
+const mill = Prospect { chimney: :mill, is_usable: true, room: 600, queue: 0, flight: 3000 }
 
 fn choose(own: Prospect, other: Prospect, gap: Gap = 50) -> Chimney? {
   better_chimney(own, [own, other], gap, 5000)
@@ -23,6 +23,6 @@ test "a hawk, or a queue that won't fit, tips the balance" {
 test "a bird leaves a full chimney for any with room, and otherwise stays" {
   full = Prospect { ..school, room: 0 }
   expect choose(full, Prospect { ..mill, flight: 900_000 }) == :mill
-  expect choose(full, Prospect { ..mill, is_open: false }) is none
+  expect choose(full, Prospect { ..mill, is_usable: false }) is none
   expect better_chimney(none, [], 50, 0) is none
 }

@@ -23,6 +23,9 @@ pub fn phase_at(time: TimeOfDay) -> Phase {
   if time < dawn_ends { :dawn } else { :daytime }
 }
 
+// The number of the evening that began this day. `now` is measured from the first sunset.
+pub fn evening_at(now: Size) -> Size { now / day_length + 1 }
+
 pub fn dusk_at(time: TimeOfDay) -> Dusk { min(time * 1000 / evening_ends, 1000) }
 
 // How much clear air a swift wants on each side of its arrival.

@@ -17,11 +17,13 @@ pub type Wall {
   // No bird is ever shut in.
   claim @is_open or @count == 0
 
-// `perches` has an entry for each bird, which is none while it's outside.
+// `perches` has an entry for each bird, which is none while it's outside. `lit` is the chimney
+// whose stove is burning.
 pub type Roost {
   pub readonly walls: List<Wall>,
   pub readonly perches: List<Perch?>,
   pub readonly outside: Size,
+  pub readonly lit: Chimney? = none,
 } where walls.size == chimney_count and perches.size == flock_size
   claim every chimney: Chimney { @walls[Int(chimney)].footholds.size == chimney.capacity() }
   // The birds inside and the birds outside always add up to the flock.
@@ -39,6 +41,9 @@ pub type Roost {
       if holder is some(bird) { @perches[bird] == Perch { chimney, foothold } }
     }
   }
+  // No bird is ever inside a chimney whose stove is lit.
+  claim if @lit is some(chimney) { @walls[Int(chimney)].count == 0 }
+  claim every pub method except [light, put_out] { @lit == old @lit }
   // Birds that come and go never move a cap.
   claim every pub method except [set_open] {
     every any_chimney: Chimney { @is_open(any_chimney) == old @is_open(any_chimney) }
@@ -50,7 +55,7 @@ fn Wall.new(chimney: Chimney) -> Wall {
 
 // Every bird starts outside, and only the school's chimney is open.
 pub fn Roost.new() -> Roost {
-  claim result.outside == flock_size
+  claim result.outside == flock_size and result.lit is none
   claim every chimney: Chimney { result.is_open(chimney) == (chimney == :school) }
 
   Roost {
@@ -63,6 +68,9 @@ pub fn Roost.new() -> Roost {
 pub fn Roost.is_open(self, chimney: Chimney) -> Bool { @walls[Int(chimney)].is_open }
 pub fn Roost.count(self, chimney: Chimney) -> Size { @walls[Int(chimney)].count }
 pub fn Roost.room(self, chimney: Chimney) -> Int { chimney.capacity() - @count(chimney) }
+
+// Whether it has neither a cap nor smoke, which are all one to a swift. It may still be full.
+pub fn Roost.is_usable(self, chimney: Chimney) -> Bool { @is_open(chimney) and @lit != chimney }
 
 pub fn Roost.inside(self) -> Int {
   claim result == @perches.count(perch => perch is not none)
@@ -91,15 +99,27 @@ pub fn Roost.set_open(edit self, chimney: Chimney, is_open: Bool) -> Bool {
   true
 }
 
+pub fn Roost.light(edit self, chimney: Chimney) {
+  proved require @count(chimney) == 0
+
+  @lit = chimney
+}
+
+pub fn Roost.put_out(edit self) { @lit = none }
+
 // Lets a bird in, to the foothold that it wants, or to the highest free one if that's taken.
 pub fn Roost.admit(edit self, bird: Bird, chimney: Chimney, wanted: Int) -> Bool {
-  // A full chimney admits nobody, and an open one with room turns nobody away.
-  claim result == (old @perches[bird] is none and old @is_open(chimney) and old @room(chimney) > 0)
+  // A full, capped or lit chimney admits nobody, and any other turns nobody away.
+  claim result
+    == (old @perches[bird] is none
+      and old @is_open(chimney)
+      and old @lit != chimney
+      and old @room(chimney) > 0)
   claim if result { @perches[bird]?.chimney == chimney } else { identical(self, old self) }
   claim if result and (old self).is_free(chimney, wanted) { @perches[bird]?.foothold == wanted }
   claim every other: Bird { other == bird or @perches[other] == (old @perches)[other] }
 
-  if @perches[bird] is not none or not @is_open(chimney) { return false }
+  if @perches[bird] is not none or not @is_usable(chimney) { return false }
   foothold = if @is_free(chimney, wanted) {
     wanted
   } else {

@@ -21,6 +21,15 @@ test "a capped chimney admits nobody, and an occupied one can't be capped" {
   expect roost.set_open(:school, false)
 }
 
+test "a lit chimney admits nobody until its stove is out, and its cap still moves" {
+  var roost = with_bakery_open()
+  roost.light(:bakery)
+  expect roost.set_open(:bakery, false) and roost.set_open(:bakery, true)
+  expect not roost.admit(0, :bakery, 0) and roost.admit(1, :school, 0)
+  roost.put_out()
+  expect roost.admit(0, :bakery, 0)
+}
+
 test "a bird whose foothold is taken gets the highest free one" {
   var roost = Roost()
   expect roost.admit(7, :school, 30) and roost.admit(8, :school, 30)
