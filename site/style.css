@@ -21,6 +21,11 @@ main > header {
 }
 h1 { margin: 0; font-size: 1.6rem; font-weight: 400; font-style: italic; color: inherit; }
 .news { margin: 0; color: inherit; }
+.stove-line {
+  width: fit-content; margin: 0.15rem 0; padding: 0.1rem 0.5rem; font-size: 0.85rem; line-height: 1.3;
+  color: #ffd9a8; background: var(--glass); border-radius: var(--radius); text-shadow: none;
+}
+.stove-line svg { margin-right: 0.3em; color: #ff8f4a; vertical-align: -0.15em; }
 .hint { margin: 0; font-size: 0.85rem; color: #ffe2b0; }
 .figures { display: flex; gap: 1.1rem; margin: 0; text-align: right; }
 .figures > div { min-width: 3.4rem; }
@@ -29,6 +34,7 @@ h1 { margin: 0; font-size: 1.6rem; font-weight: 400; font-style: italic; color: 
 
 main > footer { margin-top: auto; padding: 0.6rem 1.25rem; align-items: end; }
 .chimneys, .tools { display: flex; gap: 0.4rem; }
+.chimneys { align-items: end; }
 .tools button { color: inherit; }
 .tools > * { background: var(--glass); }
 .tools [aria-pressed="true"] { background: #ffc670; color: #1c1428; }
@@ -42,6 +48,7 @@ main > footer { margin-top: auto; padding: 0.6rem 1.25rem; align-items: end; }
 .chimney.capped { border-style: dashed; border-color: #7fb5a5; }
 .chimney .state { color: #ffc670; text-align: right; white-space: nowrap; }
 .chimney.capped .state { color: #9fd8c6; }
+.chimney .stove { grid-column: 1 / -1; border-radius: 0.25rem; font-weight: 600; text-align: center; white-space: nowrap; color: #1c1428; background: #ff9f5a; }
 .chimney small { color: inherit; opacity: 0.8; text-align: right; white-space: nowrap; }
 .gauge { height: 4px; min-width: 2.6rem; border-radius: 2px; background: rgb(255 255 255 / 0.2); }
 .gauge > span { display: block; height: 100%; border-radius: inherit; background: #ffc670; }

@@ -48,6 +48,9 @@ pub view Guide() {
       <p>
         "The school can't hold them all. Tap a chimney to open it, or to look inside once it has birds. Drag to sweep a hawk past, tap a swift to follow it, and scroll or pinch to zoom."
       </p>
+      <p>
+        "From the second evening on, one building wants its stove. Keep its chimney empty until it's lit, or it stays cold. Swifts keep out of the smoke."
+      </p>
       <shortcuts.Sheet commands={commands}/>
       <button class="primary" on.click={@is_open = false}>"Close"</button>
     </dialog.Dialog>

@@ -11,6 +11,9 @@ pub view Heading(now: Report) {
     <hgroup>
       <h1>"Down the Chimney"</h1>
       <p class="news">{now.news}</p>
+      if now.stove_line is some(line) {
+        <p class="stove-line"><Icon name={icons.flame}/>{line}</p>
+      }
       if not controls.has_played {
         <p class="hint">"Tap a chimney to open it. Drag to sweep a hawk past."</p>
       }
@@ -84,6 +87,7 @@ view ChimneyButton(tally: Tally) {
     data-tip={tally.deed()}
     on.click={controls.give(:choose(tally.chimney))}
   >
+    if tally.stove_status() is some(words) { <span class="stove">{words}</span> }
     <strong>{tally.chimney.title}</strong>
     <span class="state">{tally.status()}</span>
     <span class="gauge"><span style.width="{tally.count * 100 / @capacity}%"></span></span>

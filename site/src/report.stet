@@ -3,6 +3,7 @@ import ./picture/light
 import ./rules/chimneys { Chimney }
 import ./rules/day
 import ./rules/roost { flock_size }
+import ./rules/stove { Notice, Stage }
 import ./story { Story }
 import ./visit { Offer, Visit }
 import ./world { World }
@@ -10,6 +11,7 @@ import ./world { World }
 pub data Report {
   clock: Text,
   news: Text,
+  stove_line: Text?,
   outside: Size,
   inside: Int,
   gap: Int?,
@@ -18,7 +20,14 @@ pub data Report {
   story: Story?,
 }
 
-pub data Tally { key chimney: Chimney, is_open: Bool, offer: Offer, count: Size, queue: Size }
+pub data Tally {
+  key chimney: Chimney,
+  is_open: Bool,
+  stove: Stage?,
+  offer: Offer,
+  count: Size,
+  queue: Size,
+}
 
 pub fn Report.new(visit: Visit) -> Report {
   claim result.inside + result.outside == flock_size
@@ -28,12 +37,14 @@ pub fn Report.new(visit: Visit) -> Report {
   Report {
     clock: clock_text(light.minutes_at(time).to_int_clamped()),
     news: news(world),
+    stove_line: world.stove_notice().map(notice => stove_line(notice)),
     outside: roost.outside,
     inside: roost.inside(),
     gap: if day.phase_at(time) == :evening { day.gap_at(day.dusk_at(time)) } else { none },
     tallies: Chimney.all.map(chimney => Tally {
       chimney,
       is_open: roost.is_open(chimney),
+      stove: stove_at(world, chimney),
       offer: visit.offer(chimney),
       count: roost.count(chimney),
       queue: world.flock.queue(chimney),
@@ -62,7 +73,12 @@ fn news(world: World) -> Text {
 
 fn evening_news(world: World) -> Text {
   roost = world.flock.roost
-  open = Chimney.all.filter(chimney => roost.is_open(chimney))
+
+  // A chimney that's being kept empty for its stove counts as open, or the news would urge the
+  // viewer to spoil it.
+  open = Chimney.all.filter(
+    chimney => roost.is_open(chimney) or stove_at(world, chimney) is some(:due(_))
+  )
   room = open.sum(chimney => roost.room(chimney))
   if roost.outside == 0 { return "Every swift is in before dark." }
   if world.is_hawk_in_sight() { return "A hawk! The swifts scatter." }
@@ -79,6 +95,20 @@ fn evening_news(world: World) -> Text {
   "There's room for all, if the light lasts."
 }
 
+fn stove_at(world: World, chimney: Chimney) -> Stage? {
+  notice = try world.stove_notice()
+  if notice.chimney == chimney { notice.stage } else { none }
+}
+
+fn stove_line(notice: Notice) -> Text {
+  name = notice.chimney.name
+  match notice.stage {
+    :due(left) => "Keep the {name} empty. Its stove is due in {left.ceil_div(1000)} s."
+    :burning(left) => "The {name}'s stove burns for {left.ceil_div(1000)} s more."
+    :cold => "The {name}'s stove stayed cold."
+  }
+}
+
 fn swifts(count: Int) -> Text { count.with_noun("swift", "swifts") }
 
 // What choosing this chimney would do.
@@ -88,6 +118,14 @@ pub fn Tally.status(self) -> Text {
   if not @is_open { return "Capped" }
   if @count == @chimney.capacity() { return "Full" }
   if @queue > 0 { "{@queue.with_commas()} circling" } else { "Open" }
+}
+
+pub fn Tally.stove_status(self) -> Text? {
+  match try @stove {
+    :due(_) => "Stove due"
+    :burning(_) => "Lit"
+    :cold => none
+  }
 }
 
 expect [1140, 1445, 2160].map(minutes => clock_text(minutes)) == ["7:00 pm", "12:05 am", "12:00 pm"]

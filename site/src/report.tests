@@ -80,3 +80,77 @@ test "all day and wherever the camera is, each chimney's button does what it say
 
   expect verbs.size == 4
 }
+
+// Runs the visit to this many milliseconds after the sunset of this evening.
+fn report_at(edit visit: Visit, evening: Size, time: Size) -> Report {
+  visit.advance((evening - 1) * day.day_length + time - visit.world.now, :normal)
+  Report(visit)
+}
+
+fn open_all_at_30_s(seed: Int) -> Visit {
+  var visit = Visit(seed)
+  _ = report_at(edit visit, 1, 30_000)
+  for chimney in [Chimney.mill, :bakery, :chapel] { visit.obey(:choose(chimney)) }
+  visit
+}
+
+// Each button's words, with its stove's first.
+fn buttons(shown: Report) -> List<Text> {
+  shown.tallies.map(
+    tally => "{tally.stove_status() else "-"} {if tally.is_open { "open" } else { tally.status() }}"
+  )
+}
+
+test "the stove's line counts down from 200 s of the day before, and its button follows" {
+  set_time_limit(3m)
+  var visit = Visit(1)
+  moments: List<(Size, Size, Text?, Text)> = [
+    (1, 0, none, "- Capped"),
+    (1, 40_000, none, "- Capped"),
+    (1, 199_999, none, "- Capped"),
+    (1, 200_000, "Keep the bakery empty. Its stove is due in 50 s.", "Stove due Capped"),
+    (2, 0, "Keep the bakery empty. Its stove is due in 30 s.", "Stove due Capped"),
+    (2, 29_999, "Keep the bakery empty. Its stove is due in 1 s.", "Stove due Capped"),
+    (2, 30_000, "The bakery's stove burns for 40 s more.", "Lit Capped"),
+    (2, 69_999, "The bakery's stove burns for 1 s more.", "Lit Capped"),
+    (2, 70_000, none, "- Capped"),
+  ]
+
+  for (evening, time, line, button) in moments {
+    shown = report_at(edit visit, evening, time)
+    expect shown.stove_line == line
+    expect buttons(shown) == ["- Capped", button, "- open", "- Capped"]
+  }
+
+  expect report_at(edit visit, 2, 200_000).stove_line
+    == "Keep the chapel empty. Its stove is due in 50 s."
+}
+
+test "the line says that a stove stayed cold, until 70 s" {
+  set_time_limit(3m)
+  var visit = open_all_at_30_s(1)
+  expect buttons(report_at(edit visit, 2, 29_999))[1] == "Stove due open"
+  for time in [30_000, 69_999] {
+    shown = report_at(edit visit, 2, time)
+    expect shown.stove_line == "The bakery's stove stayed cold." and buttons(shown)[1] == "- open"
+  }
+
+  expect report_at(edit visit, 2, 70_000).stove_line is none
+}
+
+test "the news counts a chimney's room while its stove is due, and afterwards if its cap is off" {
+  set_time_limit(3m)
+  var visit = Visit(1)
+  expect report_at(edit visit, 2, 29_999).news == "620 swifts won't fit. Open another chimney."
+  expect report_at(edit visit, 2, 30_000).news == "860 swifts won't fit. Open another chimney."
+  visit.obey(:choose(:bakery))
+  shown = report_at(edit visit, 2, 31_000)
+  expect shown.news == "620 swifts won't fit. Open another chimney."
+    and buttons(shown)[1] == "Lit open"
+
+  // With every cap on, the viewer isn't told to open just any.
+  _ = report_at(edit visit, 2, 210_000)
+  for chimney in [Chimney.bakery, :school] { visit.obey(:choose(chimney)) }
+  expect report_at(edit visit, 3, 1000).news == "Sunset. The swifts are gathering."
+  expect report_at(edit visit, 3, 30_000).news == "Every chimney is capped. Open one."
+}

@@ -5,7 +5,7 @@ import ./life/hawk { Hawk }
 import ./life/trails { Streak }
 import ./rules/chimneys { Chimney }
 import ./rules/day { TimeOfDay }
-import ./rules/stove { Lighting }
+import ./rules/stove { Lighting, Notice }
 import ./town
 
 // Flight goes unsteady if a step is much longer than this many milliseconds.
@@ -38,6 +38,8 @@ pub fn World.new(seed: Int) -> World { World { flock: Flock(seed) } }
 pub fn World.time_of_day(self) -> TimeOfDay { @now % day.day_length }
 
 pub fn World.evening(self) -> Size { day.evening_at(@now) }
+
+pub fn World.stove_notice(self) -> Notice? { stove.notice_at(@now, @flock.roost.lit) }
 
 pub fn World.advance(edit self, milliseconds: Size) {
   claim @now == old @now + milliseconds
