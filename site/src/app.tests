@@ -454,3 +454,49 @@ test "in any window, the panels fit, and cover neither each other nor the follow
     }
   }
 }
+
+fn stove_line(tab: BrowserTab) -> List<Text> { tab.texts(css(".stove-line")) }
+
+fn is_flame(color: TestColor) -> Bool { color.r > 240 and color.g > 120 and color.b < color.g }
+
+// The sky behind the bakery's smoke is a bright orange.
+fn is_smoke(color: TestColor) -> Bool { color.r < 190 }
+
+// How many points show flames in the bakery's cutaway, and smoke left of its mouth, over it, and
+// right of it.
+fn bakery_fire(tab: BrowserTab) -> List<Int> {
+  [
+    count_along(tab, vec2(-37, -12), 4, is_flame),
+    count_along(tab, vec2(-42, -33), 3, is_smoke),
+    count_along(tab, vec2(-36, -33), 2, is_smoke),
+    count_along(tab, vec2(-30, -33), 3, is_smoke),
+  ]
+}
+
+test "the bakery burns from 30 s to 70 s, and smokes from under its cap or from its mouth" {
+  set_time_limit(15m)
+  tab = open_town()
+  wait(250ms)
+  tab.click("Fast forward")
+  wait(49s)
+  expect stove_line(tab).is_empty() and tab.count(css(".stove")) == 0
+  look_after(tab, 13s)
+  expect stove_line(tab) == ["Keep the bakery empty. Its stove is due in 2 s."]
+  expect tab.texts(css(".capped:nth-child(2) .stove")) == ["Stove due"]
+  expect bakery_fire(tab) == [0, 0, 0, 0]
+
+  look_after(tab, 3s)
+  expect stove_line(tab) == ["The bakery's stove burns for 30 s more."]
+  expect tab.texts(css(".capped:nth-child(2) .stove")) == ["Lit"] and states(tab)[1] == "Capped"
+  expect bakery_fire(tab) is [21..=40, 21..=40, 0, 21..=40]
+
+  tab.click("Open the bakery chimney")
+  look_after(tab, 7s)
+  expect tab.texts(css(".stove")) == ["Lit"] and states(tab)[1] == "Open"
+  expect bakery_fire(tab) is [21..=40, 0, 40, 0]
+
+  tab.click("Cap the bakery chimney")
+  look_after(tab, 1500ms)
+  expect stove_line(tab).is_empty() and tab.count(css(".stove")) == 0
+  expect bakery_fire(tab) == [0, 0, 0, 0]
+}

@@ -11,6 +11,7 @@ import ../visit { Visit }
 import ../world { World }
 import ./birds { Flier }
 import ./buildings
+import ./fire { Fire }
 import ./grounds
 import ./light { Light }
 import ./marker
@@ -31,9 +32,11 @@ pub fn draw(canvas: HTMLCanvasElement, visit: Visit) {
     pass.fill(pixel => sky.color_at(pixel.position_2d(), light))
     draw_grounds(edit pass, light)
     draw_pieces(edit pass, buildings.all, light)
+    draw_smoke(edit pass, visit, light)
     draw_streaks(edit pass, world, light)
     draw_fliers(edit pass, fliers(world, light, one => one.doing != :clinging), light)
     draw_chimneys(edit pass, visit, light)
+    draw_fire(edit pass, world, light)
     draw_roost(edit pass, world, light)
     draw_fliers(edit pass, fliers(world, light, one => is_rising_in_flue(one)), light)
     draw_foreground(edit pass, world, light)
@@ -97,6 +100,26 @@ fn draw_chimneys(edit pass: RenderPass, visit: Visit, light: Light) {
     :alpha,
     cutaway => cutaway.quad(),
     (pixel, cutaway) => cutaway.color_at(pixel.position_2d(), light),
+  )
+}
+
+fn draw_fire(edit pass: RenderPass, world: World, light: Light) {
+  (chimney, age) = fire.lit_lately(world) else return
+  pass.draw_quads(
+    Buffer.of([Fire(chimney, age)]),
+    :premultiplied,
+    shown => shown.quad(),
+    (pixel, shown) => shown.color_at(pixel.position_2d(), light),
+  )
+}
+
+fn draw_smoke(edit pass: RenderPass, visit: Visit, light: Light) {
+  (chimney, age) = fire.lit_lately(visit.world) else return
+  pass.draw_quads(
+    Buffer.of(fire.puffs(chimney, age, visit.openness(chimney))),
+    :alpha,
+    puff => puff.quad(),
+    (pixel, puff) => puff.color_at(pixel.position_2d(), light),
   )
 }
 

@@ -41,13 +41,16 @@ pub fn Cutaway.new(chimney: Chimney, openness: F32) -> Cutaway {
 
 pub fn Cutaway.quad(self) -> Quad { Quad.rectangle(@center, @size + 1.4, 0) }
 
+// The wall is broken away brick by brick, so a cutaway's edge is toothed.
+pub fn distance_to_opening(at: Vec2, center: Vec2, size: Vec2) -> F32 {
+  tooth = scatter(vec2(center.x + (at.x - center.x).sign(), floor(at.y / 0.5))) * 0.3
+  box(at - center, size / 2 + vec2(tooth, 0))
+}
+
 // A real flue is pitch dark. An open one glows here, so that dark birds show against it.
 pub fn Cutaway.color_at(self, at: Vec2, light: Light) -> Rgba {
   local = at - @center
-
-  // The wall is broken away brick by brick, so its edge is toothed.
-  tooth = scatter(vec2(@center.x + local.x.sign(), floor(at.y / 0.5))) * 0.3
-  outside = box(local, @size / 2 + vec2(tooth, 0))
+  outside = distance_to_opening(at, @center, @size)
 
   soot = 0.65 + 0.35 * noise(at * vec2(1.1, 0.1))
   roundness = 1 - 0.55 * abs(local.x * 2 / @size.x).powi(3)
