@@ -154,3 +154,21 @@ test "the news counts a chimney's room while its stove is due, and afterwards if
   expect report_at(edit visit, 3, 1000).news == "Sunset. The swifts are gathering."
   expect report_at(edit visit, 3, 30_000).news == "Every chimney is capped. Open one."
 }
+
+test "a viewer who caps each stove's chimney in time has five good evenings in a row" {
+  set_time_limit(10m)
+  var visit = open_all_at_30_s(each(1, 2, 3))
+  for k, chimney in [Chimney.bakery, :chapel, :mill, :school] {
+    _ = report_at(edit visit, k + 1, 210_000)
+    visit.obey(:choose(chimney))
+    shown = report_at(edit visit, k + 2, 27_000)
+    expect shown.news == "There's room for all, if the light lasts."
+    expect buttons(shown)[Int(chimney)] == "Stove due Capped"
+    _ = report_at(edit visit, k + 2, 35_000)
+    visit.obey(:choose(chimney))
+    expect buttons(Report(visit))[Int(chimney)] == "Lit open"
+  }
+
+  _ = report_at(edit visit, 5, 160_000)
+  expect visit.world.log.good_in_a_row() == 5
+}

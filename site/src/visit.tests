@@ -81,6 +81,10 @@ test "whatever the viewer does for a day and a half, the bodies match the rules"
     expect_no_clash_in_view(visit.world.flock, visit.world.now)
     shown = Report(visit)
     expect shown.outside + shown.tallies.sum(tally => tally.count) == 2400
+    if 154_000 <= visit.world.now < 170_000 {
+      expect visit.world.log.entries is [entry]
+        and entry.counts == shown.tallies.map(tally => tally.count)
+    }
   }
 }
 

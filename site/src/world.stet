@@ -5,6 +5,7 @@ import ./life/hawk { Hawk }
 import ./life/trails { Streak }
 import ./rules/chimneys { Chimney }
 import ./rules/day { TimeOfDay }
+import ./rules/logbook { Logbook }
 import ./rules/stove { Lighting, Notice }
 import ./town
 
@@ -22,6 +23,7 @@ pub type World {
   pub readonly streaks: List<Streak> = [],
   pub readonly hawk: Hawk? = none,
   pub readonly lighting: Lighting? = none,
+  pub readonly log: Logbook = Logbook(),
   streaked_until: Size = 0,
   wild_hawk_due: Size = day.day_length + 50_000,
 }
@@ -31,6 +33,19 @@ pub type World {
     @flock.roost.lit == tried.chimney
   } else {
     @flock.roost.lit is none
+  }
+  // Each evening has one entry from the moment that it's over, and none before.
+  claim @log.entries.size == @evening() - (if is_evening_over(@flock, @now) { 0 } else { 1 })
+  // From then until dawn, that entry's counts are those of the birds in each chimney.
+  claim if is_evening_over(@flock, @now) and @time_of_day() < day.night_ends {
+    @log.entries.last() is some(entry)
+      and entry.on_wing == @flock.roost.outside
+      and entry.stove == @lighting
+      and every chimney: Chimney { entry.counts[Int(chimney)] == @flock.roost.count(chimney) }
+  }
+  // No entry is ever changed or removed.
+  claim every method {
+    every k, entry in old @log.entries { @log.entries.get(k) == entry }
   }
 
 pub fn World.new(seed: Int) -> World { World { flock: Flock(seed) } }
@@ -60,13 +75,14 @@ fn World.step(edit self, length: Size) {
 
   tick = Tick { now: @now + length, step: F32(length) / 1000 }
   @move_hawk(tick)
+  outside = @flock.roost.outside
   @flock.step(tick, threat: @hawk)
   @now = tick.now
-  if @now % day.day_length == stove.lit_at {
-    @lighting = try_stove(edit @flock, day.evening_at(@now))
-  }
-
-  if @now % day.day_length == stove.out_at { @flock.put_out_stove() }
+  time = @now % day.day_length
+  if time == stove.lit_at { @lighting = try_stove(edit @flock, day.evening_at(@now)) }
+  if time == stove.out_at { @flock.put_out_stove() }
+  if @flock.roost.outside < outside { @log.note_arrival(time) }
+  close_evening(edit @log, @flock, @now, @lighting)
   if @now - @streaked_until >= shortest_streak {
     trails.extend(edit @streaks, @flock.swifts, F32(@now - @streaked_until) / 1000)
     @streaked_until = @now
@@ -76,6 +92,17 @@ fn World.step(edit self, length: Size) {
 fn try_stove(edit flock: Flock, evening: Size) -> Lighting? {
   chimney = try stove.wanted_on(evening)
   Lighting { chimney, was_lit: flock.light_stove(chimney) }
+}
+
+// Whether it's dark, or later in the day, and the last dive has ended.
+fn is_evening_over(flock: Flock, now: Size) -> Bool {
+  now % day.day_length >= day.evening_ends and not flock.has_divers()
+}
+
+fn close_evening(edit log: Logbook, flock: Flock, now: Size, lighting: Lighting?) {
+  if is_evening_over(flock, now) and log.entries.size < day.evening_at(now) {
+    log.write(flock.roost, lighting)
+  }
 }
 
 fn World.move_hawk(edit self, tick: Tick) {
@@ -91,7 +118,13 @@ fn World.move_hawk(edit self, tick: Tick) {
 // A hawk that's called during a pause doesn't come into sight until the world goes on.
 pub fn World.is_hawk_in_sight(self) -> Bool { @hawk is some(flying) and flying.presence > 0 }
 
-pub fn World.toggle_cap(edit self, chimney: Chimney) -> Bool { @flock.toggle_cap(chimney) }
+pub fn World.toggle_cap(edit self, chimney: Chimney) -> Bool {
+  has_moved = @flock.toggle_cap(chimney)
+
+  // A cap may end the evening's last dives, even during a pause.
+  close_evening(edit @log, @flock, @now, @lighting)
+  has_moved
+}
 
 // Has the hawk follow a place, and calls it in if it isn't about.
 pub fn World.lead_hawk(edit self, to: Vec2, is_from_left: Bool) {

@@ -1,6 +1,7 @@
 import random
 import ./life/air
 import ./life/flock { expect_bodies_to_match_rules, expect_no_clash_in_view }
+import ./rules/logbook { Entry }
 import ./rules/roost { Bird }
 import ./story { Story }
 
@@ -356,4 +357,83 @@ test "a bird that's due by 30 s spoils the stove and a later one doesn't, howeve
   }
 
   expect outcomes.size == 2
+}
+
+fn only_entry(world: World) -> Entry {
+  [entry] = world.log.entries else panic("there are {world.log.entries.size} entries")
+  entry
+}
+
+test "left alone, the first evening's entry has the school full, and comes after the last dive" {
+  set_time_limit(3m)
+  var world = World(1)
+  while world.flock.roost.room(:school) > 0 { world.advance(50) }
+  filled = world.now
+
+  // Birds go on diving at the full school, but none of them is the last to get in.
+  run_to(edit world, 1, 150_000)
+  while world.flock.swifts.any(one => one.doing is :diving(_)) {
+    expect world.log.entries.is_empty()
+    world.advance(50)
+  }
+
+  entry = only_entry(world)
+  expect (entry.evening, entry.counts, entry.on_wing) == (1, [0, 0, 1540, 0], 860)
+  expect entry.last_in == filled and entry.stove is none and world.now > 150_000
+  expect not entry.is_good() and world.log.good_in_a_row() == 0
+}
+
+test "an evening is good if all get in, unless its stove stayed cold" {
+  set_time_limit(3m)
+  var world = all_opened(1)
+  run_to(edit world, 1, 149_999)
+  expect world.flock.roost.outside == 0 and world.log.entries.is_empty()
+  world.advance(1)
+  expect only_entry(world).is_good() and world.log.good_in_a_row() == 1
+
+  run_to(edit world, 2, 160_000)
+  expect world.log.entries is [_, second]
+    and second.on_wing == 0
+    and second.stove == Lighting { chimney: :bakery, was_lit: false }
+  expect world.log.good_in_a_row() == 0
+}
+
+test "an entry waits for the birds that are diving at dark, and stays as it is after they leave" {
+  set_time_limit(3m)
+  var world = World(1)
+  run_to(edit world, 1, 140_000)
+  expect world.toggle_cap(:mill)
+  run_to(edit world, 1, 150_000)
+  at_dark = world.flock.roost.count(:mill)
+  expect not divers(world, :mill).is_empty() and world.log.entries.is_empty()
+
+  run_to(edit world, 1, 160_000)
+  (entry, slept) = (only_entry(world), world.flock.roost.count(:mill))
+  expect slept > at_dark and entry.counts == [slept, 0, 1540, 0] and entry.on_wing == 860 - slept
+  expect entry.last_in is some(150_001..=154_000)
+  run_to(edit world, 1, 200_000)
+  expect world.flock.roost.inside() == 0 and only_entry(world) == entry
+}
+
+test "an evening when nobody gets in has no time for the last, whatever the one before had" {
+  set_time_limit(3m)
+  var world = World(1)
+  run_to(edit world, 1, 210_000)
+  expect world.toggle_cap(:school)
+  run_to(edit world, 2, 150_000)
+  expect world.log.entries is [first, second]
+    and first.last_in is not none
+    and second.last_in is none
+    and second.on_wing == 2400
+}
+
+test "a cap that ends the last dives during a pause brings the entry at once" {
+  set_time_limit(3m)
+  var world = World(1)
+  expect world.toggle_cap(:school)
+  run_to(edit world, 1, 148_000)
+  expect world.toggle_cap(:bakery)
+  run_to(edit world, 1, 150_000)
+  expect not divers(world, :bakery).is_empty() and world.log.entries.is_empty()
+  expect world.toggle_cap(:bakery) and only_entry(world).on_wing == 2400
 }

@@ -83,6 +83,12 @@ pub fn Flock.roll(edit self) -> F32 { F32(@rng.float()) }
 
 pub fn Flock.queue(self, chimney: Chimney) -> Size { @queues[Int(chimney)] }
 
+pub fn Flock.has_divers(self) -> Bool {
+  claim result == any one in @swifts { one.doing is :diving(_) }
+
+  @airways.any(airway => not airway.approaches.is_empty())
+}
+
 // Whether any bird is on this chimney's wall, or still flying up its flue.
 pub fn Flock.is_occupied(self, chimney: Chimney) -> Bool {
   @roost.count(chimney) > 0 or @swifts.any(one => one.doing == :leaving(chimney))
