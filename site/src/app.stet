@@ -83,6 +83,7 @@ task play {
     visit.camera.resize(F32(max(canvas.width, 1)) / F32(max(canvas.height, 1)))
     for order in controls.take_orders(now) { visit.obey(order) }
     visit.advance(elapsed, controls.pace)
+    controls.offer_skip(visit.can_skip())
     scene.draw(canvas, visit)
     @latest = Report(visit)
   }

@@ -39,7 +39,7 @@ fn tap(tab: BrowserTab, at: Vec2) {
   tab.pointer_up()
 }
 
-fn figures(tab: BrowserTab) -> List<Text> { tab.texts(css(".figures dd")) }
+pub fn figures(tab: BrowserTab) -> List<Text> { tab.texts(css(".figures dd")) }
 fn states(tab: BrowserTab) -> List<Text> { tab.texts(css(".chimney .state")) }
 pub fn news(tab: BrowserTab) -> Text { tab.texts(css(".news")).join("") }
 

@@ -12,6 +12,7 @@ data EarlyFinger { id: Int, landed: F64, lead: Order? = none }
 
 pub var pace = Pace.normal
 var last_running_pace = Pace.normal
+pub var is_skip_offered = false
 pub var has_played = false
 var orders: List<Order> = []
 var pointers = gestures.Pointers.new()
@@ -38,6 +39,16 @@ pub fn take_orders(now: Int) -> List<Order> {
 pub fn set_pace(chosen: Pace) {
   @pace = chosen
   if chosen != :paused { @last_running_pace = chosen }
+}
+
+pub fn skip() {
+  if @is_skip_offered { @pace = :skipping }
+}
+
+// A skip lasts until it's no longer offered, unless the viewer chooses another pace first.
+pub fn offer_skip(is_offered: Bool) {
+  @is_skip_offered = is_offered
+  if @pace == :skipping and not is_offered { @pace = @last_running_pace }
 }
 
 pub fn toggle_pause() {

@@ -4,7 +4,7 @@ import widgets/shortcuts { Command }
 import ./controls
 import ./visit { Order }
 
-type Deed = give(Order) | pause | explain
+type Deed = give(Order) | pause | skip | explain
 
 const commands: List<Command<Deed>> = [
   Command { id: Deed.give(:choose(:mill)), label: "The mill", keys: "1" },
@@ -15,6 +15,7 @@ const commands: List<Command<Deed>> = [
   Command { id: Deed.give(:follow), label: "Follow a swift", keys: "f" },
   Command { id: Deed.give(:step_back), label: "See the whole town", keys: "escape" },
   Command { id: Deed.pause, label: "Pause, or go on", keys: "p" },
+  Command { id: Deed.skip, label: "Skip the night", keys: "s" },
   Command { id: Deed.explain, label: "This guide", keys: "?" },
 ]
 
@@ -31,6 +32,7 @@ pub fn hear(event: KeyEvent) {
   match deed {
     :give(order) => controls.give(order)
     :pause => controls.toggle_pause()
+    :skip => controls.skip()
     :explain => open()
   }
 }

@@ -4,7 +4,7 @@ import ./controls
 import ./help
 import ./report { Report, Tally }
 import ./story { Story }
-import ./visit { Order, Pace }
+import ./visit { Order, speeds }
 
 pub view Heading(now: Report) {
   <header>
@@ -38,6 +38,16 @@ pub view Toolbar(now: Report) {
       for tally in now.tallies { <ChimneyButton tally={tally}/> }
     </div>
     <div class="tools">
+      if controls.is_skip_offered {
+        <button
+          aria-label="Skip"
+          aria-pressed={controls.pace == :skipping}
+          data-tip="Skip the night"
+          on.click={controls.skip()}
+        >
+          <Icon name={icons.skip_forward}/><span class="word">"Skip"</span>
+        </button>
+      }
       if now.is_close_up {
         <Tool word="Back" tip="See the whole town" icon={icons.zoom_out} order={:step_back}/>
       }
@@ -54,7 +64,7 @@ pub view Toolbar(now: Report) {
         order={:follow}
       />
       <div class="segmented" role="group" aria-label="Speed">
-        for pace in Pace.all {
+        for pace in speeds {
           <button
             aria-label={pace.title}
             aria-pressed={pace == controls.pace}

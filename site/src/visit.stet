@@ -4,6 +4,7 @@ import ./camera { Camera }
 import ./life/air
 import ./life/swift { Swift }
 import ./rules/chimneys { Chimney }
+import ./rules/day
 import ./rules/roost { Bird, flock_size }
 import ./town
 import ./world { World }
@@ -13,6 +14,9 @@ const fingertip: F32 = 2.5
 
 // A tap inside a cutaway may miss a clinging swift by this many meters.
 const reach_on_wall: F32 = 1
+
+// A skip ends at this time of day, when the chimneys are empty and there's still time to cap one.
+const skip_ends = 210_000
 
 // A point in the window runs from (0, 0) at the top left to (1, 1).
 pub type Order =
@@ -41,7 +45,11 @@ pub table Pace | label: Str | title: Str     | quarters: Size {
   slow         | "¼×"       | "Slow motion"  | 1
   normal       | "1×"       | "Normal speed" | 4
   fast         | "4×"       | "Fast forward" | 16
+  skipping     | "Skip"     | "Skip"         | 80
 }
+
+// The paces that can be chosen at any time.
+pub const speeds: [Pace; 4] = [:paused, :slow, :normal, :fast]
 
 // `unspent` is the quarters of a millisecond that the world hasn't been given yet.
 pub type Visit {
@@ -157,18 +165,40 @@ fn Visit.choose(edit self, chimney: Chimney) {
   }
 }
 
+pub fn Visit.can_skip(self) -> Bool {
+  time = @world.time_of_day()
+  time < skip_ends and (@world.flock.roost.outside == 0 or time >= day.evening_ends)
+}
+
 pub fn Visit.advance(edit self, milliseconds: Size, pace: Pace) {
+  // A skip runs at 20×, and stops at exactly 210 s of the same day.
+  claim if pace == :skipping and (old self).can_skip() {
+    @world.now == min(
+      old @world.now + milliseconds * 20,
+      old @world.now / day.day_length * day.day_length + 210_000,
+    )
+  }
+
+  if pace == :skipping { @skip(milliseconds) } else { @run(milliseconds, pace) }
+
+  // These answer the viewer, so they go by the viewer's time, and move even during a pause.
+  seconds = F32(milliseconds) / 1000
+  @move_caps(seconds)
+  @aim_camera(seconds)
+}
+
+fn Visit.skip(edit self, milliseconds: Size) {
+  if not @can_skip() { return }
+  @world.advance(min(milliseconds * Pace.skipping.quarters / 4, skip_ends - @world.time_of_day()))
+}
+
+fn Visit.run(edit self, milliseconds: Size, pace: Pace) {
   // A dive is over in a moment, so time slows for it while the viewer is following the bird.
   is_diving = @followed() is some(bird) and @world.flock.swifts[bird].doing is :diving(_)
   @unspent += milliseconds
     * (if is_diving { min(pace.quarters, Pace.slow.quarters) } else { pace.quarters })
   @world.advance(@unspent / 4)
   @unspent %= 4
-
-  // These answer the viewer, so they go by the viewer's time, and move even during a pause.
-  seconds = F32(milliseconds) / 1000
-  @move_caps(seconds)
-  @aim_camera(seconds)
 }
 
 fn Visit.move_caps(edit self, seconds: F32) {

@@ -76,7 +76,7 @@ test "whatever the viewer does for a day and a half, the bodies match the rules"
   var rng = random.new(each(1, 2, 3)), visit = visit_after(0)
   while visit.world.now < 330_000 {
     if rng.chance(0.15) { visit.obey(any_order(edit rng)) }
-    visit.advance(rng.below(120), Pace.all[rng.below(4)])
+    visit.advance(rng.below(120), Pace.all[rng.below(5)])
     expect_bodies_to_match_rules(visit.world.flock)
     expect_no_clash_in_view(visit.world.flock, visit.world.now)
     shown = Report(visit)
@@ -239,4 +239,34 @@ test "in every view, a tap on a chimney follows a clinging swift or else does wh
   }
 
   expect followed.size == 3 and missed > 100
+}
+
+test "a skip is offered once all are in, and runs by the usual rules to exactly 210 s" {
+  set_time_limit(3m)
+  var visit = visit_after(30)
+  for chimney in [Chimney.mill, :bakery, :chapel] { visit.obey(:choose(chimney)) }
+  while visit.world.flock.roost.outside > 0 {
+    expect not visit.can_skip()
+    visit.advance(50, :normal)
+  }
+
+  expect visit.world.now < 140_000
+  var waited = copy visit.world
+  waited.advance(210_000 - waited.now)
+  while visit.can_skip() { visit.advance(35, :skipping) }
+  expect visit.world.now == 210_000 and visit.world.flock.swifts == waited.flock.swifts
+  expect visit.world.log.entries is [entry] and entry.is_good()
+  expect Chimney.all.all(chimney => not visit.world.flock.is_occupied(chimney))
+}
+
+test "a skip is offered at dark, and doesn't slow for a followed bird's dive" {
+  set_time_limit(3m)
+  var visit = visit_after(149)
+  visit.advance(999, :normal)
+  expect not visit.can_skip()
+  visit.advance(1, :normal)
+  visit.obey(:follow)
+  expect visit.can_skip() and Report(visit).story?.words == "Sees a gap, and commits!"
+  visit.advance(10, :skipping)
+  expect visit.world.now == 150_200
 }
