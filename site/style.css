@@ -9,9 +9,9 @@ main { position: fixed; inset: 0; display: flex; flex-direction: column; color: 
 canvas { position: fixed; inset: 0; width: 100%; height: 100%; touch-action: none; cursor: crosshair; }
 .no-gpu { position: fixed; inset: 45% 0 auto; text-align: center; }
 
-/* The panels let the pointer through to the sky, except where they have a button. */
-main > header, main > footer, .story { position: relative; pointer-events: none; user-select: none; }
-main button { pointer-events: auto; }
+/* The panels let the pointer through to the sky, except at a button or the log, which scrolls. */
+main > header, main > footer, .cards { position: relative; pointer-events: none; user-select: none; }
+main button, .log { pointer-events: auto; }
 main > header, main > footer { display: flex; flex-wrap: wrap; justify-content: space-between; gap: 0.5rem 1rem; }
 
 main > header {
@@ -32,7 +32,7 @@ h1 { margin: 0; font-size: 1.6rem; font-weight: 400; font-style: italic; color: 
 .figures dt { font-size: 0.72rem; color: inherit; opacity: 0.9; }
 .figures dd { margin: 0; font-size: 1.15rem; white-space: nowrap; }
 
-main > footer { margin-top: auto; padding: 0.6rem 1.25rem; align-items: end; }
+main > footer { padding: 0.6rem 1.25rem; align-items: end; }
 .chimneys, .tools { display: flex; gap: 0.4rem; }
 .chimneys { align-items: end; }
 .tools button { color: inherit; }
@@ -50,21 +50,37 @@ main > footer { margin-top: auto; padding: 0.6rem 1.25rem; align-items: end; }
 .chimney.capped .state { color: #9fd8c6; }
 .chimney .stove { grid-column: 1 / -1; border-radius: 0.25rem; font-weight: 600; text-align: center; white-space: nowrap; color: #1c1428; background: #ff9f5a; }
 .chimney small { color: inherit; opacity: 0.8; text-align: right; white-space: nowrap; }
-.gauge { height: 4px; min-width: 2.6rem; border-radius: 2px; background: rgb(255 255 255 / 0.2); }
+.gauge { height: 4px; min-width: 2rem; border-radius: 2px; background: rgb(255 255 255 / 0.2); }
 .gauge > span { display: block; height: 100%; border-radius: inherit; background: #ffc670; }
 
-.story {
-  width: min(25rem, 40% - 1.25rem); margin: auto 1.25rem 0;
+/* The cards share whatever room is left between the header and the toolbar. */
+.cards { flex: 1; min-height: 0; display: flex; gap: 0.5rem; padding-inline: 1.25rem; }
+.cards > aside {
+  flex: none; width: min(25rem, 40vw - 1.25rem);
   padding: 0.5rem 0.75rem; font-size: 0.85rem; background: var(--glass); border-radius: var(--radius);
 }
-.story + footer { margin-top: 0; }
-.story h2 { margin: 0; font-family: var(--font-heading); font-size: 1rem; font-weight: 400; font-style: italic; color: #ffc670; }
-.story p { margin: 0; }
+.cards h2 { margin: 0; font-family: var(--font-heading); font-size: 1rem; font-weight: 400; font-style: italic; color: #ffc670; }
+.cards p { margin: 0; }
+
+.story { align-self: end; }
 .story svg { display: block; width: 100%; margin-top: 0.3rem; background: rgb(255 255 255 / 0.07); }
 .story .unseen { fill: rgb(255 255 255 / 0.25); }
 .story .seen { fill: #ffd866; }
 .story .own { fill: white; }
 .story .margin { fill: rgb(255 255 255 / 0.3); }
+
+.entry, .log { align-self: start; margin-left: auto; }
+.entry dl { display: flex; justify-content: space-between; gap: 0.3rem; margin: 0.15rem 0; }
+.entry dt { font-size: 0.85em; color: inherit; opacity: 0.8; }
+.entry dd { margin: 0; font-size: 1.15em; }
+.run { color: #ffe2b0; }
+
+.cards > .log { flex: 0 1 auto; display: flex; flex-direction: column; gap: 0.25rem; width: 40rem; min-width: 0; max-height: 100%; min-height: 0; background: #1b1630; }
+.log > header { display: flex; align-items: center; gap: 0.75rem; }
+.log > header button { margin-left: auto; }
+.log > div { min-height: 0; overflow: auto; }
+.log table, .log tr { --row-background: #1b1630; }
+.log th, .log td { height: auto; padding: 0.2rem 0.4rem; font-size: 0.8rem; background: #1b1630; }
 
 .guide { background: #1b1630; }
 .guide h2 { font-family: var(--font-heading); font-weight: 400; font-style: italic; outline: none; }
@@ -72,10 +88,16 @@ main > footer { margin-top: auto; padding: 0.6rem 1.25rem; align-items: end; }
 .guide .pulls-out { color: #7fe4ff; }
 .guide p { color: inherit; }
 
-/* As the window narrows, the toolbar gives up words so as to stay on the lawn. */
+/* As the window narrows, the toolbar gives up space and then words, so as to stay on the lawn. */
+@media (max-width: 1400px) {
+  .chimneys, .tools { gap: 0.25rem; }
+  .chimney { width: 9.2rem; }
+  .tools button { min-width: 2.2rem; padding-inline: 0.4rem; }
+}
+
 @media (max-width: 1180px) {
   .tools .word { display: none; }
-  .chimney { width: 9.2rem; }
+  main > header, main > footer, .cards { padding-inline: 0.6rem; }
 }
 
 @media (max-width: 995px) {
@@ -84,19 +106,25 @@ main > footer { margin-top: auto; padding: 0.6rem 1.25rem; align-items: end; }
 }
 
 @media (max-width: 700px) {
-  main > header, main > footer { padding-inline: 0.6rem; justify-content: start; }
+  main > header, main > footer { justify-content: start; }
   .figures { text-align: left; }
   .chimneys, .tools { width: 100%; }
   .chimney, .tools > button { flex: 1; }
-  .tools { gap: 0.25rem; }
-  .tools button { min-width: 2.2rem; padding-inline: 0.35rem; }
-  .story { margin-inline: 0.6rem; }
   .guide .shortcuts { display: none; }
 }
 
-/* The followed swift is in the middle, so its card goes above it if there's no room beside it. */
+/* With both Skip and Back, ten buttons have to share one row. */
+@media (max-width: 420px) {
+  .tools { gap: 2px; }
+  .tools button { flex: 1; min-width: 0; padding-inline: 0; }
+  .tools .segmented { flex: 4; display: grid; grid-template-columns: repeat(4, 1fr); }
+}
+
+/* The followed swift is in the middle, so the cards go above and below it if there's no room beside it. */
 @media (max-width: 700px) and (orientation: portrait) {
-  .story { width: auto; margin-block: 0 auto; }
+  .cards { flex-direction: column; }
+  .cards > aside, .cards > .log { width: 100%; }
+  .story + aside { margin-top: auto; }
 }
 
 @media (max-height: 420px), (max-width: 700px) and (max-height: 620px) {

@@ -107,7 +107,7 @@ view Page() {
       <p class="no-gpu">"This page needs WebGPU."</p>
     } else if @latest is some(now) {
       <panels.Heading now={now}/>
-      if now.story is some(told) { <panels.StoryCard told={told}/> }
+      <panels.Cards now={now}/>
       <panels.Toolbar now={now}/>
     }
     <help.Guide/>

@@ -447,7 +447,7 @@ test "in any window, the panels fit, and cover neither each other nor the follow
     (x, y) = (right / 2.0 - reach, bottom / 2.0 - reach)
     middle = BoundingBox { x, y, width: reach * 2.0, height: reach * 2.0 }
     boxes = tab.bounding_boxes(css("hgroup, .figures, .story, .chimney, .tools > *"))
-    expect boxes.size == 12
+    expect boxes.size == 13
     for k, box in boxes {
       expect 0.0 <= box.x <= right - box.width and 0.0 <= box.y <= bottom - box.height
       expect not box.overlaps(middle) and not boxes[..k].any(other => other.overlaps(box))

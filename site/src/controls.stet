@@ -13,6 +13,7 @@ data EarlyFinger { id: Int, landed: F64, lead: Order? = none }
 pub var pace = Pace.normal
 var last_running_pace = Pace.normal
 pub var is_skip_offered = false
+pub var is_log_open = false
 pub var has_played = false
 var orders: List<Order> = []
 var pointers = gestures.Pointers.new()
@@ -54,6 +55,8 @@ pub fn offer_skip(is_offered: Bool) {
 pub fn toggle_pause() {
   set_pace(if @pace == :paused { @last_running_pace } else { :paused })
 }
+
+pub fn toggle_log() { @is_log_open = not @is_log_open }
 
 pub fn press(event: PointerEvent) {
   // Only a finger, a pen or the mouse's main button can begin a tap or a drag.

@@ -4,7 +4,7 @@ import widgets/shortcuts { Command }
 import ./controls
 import ./visit { Order }
 
-type Deed = give(Order) | pause | skip | explain
+type Deed = give(Order) | pause | skip | log | explain
 
 const commands: List<Command<Deed>> = [
   Command { id: Deed.give(:choose(:mill)), label: "The mill", keys: "1" },
@@ -16,6 +16,7 @@ const commands: List<Command<Deed>> = [
   Command { id: Deed.give(:step_back), label: "See the whole town", keys: "escape" },
   Command { id: Deed.pause, label: "Pause, or go on", keys: "p" },
   Command { id: Deed.skip, label: "Skip the night", keys: "s" },
+  Command { id: Deed.log, label: "Show or hide the log", keys: "l" },
   Command { id: Deed.explain, label: "This guide", keys: "?" },
 ]
 
@@ -33,6 +34,7 @@ pub fn hear(event: KeyEvent) {
     :give(order) => controls.give(order)
     :pause => controls.toggle_pause()
     :skip => controls.skip()
+    :log => controls.toggle_log()
     :explain => open()
   }
 }
@@ -51,7 +53,7 @@ pub view Guide() {
         "The school can't hold them all. Tap a chimney to open it, or to look inside once it has birds. Drag to sweep a hawk past, tap a swift to follow it, and scroll or pinch to zoom."
       </p>
       <p>
-        "From the second evening on, one building wants its stove. Keep its chimney empty until it's lit, or it stays cold. Swifts keep out of the smoke."
+        "From the second evening on, one building wants its stove. Keep its chimney empty until it's lit, or it stays cold. Swifts keep out of the smoke. An evening is good if the whole flock gets in and no stove stays cold."
       </p>
       <shortcuts.Sheet commands={commands}/>
       <button class="primary" on.click={@is_open = false}>"Close"</button>

@@ -1,5 +1,6 @@
 // The words and buttons that lie over the picture.
 import icons { Icon }
+import ./accounts
 import ./controls
 import ./help
 import ./report { Report, Tally }
@@ -30,6 +31,18 @@ pub view Heading(now: Report) {
       <div><dt>"Time"</dt><dd>{now.clock}</dd></div>
     </dl>
   </header>
+}
+
+// The log begins with the new entry, so it takes the place of that card.
+pub view Cards(now: Report) {
+  <div class="cards">
+    if now.story is some(told) { <StoryCard told={told}/> }
+    if controls.is_log_open {
+      <accounts.LogPanel accounts={now.log} good_in_a_row={now.good_in_a_row}/>
+    } else if now.new_entry is some(account) {
+      <accounts.EntryCard account={account} good_in_a_row={now.good_in_a_row}/>
+    }
+  </div>
 }
 
 pub view Toolbar(now: Report) {
@@ -63,6 +76,14 @@ pub view Toolbar(now: Report) {
         icon={icons.binoculars}
         order={:follow}
       />
+      <button
+        aria-label="Log"
+        aria-pressed={controls.is_log_open}
+        data-tip="The latest evenings"
+        on.click={controls.toggle_log()}
+      >
+        <Icon name={icons.notebook_text}/><span class="word">"Log"</span>
+      </button>
       <div class="segmented" role="group" aria-label="Speed">
         for pace in speeds {
           <button
@@ -106,7 +127,7 @@ view ChimneyButton(tally: Tally) {
 }
 
 // The strip's units are milliseconds, and each arrival slides left until it reaches the mouth.
-pub view StoryCard(told: Story) {
+view StoryCard(told: Story) {
   <aside class="story">
     <h2>"Swift no. {(told.bird + 1).with_commas()}"</h2>
     <p>{told.words}</p>

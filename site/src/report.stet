@@ -1,13 +1,18 @@
 // What the page says about the world, in words and numbers.
+import fields
 import ./picture/light
 import ./rules/chimneys { Chimney }
-import ./rules/day
+import ./rules/day { TimeOfDay }
+import ./rules/logbook { Entry }
 import ./rules/roost { flock_size }
 import ./rules/stove { Notice, Stage }
 import ./story { Story }
 import ./visit { Offer, Visit }
 import ./world { World }
 
+const log_length = 7
+
+// `log` has the latest entries, newest first. `new_entry` is the one that's still on its card.
 pub data Report {
   clock: Text,
   news: Text,
@@ -18,7 +23,22 @@ pub data Report {
   tallies: List<Tally>,
   is_close_up: Bool,
   story: Story?,
+  log: List<Account>,
+  new_entry: Account?,
+  good_in_a_row: Size,
 }
+
+// An entry in the log, with its time and its stove in words.
+pub data Account {
+  evening: Size,
+  counts: List<Size>,
+  on_wing: Size,
+  last_in: Text?,
+  stove: Text?,
+  is_good: Bool,
+}
+
+pub Account is fields.Fields
 
 pub data Tally {
   key chimney: Chimney,
@@ -34,8 +54,10 @@ pub fn Report.new(visit: Visit) -> Report {
 
   world = visit.world
   (time, roost) = (world.time_of_day(), world.flock.roost)
+  entries = world.log.entries
+  log = entries[max(entries.size - log_length, 0)..].reversed().map(entry => Account(entry))
   Report {
-    clock: clock_text(light.minutes_at(time).to_int_clamped()),
+    clock: clock_at(time),
     news: news(world),
     stove_line: world.stove_notice().map(notice => stove_line(notice)),
     outside: roost.outside,
@@ -51,8 +73,33 @@ pub fn Report.new(visit: Visit) -> Report {
     }),
     is_close_up: visit.is_close_up(),
     story: visit.followed().map(bird => Story(world, bird)),
+    new_entry: log.first_where(
+      account => account.evening == world.evening() and time < day.dawn_ends
+    ),
+    log,
+    good_in_a_row: world.log.good_in_a_row(),
   }
 }
+
+fn Account.new(entry: Entry) -> Account {
+  Account {
+    evening: entry.evening,
+    counts: entry.counts,
+    on_wing: entry.on_wing,
+    last_in: entry.last_in.map(time => clock_at(time)),
+    stove: entry.stove.map(
+      tried => "{tried.chimney.title} stove {if tried.was_lit { "lit" } else { "stayed cold" }}"
+    ),
+    is_good: entry.is_good(),
+  }
+}
+
+pub fn Account.summary(self) -> Text {
+  arrivals = if @last_in is some(clock) { "Last in at {clock}" } else { "Nobody got in" }
+  "{@on_wing.with_commas()} on the wing. {arrivals}. {@stove else "No stove"}."
+}
+
+fn clock_at(time: TimeOfDay) -> Text { clock_text(light.minutes_at(time).to_int_clamped()) }
 
 fn clock_text(minutes: Int) -> Text {
   hour = minutes / 60 % 24

@@ -172,3 +172,32 @@ test "a viewer who caps each stove's chimney in time has five good evenings in a
   _ = report_at(edit visit, 5, 160_000)
   expect visit.world.log.good_in_a_row() == 5
 }
+
+test "an entry is on its card until 200 s, and the log has the latest seven, newest first" {
+  set_time_limit(10m)
+  var visit = Visit(1)
+  expect report_at(edit visit, 1, 149_999).log.is_empty()
+  expect report_at(edit visit, 1, 199_999).new_entry?.evening == 1
+  expect report_at(edit visit, 1, 200_000).new_entry is none and Report(visit).log.size == 1
+  expect report_at(edit visit, 2, 149_999).new_entry is none
+
+  shown = report_at(edit visit, 8, 160_000)
+  expect shown.new_entry?.evening == 8 and shown.good_in_a_row == 0
+  expect shown.log.map(account => "{account.evening} {account.stove else "none"}") == [
+    "8 Mill stove lit",
+    "7 Chapel stove lit",
+    "6 Bakery stove lit",
+    "5 School stove stayed cold",
+    "4 Mill stove lit",
+    "3 Chapel stove lit",
+    "2 Bakery stove lit",
+  ]
+}
+
+test "the entry of an evening when nobody got in gives no time" {
+  set_time_limit(3m)
+  var visit = Visit(1)
+  visit.obey(:choose(:school))
+  expect report_at(edit visit, 1, 150_000).new_entry?.summary()
+    == "2,400 on the wing. Nobody got in. No stove."
+}
