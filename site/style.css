@@ -86,6 +86,7 @@ main > footer { padding: 0.6rem 1.25rem; align-items: end; }
 .guide h2 { font-family: var(--font-heading); font-weight: 400; font-style: italic; outline: none; }
 .guide .dives { color: #ffd866; }
 .guide .pulls-out { color: #7fe4ff; }
+.guide .changes-queue { color: #7dee86; }
 .guide p { color: inherit; }
 
 /* As the window narrows, the toolbar gives up space and then words, so as to stay on the lawn. */

@@ -500,3 +500,24 @@ test "the bakery burns from 30 s to 70 s, and smokes from under its cap or from 
   expect stove_line(tab).is_empty() and tab.count(css(".stove")) == 0
   expect bakery_fire(tab) == [0, 0, 0, 0]
 }
+
+fn is_green(color: TestColor) -> Bool { color.g > 180 and color.g > color.r + 40 and color.g > color.b + 40 }
+
+// How many points are green in the sky between the school's funnel and the mill.
+fn green_in_sky(tab: BrowserTab) -> Int {
+  [-72, -68, -64, -60].sum(y => count_along(tab, vec2(-45, F32(y)), 30, is_green))
+}
+
+test "green trails run from the school's funnel to a mill that's opened, as the guide says" {
+  set_time_limit(15m)
+  tab = open_town()
+  look_after(tab, 70s)
+  expect green_in_sky(tab) == 0
+  tab.click("Open the mill chimney")
+  look_after(tab, 3s)
+  expect green_in_sky(tab) >= 8
+
+  tab.set_gpu_drawing(false)
+  tab.press("?")
+  expect tab.has_text(css("dialog"), "changes queue for another chimney leaves a short green trail.")
+}

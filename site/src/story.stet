@@ -1,8 +1,9 @@
 // What one swift is doing and what it can see, for a viewer who's following it.
 import ./life/air
 import ./life/flock { Flock }
-import ./life/swift { Setback }
+import ./life/swift { Setback, Swift }
 import ./rules/airway
+import ./rules/chimneys { Chimney }
 import ./rules/day
 import ./rules/roost { Bird }
 import ./world { World }
@@ -44,9 +45,17 @@ fn words(flock: Flock, bird: Bird) -> Text {
     :diving(_) => "Sees a gap, and commits!"
     :leaving(_) => "Off to feed."
     _ if one.fright > 0.3 => "Fleeing the hawk."
-    :circling(chimney) => "Lap {one.laps + 1}, for the {chimney.name}. {excuse(one.setback)}"
+    :circling(chimney) => "Lap {one.laps + 1}, for the {chimney.name}. {latest_news(one, chimney)}"
     else => "Hunting insects with the flock."
   }
+}
+
+fn latest_news(one: Swift, chimney: Chimney) -> Text {
+  change = one.change else return excuse(one.setback)
+  (old_queue, new_queue) = (change.old_queue.with_commas(), change.new_queue.with_commas())
+  queues =
+    "It left the {change.left.name}'s queue of {old_queue} for the {chimney.name}'s {new_queue}."
+  if one.setback is some(:saw_cap | :saw_smoke) { "{excuse(one.setback)} {queues}" } else { queues }
 }
 
 table excuse(setback: Setback?) -> Str {

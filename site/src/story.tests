@@ -81,3 +81,70 @@ test "a swift that holds back from a lit chimney saw the smoke, or the cap if th
     expect held_back > 10 and world.toggle_cap(:bakery)
   }
 }
+
+// Takes one step, and checks the card of each bird that changes queue in it, against a count of the
+// birds. `first` is the words that come before the queues. Returns those birds.
+fn expect_changes_told(edit world: World, from: Chimney, to: Chimney, first: Str) -> List<Int> {
+  before = copy world.flock.swifts
+  others = (before.count(one => one.bound_for() == from) - 1).with_commas()
+  ahead = before.count(one => one.bound_for() == to).with_commas()
+  world.advance(50)
+  var changed = List<Int>()
+  for bird, one in world.flock.swifts {
+    if before[bird].bound_for() != from or one.bound_for() != to { continue }
+    expect Story(world, bird).words
+      == "Lap {one.laps + 1}, for the {to.name}. {first}It left the {from.name}'s queue of {others} for the {to.name}'s {ahead}."
+    changed.push(bird)
+  }
+
+  changed
+}
+
+test "a swift that changes queue gives the two as it counted them, until it has newer news" {
+  set_time_limit(3m)
+  var world = World(1), changed = List<Int>()
+  world.advance(70_000)
+  expect world.toggle_cap(:mill)
+  for _ in 0..10 {
+    changed.append(expect_changes_told(edit world, :school, :mill, ""))
+  }
+
+  expect changed.size > 50
+
+  for bird in changed[..5] {
+    var later = copy world
+    (told, laps) = (Story(world, bird).words, world.flock.swifts[bird].laps)
+    while later.flock.swifts[bird].doing == :circling(:mill)
+        and later.flock.swifts[bird].laps == laps {
+      expect Story(later, bird).words == told
+      later.advance(50)
+    }
+
+    expect not Story(later, bird).words.contains("the school's queue of")
+  }
+}
+
+test "a swift that leaves a queue for a cap or smoke says that first" {
+  set_time_limit(3m)
+  var world = rush_for_stove()
+  world.advance(1)
+  for first in ["It saw the smoke. ", "It saw the cap. "] {
+    var changed = 0
+    for _ in 0..20 {
+      changed += expect_changes_told(edit world, :bakery, :school, first).size
+    }
+
+    expect changed > 10 and world.toggle_cap(:bakery)
+  }
+
+  // That's old news by the time that it changes queue again.
+  world.advance(8000)
+  expect world.flock.swifts.count(one => one.setback is some(:saw_cap | :saw_smoke)) > 50
+  expect world.toggle_cap(:mill)
+  var again = 0
+  for _ in 0..20 {
+    again += expect_changes_told(edit world, :school, :mill, "").size
+  }
+
+  expect again > 50
+}

@@ -1,6 +1,7 @@
 import random
 import ./life/air
 import ./life/flock { expect_bodies_to_match_rules, expect_no_clash_in_view }
+import ./life/trails { Trail }
 import ./rules/logbook { Entry }
 import ./rules/roost { Bird }
 import ./story { Story }
@@ -75,12 +76,12 @@ test "divers leave gold trails, and blue ones last only just after a bird pulls 
   run(edit world, 60)
   for one in world.flock.swifts {
     streak = world.streaks.last_where(it => it.to == air.project(one.at))
-    if one.doing is :diving(_) { expect streak?.is_pulling_out == false }
-    if one.doing is :circling(_) and one.veer > 0 { expect streak?.is_pulling_out == true }
+    if one.doing is :diving(_) { expect streak?.trail == :diving }
+    if one.doing is :circling(_) and one.veer > 0 { expect streak?.trail == :pulling_out }
   }
 
-  expect world.streaks.any(it => it.is_pulling_out)
-    and world.streaks.any(it => not it.is_pulling_out)
+  expect world.streaks.any(it => it.trail == :pulling_out)
+    and world.streaks.any(it => it.trail == :diving)
   world.advance(100_000)
   expect world.streaks.is_empty()
 }
@@ -154,7 +155,7 @@ test "a cap makes its own divers pull out in blue, and no more dives begin there
   world.advance(50)
   for bird in at_bakery {
     at = air.project(world.flock.swifts[bird].at)
-    expect world.streaks.last_where(it => it.to == at)?.is_pulling_out == true
+    expect world.streaks.last_where(it => it.to == at)?.trail == :pulling_out
   }
 
   while world.now < 75_000 {
@@ -436,4 +437,30 @@ test "a cap that ends the last dives during a pause brings the entry at once" {
   run_to(edit world, 1, 150_000)
   expect not divers(world, :bakery).is_empty() and world.log.entries.is_empty()
   expect world.toggle_cap(:bakery) and only_entry(world).on_wing == 2400
+}
+
+fn green_streaks(world: World) -> List<Streak> {
+  world.streaks.filter(streak => streak.trail == :changing_queue)
+}
+
+test "a change of queue leaves a short green trail, and joining a first queue leaves none" {
+  set_time_limit(3m)
+  var world = World(1)
+  while world.now < 70_000 {
+    world.advance(500)
+    expect green_streaks(world).is_empty()
+  }
+
+  expect world.toggle_cap(:mill)
+  world.advance(2000)
+  green = green_streaks(world)
+  expect green.size > 500
+    and green.count(streak => streak.to.x < streak.from.x) > green.size * 2 / 3
+
+  changed = world.flock.swifts.find_where(one => one.swerve == 1) else panic("nobody changed")
+  for (wait, expected) in [(2300, some(Trail.changing_queue)), (300, none)] {
+    world.advance(wait)
+    at = air.project(world.flock.swifts[changed].at)
+    expect world.streaks.last_where(streak => streak.to == at)?.trail == expected
+  }
 }

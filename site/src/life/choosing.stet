@@ -52,6 +52,15 @@ fn reconsider(edit flock: Flock, bird: Bird, tick: Tick) {
   if choice.better_chimney(mine, prospects, gap, flock.swifts[bird].loyalty()) is some(chimney) {
     level = 0.15 + flock.roll() * 0.85
     flock.swifts[bird].join(chimney, level)
+    if mine is some(was) {
+      change = QueueChange {
+        left: was.chimney,
+        old_queue: was.queue,
+        new_queue: prospects[Int(chimney)].queue,
+      }
+
+      flock.swifts[bird].note_change(change, obstacle_at(flock.roost, was.chimney))
+    }
   } else if mine?.is_usable == false {
     flock.swifts[bird].give_up()
   }

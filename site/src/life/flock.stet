@@ -10,7 +10,7 @@ import ../town
 import ./air { Funnel }
 import ./dive { Dive }
 import ./hawk { Hawk }
-import ./swift { Setback, Swift }
+import ./swift { QueueChange, Setback, Swift }
 
 part alarm, choosing, clinging, landing
 

@@ -11,8 +11,12 @@ pub type Doing = roaming | circling(Chimney) | diving(Dive) | clinging | leaving
 // Why a bird had to go round again.
 pub type Setback = no_gap | gave_way | turned_away | hawk | saw_cap | saw_smoke
 
+// The queue that a bird left, and how many others it counted in that one and in its new one.
+pub data QueueChange { left: Chimney, old_queue: Size, new_queue: Size }
+
 // `quirk` is three numbers from 0.0 to 1.0 that set this bird apart, and `level` is how high it is
-// in its funnel. `veer` fades from 1.0 after it pulls out of a dive, and `fright` after a hawk.
+// in its funnel. `veer` fades from 1.0 after it pulls out of a dive, `swerve` after it changes
+// queue, and `fright` after a hawk. `change` is kept until its next setback.
 pub data Swift {
   quirk: Vec3,
   at: Vec3,
@@ -20,9 +24,11 @@ pub data Swift {
   doing: Doing = :roaming,
   level: F32 = 1.0,
   veer: F32 = 0.0,
+  swerve: F32 = 0.0,
   fright: F32 = 0.0,
   laps: Size = 0,
   setback: Setback? = none,
+  change: QueueChange? = none,
 }
 
 pub fn Swift.new(edit rng: Rng) -> Swift {
@@ -65,9 +71,16 @@ pub fn Swift.join(edit self, chimney: Chimney, level: F32) {
   (@doing, @level) = (:circling(chimney), level)
 }
 
-pub fn Swift.give_up(edit self) { (@doing, @laps, @setback) = (:roaming, 0, none) }
+// `obstacle` is the cap or smoke at the chimney that it's leaving, if there is one. A setback from
+// before its last change wasn't at that chimney, and is forgotten.
+pub fn Swift.note_change(edit self, change: QueueChange, obstacle: Setback?) {
+  if obstacle is not none or @change is not none { @setback = obstacle }
+  (@change, @swerve) = (change, 1)
+}
 
-pub fn Swift.begin_dive(edit self, dive: Dive) { (@doing, @veer) = (:diving(dive), 0) }
+pub fn Swift.give_up(edit self) { (@doing, @laps, @setback, @change, @swerve) = (:roaming, 0, none, none, 0) }
+
+pub fn Swift.begin_dive(edit self, dive: Dive) { (@doing, @veer, @swerve) = (:diving(dive), 0, 0) }
 
 pub fn Swift.drop_in(edit self) { (@doing, @fright) = (:clinging, 0) }
 
@@ -84,7 +97,7 @@ pub fn Swift.pull_out(edit self, chimney: Chimney, why: Setback, level: F32) {
 
   @join(chimney, level)
   @laps += 1
-  @setback = why
+  (@setback, @change) = (why, none)
 
   // A cap or smoke is newer news than any hawk that it was still fleeing.
   if why is :saw_cap | :saw_smoke { @fright = 0 }
@@ -137,6 +150,7 @@ pub fn Swift.rise(edit self, mouth: Vec2, step: F32) {
 
 fn Swift.fly(edit self, course: Course, seconds: F32, step: F32) {
   (@veer, @fright) = (max(@veer - step * 1.5, 0), max(@fright - step * 0.45, 0))
+  @swerve = max(@swerve - step * 0.4, 0)
   jink = sin(seconds * (2 + @quirk.y * 3) + @quirk.z * 40) * 13
   steering = (course.velocity - @velocity) * 3.2 + course.pull
 

@@ -1,4 +1,4 @@
-// A dive leaves a gold line, and a bird that pulls out leaves a blue one.
+// A dive leaves a gold line, pulling out a blue one, and a change of queue a green one.
 import shading { Quad, Rgba, Vec2, abs, rgb }
 import ../life/trails { Streak }
 import ./light { Light }
@@ -15,6 +15,11 @@ pub fn quad(streak: Streak, light: Light) -> Quad {
 
 pub fn color_at(streak: Streak, uv: Vec2, light: Light) -> Rgba {
   off_center = abs(uv.y * 2 - 1) * (half_width(light) + light.pixel)
-  color = if streak.is_pulling_out { rgb(0.2, 0.8, 1) } else { rgb(1, 0.8, 0.22) }
+  color = match streak.trail {
+    :diving => rgb(1, 0.8, 0.22)
+    :pulling_out => rgb(0.2, 0.8, 1)
+    :changing_queue => rgb(0.12, 0.85, 0.16)
+  }
+
   color.with_alpha(light.cover(off_center - half_width(light) * streak.strength) * streak.strength)
 }
