@@ -78,7 +78,7 @@ main > footer { padding: 0.6rem 1.25rem; align-items: end; }
 .cards > .log { flex: 0 1 auto; display: flex; flex-direction: column; gap: 0.25rem; width: 40rem; min-width: 0; max-height: 100%; min-height: 0; background: #1b1630; }
 .log > header { display: flex; align-items: center; gap: 0.75rem; }
 .log > header button { margin-left: auto; }
-.log > div { min-height: 0; overflow: auto; }
+.log > div { min-height: 0; margin-inline: 0; overflow: auto; }
 .log table, .log tr { --row-background: #1b1630; }
 .log th, .log td { height: auto; padding: 0.2rem 0.4rem; font-size: 0.8rem; background: #1b1630; }
 
@@ -102,8 +102,10 @@ main > footer { padding: 0.6rem 1.25rem; align-items: end; }
 }
 
 @media (max-width: 995px) {
-  .chimney { width: 4.6rem; grid-template-columns: 1fr; padding-block: 0.45rem; }
-  .chimney .state, .chimney small { display: none; }
+  .chimney { width: 4.8rem; grid-template-columns: 1fr; gap: 0.1rem; padding: 0.2rem 0.15rem 0.3rem; text-align: center; }
+  .chimney .state, .chimney .stove { font-size: 0.68rem; text-align: center; white-space: normal; }
+  .chimney small { display: none; }
+  .gauge { margin-inline: 0.3rem; }
 }
 
 @media (max-width: 700px) {
@@ -130,5 +132,11 @@ main > footer { padding: 0.6rem 1.25rem; align-items: end; }
 
 @media (max-height: 420px), (max-width: 700px) and (max-height: 620px) {
   main > header { padding-top: 0.4rem; }
-  main:has(.story) h1, .story small { display: none; }
+  main > footer { padding-block: 0.3rem; row-gap: 0.25rem; }
+  main:has(aside) h1, main:has(aside) .hint, .story small { display: none; }
+  .news { font-size: 0.85rem; line-height: 1.3; }
+  .stove-line { font-size: 0.78rem; }
+  .figures { line-height: 1.2; }
+  .figures dd { font-size: 1rem; }
+  .cards > aside { padding: 0.25rem 0.5rem; font-size: 0.78rem; line-height: 1.25; }
 }

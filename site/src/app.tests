@@ -1,6 +1,8 @@
 import random
 import shading { Vec2, vec2 }
-import test_tabs { BoundingBox, BrowserTab, TestColor, css, open_blank_tab, open_tab, wait }
+import test_tabs {
+  BoundingBox, BrowserTab, TestColor, becomes_true, css, open_blank_tab, open_tab, wait,
+}
 
 with test_tabs
 
@@ -430,14 +432,17 @@ test "on a phone, a followed swift's card doesn't cover the counts" {
   expect not tab.bounding_box(css(".story")).overlaps(tab.bounding_box(css(".figures")))
 }
 
-const window_sizes: [(Int, Int); 12] = [
-  (320, 568), (360, 640), (390, 750), (568, 320), (667, 330), (700, 500),
+const window_sizes: [(Int, Int); 13] = [
+  (320, 568), (360, 640), (390, 750), (390, 780), (568, 320), (667, 330), (700, 500),
   (740, 360), (844, 340), (768, 1024), (800, 500), (1000, 570), (1366, 650),
 ]
 
-test "in any window, the panels fit, and cover neither each other nor the followed swift" {
-  set_time_limit(15m)
-  tab = follow_when_school_is_full()
+// In each window, this many panels fit, cover no other, and leave the chimneys' words whole. Only
+// the log may cover the followed swift.
+fn expect_panels_to_fit(tab: BrowserTab, count: Int) {
+  tab.resize(1000, 570)
+  words = tab.texts(css(".chimney .state, .chimney .stove"))
+  expect words.size >= 4
   for (width, height) in window_sizes {
     tab.resize(width, height)
     (right, bottom) = (F64(width), F64(height))
@@ -446,13 +451,73 @@ test "in any window, the panels fit, and cover neither each other nor the follow
     reach = min(right, bottom) / 10.0
     (x, y) = (right / 2.0 - reach, bottom / 2.0 - reach)
     middle = BoundingBox { x, y, width: reach * 2.0, height: reach * 2.0 }
-    boxes = tab.bounding_boxes(css("hgroup, .figures, .story, .chimney, .tools > *"))
-    expect boxes.size == 13
+    boxes = tab.bounding_boxes(css("hgroup, .figures, .story, .entry, .log, .chimney, .tools > *"))
+    log = if tab.count(css(".log")) == 1 { some(tab.bounding_box(css(".log"))) } else { none }
+    expect boxes.size == count
     for k, box in boxes {
       expect 0.0 <= box.x <= right - box.width and 0.0 <= box.y <= bottom - box.height
-      expect not box.overlaps(middle) and not boxes[..k].any(other => other.overlaps(box))
+      expect not boxes[..k].any(other => other.overlaps(box))
+      expect box == log or not box.overlaps(middle)
+    }
+
+    expect tab.texts(css(".chimney .state, .chimney .stove")) == words
+    expect tab.is_visible("Capped") and not tab.overflows_horizontally(css(".tools"))
+    for k in 1..=4 {
+      expect not tab.overflows_horizontally(css(".chimney:nth-child({k})"))
     }
   }
+}
+
+test "in any window, the panels fit, and cover neither each other nor the followed swift" {
+  set_time_limit(15m)
+  expect_panels_to_fit(follow_when_school_is_full(), 13)
+}
+
+test "in any window, the stove's words, the entry's card and the log fit too" {
+  set_time_limit(15m)
+  tab = open_town()
+  wait(250ms)
+  tab.click("Fast forward")
+  wait(52500ms)
+  tab.click("Cap the school chimney")
+  wait(7500ms)
+  tab.click("Pause")
+  tab.click("Follow")
+  wait(250ms)
+  expect tab.texts(css(".chimney:nth-child(2) .stove")) == ["Stove due"]
+  expect_panels_to_fit(tab, 13)
+
+  // The card is at its longest for a bird that has left a queue for the smoke.
+  tab.press("escape")
+  tab.click("Normal speed")
+  wait(7500ms)
+  tab.click("Open the bakery chimney")
+  wait(2s)
+  tab.click("Follow")
+  tab.click("Open the school chimney")
+  expect becomes_true(
+    10s,
+    () => tab.has_text(css(".story p"), "It saw the smoke. It left the bakery's queue"),
+  )
+
+  tab.click("Pause")
+  expect tab.texts(css(".chimney:nth-child(2) .stove")) == ["Lit"]
+  expect_panels_to_fit(tab, 13)
+  tab.press("l")
+  expect_panels_to_fit(tab, 14)
+  tab.press("l")
+
+  tab.press("escape")
+  tab.click("Fast forward")
+  expect becomes_true(40s, () => figures(tab)[2] == "–")
+  wait(2500ms)
+  tab.click("Pause")
+  tab.click("Follow")
+  wait(250ms)
+  expect tab.count(css(".entry")) == 1 and tab.is_visible("Skip")
+  expect_panels_to_fit(tab, 15)
+  tab.press("l")
+  expect_panels_to_fit(tab, 15)
 }
 
 fn stove_line(tab: BrowserTab) -> List<Text> { tab.texts(css(".stove-line")) }
@@ -501,7 +566,9 @@ test "the bakery burns from 30 s to 70 s, and smokes from under its cap or from 
   expect bakery_fire(tab) == [0, 0, 0, 0]
 }
 
-fn is_green(color: TestColor) -> Bool { color.g > 180 and color.g > color.r + 40 and color.g > color.b + 40 }
+fn is_green(color: TestColor) -> Bool {
+  color.g > 180 and color.g > color.r + 40 and color.g > color.b + 40
+}
 
 // How many points are green in the sky between the school's funnel and the mill.
 fn green_in_sky(tab: BrowserTab) -> Int {
@@ -519,5 +586,8 @@ test "green trails run from the school's funnel to a mill that's opened, as the 
 
   tab.set_gpu_drawing(false)
   tab.press("?")
-  expect tab.has_text(css("dialog"), "changes queue for another chimney leaves a short green trail.")
+  expect tab.has_text(
+    css("dialog"),
+    "changes queue for another chimney leaves a short green trail.",
+  )
 }
