@@ -48,7 +48,8 @@ pub view Guide() {
         <b class="dives">"dives"</b> ". If it then spots a bird that it had missed, it "
         <b class="pulls-out">"pulls out"</b>
         " for another lap. Gaps get tighter as the light fails. One that "
-        <b class="changes-queue">"changes queue"</b> " for another chimney leaves a short green trail."
+        <b class="changes-queue">"changes queue"</b>
+        " for another chimney leaves a short green trail."
       </p>
       <p>
         "The school can't hold them all. Tap a chimney to open it, or to look inside once it has birds. Drag to sweep a hawk past, tap a swift to follow it, and scroll or pinch to zoom."

@@ -1,5 +1,6 @@
 // The world, which is everything that changes with time. It keeps nothing on the GPU.
 import shading { Vec2, vec2 }
+import ./life/dive { longest_duration }
 import ./life/flock { Flock, Tick }
 import ./life/hawk { Hawk }
 import ./life/trails { Streak }
@@ -33,6 +34,12 @@ pub type World {
     @flock.roost.lit == tried.chimney
   } else {
     @flock.roost.lit is none
+  }
+  // Every evening is over within 4 s of dark.
+  claim every one in @flock.swifts {
+    if one.doing is :diving(dive) {
+      @now < dive.arrival < @now - @time_of_day() + day.evening_ends + longest_duration
+    }
   }
   // Each evening has one entry from the moment that it's over, and none before.
   claim @log.entries.size == @evening() - (if is_evening_over(@flock, @now) { 0 } else { 1 })
@@ -73,6 +80,13 @@ fn World.step(edit self, length: Size) {
   // The flock is told the world's own time, which sets its gaps and its sight.
   claim before Flock.step(_, given, _) { given.now == old @now + length }
 
+  // What's said to have come of a stove is what came of trying it.
+  claim if @time_of_day() == 30_000 {
+    last try_stove returned tried and @lighting == tried
+  } else {
+    @lighting == old @lighting
+  }
+
   tick = Tick { now: @now + length, step: F32(length) / 1000 }
   @move_hawk(tick)
   outside = @flock.roost.outside
@@ -90,6 +104,17 @@ fn World.step(edit self, length: Size) {
 }
 
 fn try_stove(edit flock: Flock, evening: Size) -> Lighting? {
+  proved require flock.roost.lit is none
+  claim result?.chimney == stove.wanted_on(evening)
+
+  // It's lit just if no bird is in its chimney. If it isn't, nobody is disturbed.
+  claim if result is some(tried) { tried.was_lit == not (old flock).is_occupied(tried.chimney) }
+  claim if result is some(tried) and tried.was_lit {
+    flock.roost.lit == tried.chimney
+  } else {
+    identical(flock, old flock)
+  }
+
   chimney = try stove.wanted_on(evening)
   Lighting { chimney, was_lit: flock.light_stove(chimney) }
 }

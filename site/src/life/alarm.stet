@@ -10,6 +10,8 @@ const most_dread: F32 = 60_000
 const dread_fading_seconds: F32 = 14
 
 fn raise_alarm(edit flock: Flock, threat: Hawk, tick: Tick) {
+  claim has_no_new_dive(old flock.swifts, flock.swifts)
+
   for bird in 0..flock_size { startle(edit flock, bird, threat, tick) }
   for chimney in Chimney.all {
     nearness = min(threat.menace(town.mouth(chimney), dread_reach) * 2, 1)

@@ -11,6 +11,11 @@ const idle_pace: F32 = 1.6
 // How long a full chimney takes to empty.
 const emptying_seconds: F32 = 24
 
+spec fn have_same_counts(before: Roost, after: Roost) -> Bool {
+  before.outside == after.outside
+    and every chimney: Chimney { before.count(chimney) == after.count(chimney) }
+}
+
 // A newcomer looks over a few footholds near the top, and makes for the first that's free.
 fn pick_foothold(roost: Roost, edit rng: Rng, chimney: Chimney) -> Int {
   for _ in 0..12 {
@@ -47,7 +52,7 @@ fn wake(edit flock: Flock, chimney: Chimney, tick: Tick) {
       or (place?.chimney == chimney and flock.swifts[bird].doing == :leaving(chimney))
   }
 
-  claim stays_tracked(old flock, flock)
+  claim stays_tracked(old flock, flock) and has_no_new_dive(old flock.swifts, flock.swifts)
 
   due = F32(chimney.capacity()) / emptying_seconds * tick.step
   for _ in 0..(due + flock.roll()).floor().to_int_clamped() {

@@ -3,12 +3,15 @@
 import shading { Vec3, direction, saturate, vec3 }
 import ../rules/chimneys { Chimney }
 
+// No dive takes more than this many milliseconds.
+pub const longest_duration = 4000
+
 // `from` is measured from `to`, which is a point in the mouth. The times are in milliseconds.
 pub data Dive { chimney: Chimney, from: Vec3, to: Vec3, began: Size, arrival: Size }
 
 // `haste` runs from 0.0 to 1.0.
 pub fn Dive.new(chimney: Chimney, at: Vec3, to: Vec3, now: Size, haste: F32) -> Dive {
-  duration = (1150 + (at - to).length() * 45 - haste * 500).to_int_clamped(600, 4000)
+  duration = (1150 + (at - to).length() * 45 - haste * 500).to_int_clamped(600, longest_duration)
   Dive { chimney, from: at - to, to, began: now, arrival: now + duration }
 }
 

@@ -8,7 +8,7 @@ import ../rules/day { Dusk, Phase }
 import ../rules/roost { Bird, Perch, Roost, flock_size }
 import ../town
 import ./air { Funnel }
-import ./dive { Dive }
+import ./dive { Dive, longest_duration }
 import ./hawk { Hawk }
 import ./swift { QueueChange, Setback, Swift }
 
@@ -138,6 +138,17 @@ pub fn Flock.step(edit self, tick: Tick, threat: Hawk? = none) {
   claim before wake(_, _, _) { time >= day.night_ends }
   claim before watch_mouth(_, _, given) { given.now == tick.now }
 
+  // Every dive ends on time, so the last is over within 4 s of dark.
+  claim every one in @swifts {
+    if one.doing is :diving(dive) { dive.arrival > tick.now }
+  }
+
+  claim dives_are_timely(old @swifts, @swifts, tick.now)
+
+  // Before dawn, only the end of a dive changes who's in a chimney.
+  spec is_still = time < day.night_ends and not (old self).has_divers()
+  claim not is_still or have_same_counts(old @roost, @roost)
+
   // After 10 s of cap or smoke, in any succession, no bird is bound for that chimney.
   claim every chimney: Chimney {
     @last_usable[Int(chimney)]
@@ -153,21 +164,36 @@ pub fn Flock.step(edit self, tick: Tick, threat: Hawk? = none) {
   fade_dread(edit self, tick)
   if threat is some(near) { raise_alarm(edit self, near, tick) }
   funnels = Chimney.all.map(chimney => Funnel(town.mouth(chimney), @queue(chimney), tick.seconds()))
-  for bird in 0..flock_size { @move(bird, funnels, tick) }
+  for bird in 0..flock_size {
+    invariant has_no_new_dive(old @swifts, @swifts)
+
+    @move(bird, funnels, tick)
+  }
+
   for done, chimney in Chimney.all {
     invariant every watched: Chimney { Int(watched) >= done or is_tracked(self, watched) }
+    invariant every watched: Chimney {
+      Int(watched) >= done or is_nobody_due(self, watched, tick.now)
+    }
+
+    invariant has_no_new_dive(old @swifts, @swifts)
+    invariant not is_still or identical(@roost, old @roost)
 
     watch_mouth(edit self, chimney, tick)
     if tick.phase() is :dawn | :daytime { wake(edit self, chimney, tick) }
   }
 
-  for chimney in Chimney.all {
-    if @roost.is_usable(chimney) { @last_usable[Int(chimney)] = tick.now }
-  }
+  note_usable(edit @last_usable, @roost, tick.now)
 
   // Nobody moves from here on, so each bird judges its gap by where the others really are.
   for bird in 0..flock_size {
     invariant every decided in 0..bird { not lingers(self, decided, tick.now) }
+    invariant every one in @swifts {
+      if one.doing is :diving(dive) { dive.arrival > tick.now }
+    }
+
+    invariant dives_are_timely(old @swifts, @swifts, tick.now)
+    invariant not is_still or have_same_counts(old @roost, @roost)
 
     @decide(bird, tick)
   }
@@ -175,7 +201,22 @@ pub fn Flock.step(edit self, tick: Tick, threat: Hawk? = none) {
   @count_queues()
 }
 
+fn note_usable(edit last_usable: List<Size>, roost: Roost, now: Size) {
+  proved require last_usable.size == chimney_count
+  claim last_usable.size == chimney_count
+  claim every chimney: Chimney {
+    last_usable[Int(chimney)]
+      == if roost.is_usable(chimney) { now } else { old last_usable[Int(chimney)] }
+  }
+
+  for chimney in Chimney.all {
+    if roost.is_usable(chimney) { last_usable[Int(chimney)] = now }
+  }
+}
+
 fn Flock.move(edit self, bird: Bird, funnels: [Funnel], tick: Tick) {
+  claim has_no_new_dive(old @swifts, @swifts)
+
   edit one = @swifts[bird]
   match one.doing {
     :roaming => one.roam(tick.seconds(), tick.step, tick.phase() == :night)
@@ -195,6 +236,8 @@ fn Flock.decide(edit self, bird: Bird, tick: Tick) {
 
   claim stays_tracked(old self, self)
   claim not lingers(self, bird, tick.now)
+  claim have_same_counts(old @roost, @roost)
+  claim is_timely(old @swifts[bird], @swifts[bird], tick.now)
   claim every other: Bird {
     other == bird or identical(@swifts[other], old @swifts[other])
   }

@@ -32,6 +32,36 @@ spec fn stays_tracked(was: Flock, now: Flock) -> Bool {
   every chimney: Chimney { not is_tracked(was, chimney) or is_tracked(now, chimney) }
 }
 
+// Whether a bird is diving only if it already was, for the same mouth and moment.
+spec fn is_no_new_dive(was: Swift, one: Swift) -> Bool {
+  :diving(dive) = one.doing else return true
+  was.doing is :diving(earlier)
+    and earlier.arrival == dive.arrival
+    and earlier.chimney == dive.chimney
+}
+
+spec fn has_no_new_dive(before: [Swift], after: [Swift]) -> Bool {
+  before.size == after.size and every bird, one in after { is_no_new_dive(before[bird], one) }
+}
+
+// Whether any dive that a bird has just begun is in the evening, and will soon be over.
+spec fn is_timely(was: Swift, one: Swift, now: Size) -> Bool {
+  is_no_new_dive(was, one)
+    or (now % day.day_length < day.evening_ends
+      and one.doing is :diving(dive)
+      and now < dive.arrival <= now + longest_duration)
+}
+
+spec fn dives_are_timely(before: [Swift], after: [Swift], now: Size) -> Bool {
+  before.size == after.size and every bird, one in after { is_timely(before[bird], one, now) }
+}
+
+spec fn is_nobody_due(flock: Flock, chimney: Chimney, now: Size) -> Bool {
+  every one in flock.swifts {
+    if one.doing is :diving(dive) and dive.chimney == chimney { dive.arrival > now }
+  }
+}
+
 // Whether the birds that were diving for this mouth have pulled out where they were, for this
 // reason, and nobody else has been disturbed.
 spec fn have_pulled_out(before: [Swift], after: [Swift], chimney: Chimney, why: Setback) -> Bool {
@@ -100,6 +130,10 @@ fn watch_mouth(edit flock: Flock, chimney: Chimney, tick: Tick) {
   claim last Airway.give_way returned none
   claim every mine in flock.airways[Int(chimney)].approaches { mine.arrival > tick.now }
 
+  // No dive begins here, and nobody gets in unless one ends.
+  claim has_no_new_dive(old flock.swifts, flock.swifts)
+  claim (old flock).has_divers() or identical(flock.roost, old flock.roost)
+
   // Both go by the time that it is now.
   claim before Airway.land(_, now) { now == tick.now }
   claim before Airway.give_way(_, sight) {
@@ -108,14 +142,20 @@ fn watch_mouth(edit flock: Flock, chimney: Chimney, tick: Tick) {
 
   flock.airways[Int(chimney)].track(bird => air.spot_of(flock.swifts[bird].at))
   prove is_tracked(flock, chimney) and stays_tracked(old flock, flock)
-  while give_way(edit flock, chimney, tick) {}
-  while reach_mouth(edit flock, chimney, tick) {}
+  while give_way(edit flock, chimney, tick) {
+    invariant has_no_new_dive(old flock.swifts, flock.swifts)
+  }
+
+  while reach_mouth(edit flock, chimney, tick) {
+    invariant has_no_new_dive(old flock.swifts, flock.swifts)
+    invariant (old flock).has_divers() or identical(flock.roost, old flock.roost)
+  }
 }
 
 // One bird that has spotted a clash pulls out. Returns false if there's none.
 fn give_way(edit flock: Flock, chimney: Chimney, tick: Tick) -> Bool {
   proved require is_tracked(flock, chimney)
-  claim stays_tracked(old flock, flock)
+  claim stays_tracked(old flock, flock) and has_no_new_dive(old flock.swifts, flock.swifts)
 
   bird = flock.airways[Int(chimney)].give_way(day.sight_at(tick.dusk())) else return false
   go_round(edit flock.swifts[bird], edit flock.rng, chimney, :gave_way)
@@ -141,7 +181,8 @@ fn reach_mouth(edit flock: Flock, chimney: Chimney, tick: Tick) -> Bool {
         and dive.arrival <= tick.now)
   }
 
-  claim stays_tracked(old flock, flock)
+  claim stays_tracked(old flock, flock) and has_no_new_dive(old flock.swifts, flock.swifts)
+  claim (old flock).has_divers() or identical(flock.roost, old flock.roost)
 
   landing = flock.airways[Int(chimney)].land(tick.now) else return false
   match landing {

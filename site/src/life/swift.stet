@@ -78,7 +78,9 @@ pub fn Swift.note_change(edit self, change: QueueChange, obstacle: Setback?) {
   (@change, @swerve) = (change, 1)
 }
 
-pub fn Swift.give_up(edit self) { (@doing, @laps, @setback, @change, @swerve) = (:roaming, 0, none, none, 0) }
+pub fn Swift.give_up(edit self) {
+  (@doing, @laps, @setback, @change, @swerve) = (:roaming, 0, none, none, 0)
+}
 
 pub fn Swift.begin_dive(edit self, dive: Dive) { (@doing, @veer, @swerve) = (:diving(dive), 0, 0) }
 
