@@ -50,7 +50,7 @@ main > footer { padding: 0.6rem 1.25rem; align-items: end; }
 .chimney.capped .state { color: #9fd8c6; }
 .chimney .stove { grid-column: 1 / -1; border-radius: 0.25rem; font-weight: 600; text-align: center; white-space: nowrap; color: #1c1428; background: #ff9f5a; }
 .chimney small { color: inherit; opacity: 0.8; text-align: right; white-space: nowrap; }
-.gauge { height: 4px; min-width: 2rem; border-radius: 2px; background: rgb(255 255 255 / 0.2); }
+.gauge { height: 4px; min-width: 2.6rem; border-radius: 2px; background: rgb(255 255 255 / 0.2); }
 .gauge > span { display: block; height: 100%; border-radius: inherit; background: #ffc670; }
 
 /* The cards share whatever room is left between the header and the toolbar. */
@@ -92,12 +92,12 @@ main > footer { padding: 0.6rem 1.25rem; align-items: end; }
 /* As the window narrows, the toolbar gives up space and then words, so as to stay on the lawn. */
 @media (max-width: 1400px) {
   .chimneys, .tools { gap: 0.25rem; }
-  .chimney { width: 9.2rem; }
   .tools button { min-width: 2.2rem; padding-inline: 0.4rem; }
 }
 
 @media (max-width: 1180px) {
   .tools .word { display: none; }
+  .chimney { width: 9.2rem; }
   main > header, main > footer, .cards { padding-inline: 0.6rem; }
 }
 
