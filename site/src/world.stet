@@ -1,6 +1,5 @@
 // The world, which is everything that changes with time. It keeps nothing on the GPU.
 import shading { Vec2, vec2 }
-import ./life/dive { longest_duration }
 import ./life/flock { Flock, Tick }
 import ./life/hawk { Hawk }
 import ./life/trails { Streak }
@@ -38,7 +37,7 @@ pub type World {
   // Every evening is over within 4 s of dark.
   claim every one in @flock.swifts {
     if one.doing is :diving(dive) {
-      @now < dive.arrival < @now - @time_of_day() + day.evening_ends + longest_duration
+      @now < dive.arrival < @now - @time_of_day() + day.evening_ends + 4000
     }
   }
   // Each evening has one entry from the moment that it's over, and none before.
