@@ -260,6 +260,20 @@ test "a followed diver's card says at once that it saw the cap, even during a pa
   expect tab.count(css(".story rect")) == 0
 }
 
+test "a followed swift that's left out spends the night on the wing, and hunts in the morning" {
+  set_time_limit(15m)
+  tab = open_town()
+  wait(250ms)
+  tab.click("Fast forward")
+  wait(39750ms)
+  tab.click("Follow")
+  wait(250ms)
+  expect news(tab) == "860 swifts must spend the night on the wing."
+  expect tab.texts(css(".story p")) == ["Spending the night on the wing."]
+  wait(7500ms)
+  expect tab.texts(css(".story p")) == ["Hunting insects with the flock."]
+}
+
 test "neighbors watch from a lawn with trees, and have gone home when the lamps shine at night" {
   set_time_limit(15m)
   tab = open_town()

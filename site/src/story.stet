@@ -4,7 +4,7 @@ import ./life/flock { Flock }
 import ./life/swift { Setback, Swift }
 import ./rules/airway
 import ./rules/chimneys { Chimney }
-import ./rules/day
+import ./rules/day { Phase }
 import ./rules/roost { Bird }
 import ./world { World }
 
@@ -17,7 +17,7 @@ pub data Arrival { key bird: Bird, wait: Int, gap: Int, is_seen: Bool }
 pub fn Story.new(world: World, bird: Bird) -> Story {
   Story {
     bird,
-    words: words(world.flock, bird),
+    words: words(world.flock, bird, day.phase_at(world.time_of_day())),
     is_queueing: world.flock.swifts[bird].bound_for() is not none,
     arrivals: arrivals(world, bird),
   }
@@ -35,7 +35,7 @@ pub fn arrivals(world: World, bird: Bird) -> List<Arrival> {
   })
 }
 
-fn words(flock: Flock, bird: Bird) -> Text {
+fn words(flock: Flock, bird: Bird, phase: Phase) -> Text {
   one = flock.swifts[bird]
   if flock.roost.perches[bird] is some(perch) {
     return "Got in on try {one.laps + 1}. Clinging in row {perch.row() + 1} of {perch.chimney.rows}."
@@ -46,6 +46,7 @@ fn words(flock: Flock, bird: Bird) -> Text {
     :leaving(_) => "Off to feed."
     _ if one.fright > 0.3 => "Fleeing the hawk."
     :circling(chimney) => "Lap {one.laps + 1}, for the {chimney.name}. {latest_news(one, chimney)}"
+    _ if phase == :night => "Spending the night on the wing."
     else => "Hunting insects with the flock."
   }
 }

@@ -1,5 +1,5 @@
 import ./rules/chimneys { Chimney }
-import ./world { rush_for_bakery, rush_for_stove }
+import ./world { run_to, rush_for_bakery, rush_for_stove }
 
 test "on any evening, a swift is shown the divers for its own mouth, and which of them it can see" {
   set_time_limit(3m)
@@ -147,4 +147,35 @@ test "a swift that leaves a queue for a cap or smoke says that first" {
   }
 
   expect again > 50
+}
+
+test "a swift that's left out spends the night on the wing from 150 s until 170 s" {
+  set_time_limit(3m)
+  var world = World(1)
+
+  // With every cap on, the whole flock is still roaming when it gets dark.
+  expect world.toggle_cap(:school)
+  (hunting, dozing) = ("Hunting insects with the flock.", "Spending the night on the wing.")
+  moments = [(149_999, hunting), (150_000, dozing), (169_999, dozing), (170_000, hunting)]
+  for evening in 1..=2 {
+    for (time, told) in moments {
+      run_to(edit world, evening, time)
+      expect Story(world, 7).words == told
+    }
+  }
+}
+
+test "at night, a swift that's inside or fleeing the hawk says so" {
+  set_time_limit(3m)
+  var world = World(1), told = Set<Text>()
+  run_to(edit world, 1, 158_000)
+  left_out = world.flock.swifts.first_where(one => one.doing == :roaming) else panic("all are in")
+  world.lead_hawk(air.project(left_out.at), true)
+  world.advance(2000)
+  for bird, one in world.flock.swifts {
+    card = Story(world, bird).words
+    if one.doing == :clinging { expect card.starts_with("Got in on try ") } else { told.add(card) }
+  }
+
+  expect told == Set.of(["Fleeing the hawk.", "Spending the night on the wing."])
 }
