@@ -6,6 +6,7 @@ import ./life/trails { Streak }
 import ./rules/chimneys { Chimney }
 import ./rules/day { TimeOfDay }
 import ./rules/logbook { Logbook }
+import ./rules/oven
 import ./rules/stove { Lighting, Notice }
 import ./town
 
@@ -16,13 +17,15 @@ const longest_step = 50
 const shortest_streak = 12
 
 // `now` is in milliseconds since the first sunset. After the first evening, the hawk also comes
-// once each evening of its own accord. `lighting` is what came of the latest stove.
+// once each evening of its own accord. `lighting` is what came of the latest stove, and
+// `oven_lit_at` is what `now` was when the oven was last lit.
 pub type World {
   pub readonly now: Size = 0,
   pub readonly flock: Flock,
   pub readonly streaks: List<Streak> = [],
   pub readonly hawk: Hawk? = none,
   pub readonly lighting: Lighting? = none,
+  pub readonly oven_lit_at: Size? = none,
   pub readonly log: Logbook = Logbook(),
   streaked_until: Size = 0,
   wild_hawk_due: Size = day.day_length + 50_000,
@@ -32,8 +35,11 @@ pub type World {
   claim if 30_000 <= @time_of_day() < 70_000 and @lighting is some(tried) and tried.was_lit {
     @flock.roost.lit == tried.chimney
   } else {
-    @flock.roost.lit is none
+    @flock.roost.lit is none or @is_baking()
   }
+  // The oven burns from 175 s until 210 s of every day, except while a bird is still in the bakery.
+  claim @is_baking() == (175_000 <= @time_of_day() < 210_000 and not @flock.is_occupied(:bakery))
+  claim if @is_baking() { @flock.roost.lit == :bakery }
   // Every evening is over within 4 s of dark.
   claim every one in @flock.swifts {
     if one.doing is :diving(dive) {
@@ -62,6 +68,10 @@ pub fn World.evening(self) -> Size { day.evening_at(@now) }
 
 pub fn World.stove_notice(self) -> Notice? { stove.notice_at(@now, @flock.roost.lit) }
 
+pub fn World.is_baking(self) -> Bool {
+  oven.is_wanted_at(@time_of_day()) and @flock.roost.lit == oven.chimney
+}
+
 pub fn World.advance(edit self, milliseconds: Size) {
   claim @now == old @now + milliseconds
 
@@ -86,6 +96,9 @@ fn World.step(edit self, length: Size) {
     @lighting == old @lighting
   }
 
+  // Once the oven is lit, nothing puts it out before 210 s.
+  claim if (old self).is_baking() and @time_of_day() < 210_000 { @is_baking() }
+
   tick = Tick { now: @now + length, step: F32(length) / 1000 }
   @move_hawk(tick)
   outside = @flock.roost.outside
@@ -94,6 +107,7 @@ fn World.step(edit self, length: Size) {
   time = @now % day.day_length
   if time == stove.lit_at { @lighting = try_stove(edit @flock, day.evening_at(@now)) }
   if time == stove.out_at { @flock.put_out_stove() }
+  if tend_oven(edit @flock, time) { @oven_lit_at = @now }
   if @flock.roost.outside < outside { @log.note_arrival(time) }
   close_evening(edit @log, @flock, @now, @lighting)
   if @now - @streaked_until >= shortest_streak {
@@ -116,6 +130,16 @@ fn try_stove(edit flock: Flock, evening: Size) -> Lighting? {
 
   chimney = try stove.wanted_on(evening)
   Lighting { chimney, was_lit: flock.light_stove(chimney) }
+}
+
+// The oven is tried at every step until it's lit, since birds that slept in the bakery are still
+// leaving when it's due. Returns whether it has just been lit.
+fn tend_oven(edit flock: Flock, time: TimeOfDay) -> Bool {
+  // It disturbs nobody, unless a bird is diving, and none is in the morning.
+  claim (old flock).has_divers() or identical(flock.swifts, old flock.swifts)
+
+  if time >= oven.out_at { flock.put_out_stove() }
+  oven.is_wanted_at(time) and flock.roost.lit is none and flock.light_stove(oven.chimney)
 }
 
 // Whether it's dark, or later in the day, and the last dive has ended.

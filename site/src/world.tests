@@ -360,6 +360,78 @@ test "a bird that's due by 30 s spoils the stove and a later one doesn't, howeve
   expect outcomes.size == 2
 }
 
+test "left alone, the oven burns from 175 s until 210 s of every morning" {
+  set_time_limit(10m)
+  var world = World(1)
+  for evening in 1..=3 {
+    for (time, is_lit) in [(174_999, false), (175_000, true), (209_999, true), (210_000, false)] {
+      run_to(edit world, evening, time)
+      expect world.is_baking() == is_lit
+      expect world.flock.roost.lit == if is_lit { some(Chimney.bakery) } else { none }
+    }
+
+    expect world.oven_lit_at == world.now - 35_000
+  }
+}
+
+fn is_anyone_in_bakery(world: World) -> Bool {
+  world.flock.swifts.any(
+    one => one.doing is :clinging | :leaving(_) and is_in_flue(one.at.xy(), :bakery)
+  )
+}
+
+test "after a full night, the oven waits for the bakery's last bird, and still burns until 210 s" {
+  set_time_limit(5m)
+  (seed, step, has_hawk) = each((1, 50, false), (2, 16, true), (3, 4, false))
+  var world = all_opened(seed)
+  run_to(edit world, 1, 169_999)
+  expect world.flock.roost.count(:bakery) == 240
+  if has_hawk { world.lead_hawk(town.mouth(:bakery), true) }
+  while world.flock.is_occupied(:bakery) {
+    expect not world.is_baking() and world.oven_lit_at is none
+    world.advance(step)
+  }
+
+  lit_at = copy world.now
+  expect 190_000 < lit_at < 200_000
+  while world.now < 210_000 {
+    expect world.is_baking() and world.oven_lit_at == lit_at and not is_anyone_in_bakery(world)
+    world.advance(50)
+  }
+
+  expect not world.is_baking() and world.flock.roost.lit is none
+}
+
+test "the oven changes nothing for the birds, the evening's stove or the log" {
+  set_time_limit(3m)
+  var world = all_opened(1)
+  run_to(edit world, 2, 160_000)
+  var ovenless = copy world.flock
+  (entries, lighting) = (copy world.log.entries, copy world.lighting)
+  while world.now < 2 * day.day_length + 25_000 {
+    world.advance(50)
+    ovenless.step(Tick { now: world.now, step: 0.05 })
+  }
+
+  expect world.oven_lit_at is some(410_000..=420_000)
+  expect world.flock.swifts == ovenless.swifts and world.flock.roost == ovenless.roost
+  expect world.log.entries == entries and world.lighting == lighting
+}
+
+test "the oven takes no stove's turn, and evenings are good without it" {
+  set_time_limit(3m)
+  var world = World(1)
+  run_to(edit world, 1, 30_000)
+  expect world.toggle_cap(:mill) and world.toggle_cap(:chapel)
+  run_to(edit world, 1, 190_000)
+  expect world.is_baking() and only_entry(world).is_good() and only_entry(world).stove is none
+
+  run_to(edit world, 2, 190_000)
+  expect world.log.entries is [_, second]
+    and second.stove == Lighting { chimney: :bakery, was_lit: true }
+  expect world.log.good_in_a_row() == 2
+}
+
 fn only_entry(world: World) -> Entry {
   [entry] = world.log.entries else panic("there are {world.log.entries.size} entries")
   entry

@@ -18,7 +18,7 @@ pub type Wall {
   claim @is_open or @count == 0
 
 // `perches` has an entry for each bird, which is none while it's outside. `lit` is the chimney
-// whose stove is burning.
+// whose stove is burning. To a swift, the bakery's oven is just another stove.
 pub type Roost {
   pub readonly walls: List<Wall>,
   pub readonly perches: List<Perch?>,
