@@ -558,7 +558,7 @@ test "the bakery burns from 30 s to 70 s, and smokes from under its cap or from 
   wait(250ms)
   tab.click("Fast forward")
   wait(49s)
-  expect stove_line(tab).is_empty() and tab.count(css(".stove")) == 0
+  expect stove_line(tab).is_empty() and tab.texts(css(".stove")) == ["Baking"]
   look_after(tab, 13s)
   expect stove_line(tab) == ["Keep the bakery empty. Its stove is due in 2 s."]
   expect tab.texts(css(".capped:nth-child(2) .stove")) == ["Stove due"]

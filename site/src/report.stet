@@ -4,6 +4,7 @@ import ./picture/light
 import ./rules/chimneys { Chimney }
 import ./rules/day { TimeOfDay }
 import ./rules/logbook { Entry }
+import ./rules/oven
 import ./rules/roost { flock_size }
 import ./rules/stove { Notice, Stage }
 import ./story { Story }
@@ -44,6 +45,7 @@ pub data Tally {
   key chimney: Chimney,
   is_open: Bool,
   stove: Stage?,
+  is_baking: Bool,
   offer: Offer,
   count: Size,
   queue: Size,
@@ -67,6 +69,7 @@ pub fn Report.new(visit: Visit) -> Report {
       chimney,
       is_open: roost.is_open(chimney),
       stove: stove_at(world, chimney),
+      is_baking: chimney == oven.chimney and world.is_baking(),
       offer: visit.offer(chimney),
       count: roost.count(chimney),
       queue: world.flock.queue(chimney),
@@ -168,6 +171,7 @@ pub fn Tally.status(self) -> Text {
 }
 
 pub fn Tally.stove_status(self) -> Text? {
+  if @is_baking { return "Baking" }
   match try @stove {
     :due(_) => "Stove due"
     :burning(_) => "Lit"

@@ -107,8 +107,12 @@ test "the stove's line counts down from 200 s of the day before, and its button 
   moments: List<(Size, Size, Text?, Text)> = [
     (1, 0, none, "- Capped"),
     (1, 40_000, none, "- Capped"),
-    (1, 199_999, none, "- Capped"),
-    (1, 200_000, "Keep the bakery empty. Its stove is due in 50 s.", "Stove due Capped"),
+    (1, 174_999, none, "- Capped"),
+    (1, 175_000, none, "Baking Capped"),
+    (1, 199_999, none, "Baking Capped"),
+    (1, 200_000, "Keep the bakery empty. Its stove is due in 50 s.", "Baking Capped"),
+    (1, 205_000, "Keep the bakery empty. Its stove is due in 45 s.", "Baking Capped"),
+    (1, 210_000, "Keep the bakery empty. Its stove is due in 40 s.", "Stove due Capped"),
     (2, 0, "Keep the bakery empty. Its stove is due in 30 s.", "Stove due Capped"),
     (2, 29_999, "Keep the bakery empty. Its stove is due in 1 s.", "Stove due Capped"),
     (2, 30_000, "The bakery's stove burns for 40 s more.", "Lit Capped"),
@@ -124,6 +128,50 @@ test "the stove's line counts down from 200 s of the day before, and its button 
 
   expect report_at(edit visit, 2, 200_000).stove_line
     == "Keep the chapel empty. Its stove is due in 50 s."
+  expect buttons(report_at(edit visit, 2, 205_000))
+    == ["- Capped", "Baking Capped", "- open", "Stove due Capped"]
+}
+
+test "the button says Baking only once the bakery's swifts are out, and then its cap can go on" {
+  set_time_limit(3m)
+  var visit = open_all_at_30_s(1)
+  waiting = report_at(edit visit, 1, 180_000)
+  expect buttons(waiting)[1] == "- open" and waiting.tallies[1].count > 0
+  expect buttons(report_at(edit visit, 1, 199_000))[1] == "Baking open"
+  visit.obey(:choose(:bakery))
+  expect buttons(report_at(edit visit, 1, 209_999))[1] == "Baking Capped"
+}
+
+test "the oven leaves the news and the evening's card as they were" {
+  set_time_limit(3m)
+  var visit = Visit(1)
+  _ = report_at(edit visit, 1, 30_000)
+  for chimney in [Chimney.mill, :chapel] { visit.obey(:choose(chimney)) }
+  cold = report_at(edit visit, 1, 174_000)
+  baking = report_at(edit visit, 1, 190_000)
+  expect buttons(baking)[1] == "Baking Capped" and baking.stove_line is none
+  expect baking.news == "Dawn. The swifts pour out to feed." and baking.log == cold.log
+  expect baking.new_entry is some(entry)
+    and entry.is_good
+    and entry.summary().ends_with(" No stove.")
+}
+
+test "the oven burns during a skip, and is out when that ends" {
+  set_time_limit(3m)
+  var visit = Visit(1), seen = List<Text>()
+  _ = report_at(edit visit, 1, 155_000)
+  while visit.can_skip() {
+    visit.advance(750, :skipping)
+    seen.push("{visit.world.now} {buttons(Report(visit))[1]}")
+  }
+
+  expect seen == [
+    "170000 - Capped",
+    "185000 Baking Capped",
+    "200000 Baking Capped",
+    "210000 Stove due Capped",
+  ]
+  expect visit.world.flock.roost.lit is none
 }
 
 test "the line says that a stove stayed cold, until 70 s" {
