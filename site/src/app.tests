@@ -538,17 +538,14 @@ fn stove_line(tab: BrowserTab) -> List<Text> { tab.texts(css(".stove-line")) }
 
 fn is_flame(color: TestColor) -> Bool { color.r > 240 and color.g > 120 and color.b < color.g }
 
-// The sky behind the bakery's smoke is a bright orange.
-fn is_smoke(color: TestColor) -> Bool { color.r < 190 }
-
 // How many points show flames in the bakery's cutaway, and smoke left of its mouth, over it, and
-// right of it.
-fn bakery_fire(tab: BrowserTab) -> List<Int> {
+// right of it. Smoke has less red than the sky behind it, which in the evening is a bright orange.
+fn bakery_fire(tab: BrowserTab, sky_red: Int = 190) -> List<Int> {
   [
     count_along(tab, vec2(-37, -12), 4, is_flame),
-    count_along(tab, vec2(-42, -33), 3, is_smoke),
-    count_along(tab, vec2(-36, -33), 2, is_smoke),
-    count_along(tab, vec2(-30, -33), 3, is_smoke),
+    count_along(tab, vec2(-42, -33), 3, color => color.r < sky_red),
+    count_along(tab, vec2(-36, -33), 2, color => color.r < sky_red),
+    count_along(tab, vec2(-30, -33), 3, color => color.r < sky_red),
   ]
 }
 
@@ -578,6 +575,45 @@ test "the bakery burns from 30 s to 70 s, and smokes from under its cap or from 
   look_after(tab, 1500ms)
   expect stove_line(tab).is_empty() and tab.count(css(".stove")) == 0
   expect bakery_fire(tab) == [0, 0, 0, 0]
+}
+
+fn bakery_button(tab: BrowserTab) -> List<Text> {
+  tab.texts(css(".chimney:nth-child(2) .stove, .chimney:nth-child(2) .state"))
+}
+
+// The morning's sky is less red than the evening's.
+fn oven_fire(tab: BrowserTab) -> List<Int> { bakery_fire(tab, sky_red: 180) }
+
+test "each morning the bakery bakes, and smokes from under its cap or from its mouth" {
+  set_time_limit(15m)
+  tab = open_town()
+  wait(250ms)
+  tab.click("Fast forward")
+  for once_out in ["Stove due, Capped", "Capped"] {
+    look_after(tab, 43500ms)
+    expect bakery_button(tab) == ["Capped"] and oven_fire(tab) == [0, 0, 0, 0]
+    look_after(tab, 1500ms)
+    expect bakery_button(tab) == ["Baking", "Capped"] and stove_line(tab).is_empty()
+    expect oven_fire(tab) is [21..=40, 21..=40, 0, 21..=40]
+
+    tab.set_gpu_drawing(false)
+    wait(1250ms)
+    tab.click("Open the bakery chimney")
+    look_after(tab, 2500ms)
+    expect bakery_button(tab) == ["Baking", "Open"]
+    expect oven_fire(tab) is [21..=40, 0, 40, 0]
+
+    tab.click("Cap the bakery chimney")
+    look_after(tab, 2500ms)
+    expect bakery_button(tab) == ["Baking", "Capped"]
+    expect stove_line(tab) is [line] and line.ends_with(" empty. Its stove is due in 45 s.")
+    expect oven_fire(tab) is [21..=40, 21..=40, 0, 21..=40]
+
+    look_after(tab, 1500ms)
+    expect bakery_button(tab).join(", ") == once_out and oven_fire(tab)[0] == 0
+    look_after(tab, 2250ms)
+    expect oven_fire(tab) == [0, 0, 0, 0]
+  }
 }
 
 fn is_green(color: TestColor) -> Bool {

@@ -1,9 +1,11 @@
-// A lit stove: flames and sparks in the cutaway, a glow on the bricks, and smoke over the roofs.
+// A lit stove or oven: flames and sparks in the cutaway, a glow on the bricks, and smoke above.
 import shading {
   Quad, Rgb, Rgba, Vec2, abs, exp, floor, fract, mix, noise, rgb, saturate, sin, smoothstep, sqrt,
   vec2,
 }
 import ../rules/chimneys { Chimney }
+import ../rules/day
+import ../rules/oven
 import ../rules/stove
 import ../town
 import ../world { World }
@@ -12,47 +14,58 @@ import ./pieces { bricks }
 import ./shapes { limb, scatter }
 import ./stacks
 
-const burning_seconds = F32(stove.out_at - stove.lit_at) / 1000
-
 // How many seconds a puff of smoke lasts, and how many there are between one and the next.
 const puff_life: F32 = 8
 const puff_interval: F32 = 0.1
 
 const firelight = rgb(1, 0.3, 0.05)
 
-// `center` and `size` are the cutaway's, and `age` is how many seconds ago it was lit.
-pub data Fire { center: Vec2, size: Vec2, age: F32 }
+// `age` is how many seconds ago it was lit, and `life` is how many it burns for in all.
+pub data Burning { chimney: Chimney, age: F32, life: F32 }
 
-// The stove that was lit this evening, and how many seconds ago, while any of its smoke is left.
-pub fn lit_lately(world: World) -> (Chimney, F32)? {
-  lighting = try world.lighting
-  age = F32(world.time_of_day() - stove.lit_at) / 1000
-  if lighting.was_lit and 0 <= age < burning_seconds - 1 + puff_life {
-    (lighting.chimney, age)
-  } else {
-    none
+// The stove or the oven that's burning, or whose last smoke is still drifting off.
+pub fn lit_lately(world: World) -> Burning? {
+  if world.lighting is some(lighting) and lighting.was_lit {
+    age = world.time_of_day() - stove.lit_at
+    if in_sight(lighting.chimney, age, stove.out_at - stove.lit_at) is some(lit) { return lit }
   }
+
+  lit_at = try world.oven_lit_at
+  in_sight(oven.chimney, world.now - lit_at, oven.out_at - lit_at % day.day_length)
 }
 
-pub fn Fire.new(chimney: Chimney, age: F32) -> Fire {
-  Fire { center: town.cutaway_center(chimney), size: town.cutaway_size(chimney), age }
+// A fire of this age and life in milliseconds, if there's anything of it to see.
+fn in_sight(chimney: Chimney, age: Int, life: Int) -> Burning? {
+  lit = Burning { chimney, age: F32(age) / 1000, life: F32(life) / 1000 }
+  if 0 <= lit.age < lit.life - 1 + puff_life { lit } else { none }
 }
 
 // It catches quickly, and has died away by the time that birds may come in.
-fn strength_at(age: F32) -> F32 {
-  smoothstep(-0.3, 0.8, age) * smoothstep(burning_seconds, burning_seconds - 1.2, age)
+fn Burning.strength(self) -> F32 {
+  smoothstep(-0.3, 0.8, @age) * smoothstep(@life, @life - 1.2, @age)
+}
+
+// `center` and `size` are the cutaway's, and `strength` runs from 0.0 to 1.0.
+pub data Fire { center: Vec2, size: Vec2, age: F32, strength: F32 }
+
+pub fn Fire.new(lit: Burning) -> Fire {
+  Fire {
+    center: town.cutaway_center(lit.chimney),
+    size: town.cutaway_size(lit.chimney),
+    age: lit.age,
+    strength: lit.strength(),
+  }
 }
 
 pub fn Fire.quad(self) -> Quad { Quad.rectangle(@center, @size + 24, 0) }
 
 // The color is premultiplied, so that the flames cover the wall and the glow adds to it.
 pub fn Fire.color_at(self, at: Vec2, light: Light) -> Rgba {
-  strength = strength_at(@age)
   flicker = 0.8 + 0.4 * noise(vec2(@age * 7, 0.5))
 
   // This is measured from the middle of the hearth, with y running up.
   local = vec2(at.x - @center.x, @center.y + @size.y / 2 - at.y)
-  height = @size.y * 0.72 * strength + 0.01
+  height = @size.y * 0.72 * @strength + 0.01
   beyond = ((at - @center).abs() - @size / 2).max(Vec2.zero()).length()
   halo = exp(beyond * -0.55 - abs(local.y / @size.y - 0.15) * 3) * smoothstep(12, 4, beyond)
 
@@ -62,7 +75,9 @@ pub fn Fire.color_at(self, at: Vec2, light: Light) -> Rgba {
   behind = wall.mix(rgb(0.035, 0.018, 0.018), smoothstep(0.35, 0.8, fumes) * 0.7)
   inside = @with_logs(behind + @flames(local, height) + @sparks(local, light), local, light)
   cover = light.cover(stacks.distance_to_opening(at, @center, @size))
-  ((firelight * (halo * flicker * 0.24)).mix(inside, cover) * strength).with_alpha(cover * strength)
+  ((firelight * (halo * flicker * 0.24)).mix(inside, cover) * @strength).with_alpha(
+    cover * @strength
+  )
 }
 
 // Tongues of flame lick upward. They're white at the heart, and red at the tips.
@@ -111,10 +126,10 @@ pub data Puff { at: Vec2, radius: F32, opacity: F32, warmth: F32, seed: F32 }
 
 // The smoke, from oldest to newest. The last of it leaves the mouth as the fire dies. `openness` is
 // how far the cap has lifted.
-pub fn puffs(chimney: Chimney, age: F32, openness: F32) -> List<Puff> {
-  first = (max(age - puff_life, 0) / puff_interval).to_int_clamped()
-  last = (min(age, burning_seconds - 1) / puff_interval).to_int_clamped()
-  List.filled_by(last + 1 - first, k => Puff(chimney, first + k, age, openness))
+pub fn puffs(lit: Burning, openness: F32) -> List<Puff> {
+  first = (max(lit.age - puff_life, 0) / puff_interval).to_int_clamped()
+  last = (min(lit.age, lit.life - 1) / puff_interval).to_int_clamped()
+  List.filled_by(last + 1 - first, k => Puff(lit.chimney, first + k, lit.age, openness))
 }
 
 // It rises from an open mouth, or creeps out from either side of a cap, and then goes downwind.

@@ -104,9 +104,9 @@ fn draw_chimneys(edit pass: RenderPass, visit: Visit, light: Light) {
 }
 
 fn draw_fire(edit pass: RenderPass, world: World, light: Light) {
-  (chimney, age) = fire.lit_lately(world) else return
+  lit = fire.lit_lately(world) else return
   pass.draw_quads(
-    Buffer.of([Fire(chimney, age)]),
+    Buffer.of([Fire(lit)]),
     :premultiplied,
     shown => shown.quad(),
     (pixel, shown) => shown.color_at(pixel.position_2d(), light),
@@ -114,9 +114,9 @@ fn draw_fire(edit pass: RenderPass, world: World, light: Light) {
 }
 
 fn draw_smoke(edit pass: RenderPass, visit: Visit, light: Light) {
-  (chimney, age) = fire.lit_lately(visit.world) else return
+  lit = fire.lit_lately(visit.world) else return
   pass.draw_quads(
-    Buffer.of(fire.puffs(chimney, age, visit.openness(chimney))),
+    Buffer.of(fire.puffs(lit, visit.openness(lit.chimney))),
     :alpha,
     puff => puff.quad(),
     (pixel, puff) => puff.color_at(pixel.position_2d(), light),
