@@ -534,6 +534,29 @@ test "in any window, the stove's words, the entry's card and the log fit too" {
   expect_panels_to_fit(tab, 15)
 }
 
+test "in any window, the oven's word fits beside the cards, the log and the stove's line" {
+  set_time_limit(15m)
+  tab = open_town()
+  wait(250ms)
+  tab.click("Fast forward")
+  wait(45s)
+  tab.click("Pause")
+  expect bakery_button(tab) == ["Baking", "Capped"]
+  expect_panels_to_fit(tab, 13)
+  tab.click("Follow")
+  wait(250ms)
+  expect_panels_to_fit(tab, 15)
+  tab.press("l")
+  expect_panels_to_fit(tab, 15)
+
+  // On the second morning, two buttons have a word.
+  tab.click("Fast forward")
+  expect becomes_true(90s, () => tab.is_visible("Keep the chapel empty. Its stove is due in 45 s."))
+  tab.click("Pause")
+  expect tab.texts(css(".stove")) == ["Baking", "Stove due"]
+  expect_panels_to_fit(tab, 15)
+}
+
 fn stove_line(tab: BrowserTab) -> List<Text> { tab.texts(css(".stove-line")) }
 
 fn is_flame(color: TestColor) -> Bool { color.r > 240 and color.g > 120 and color.b < color.g }

@@ -57,6 +57,9 @@ pub view Guide() {
       <p>
         "From the second evening on, one building wants its stove. Keep its chimney empty until it's lit, or it stays cold. Swifts keep out of the smoke. An evening is good if the whole flock gets in and no stove stays cold."
       </p>
+      <p>
+        "Every morning the bakery lights its oven for the bread, capped or not. If swifts slept there, it waits until the last has left. It needs nothing from you, and has no bearing on whether an evening is good."
+      </p>
       <shortcuts.Sheet commands={commands}/>
       <button class="primary" on.click={@is_open = false}>"Close"</button>
     </dialog.Dialog>

@@ -35,6 +35,14 @@ test "the guide opens at its top, even in a window that's too short for it" with
   }
 }
 
+test "the guide tells of the oven, and that it waits for the swifts" with test_tabs {
+  set_time_limit(15m)
+  tab = open_town()
+  tab.press("?")
+  expect tab.has_text(css("dialog"), "Every morning the bakery lights its oven")
+  expect tab.has_text(css("dialog"), "it waits until the last has left.")
+}
+
 fn speed(tab: BrowserTab) -> Str? {
   speeds.first_where(pace => tab.attribute(pace.title, "aria-pressed") == "true")?.title
 }
