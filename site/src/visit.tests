@@ -85,6 +85,8 @@ test "whatever the viewer does for a day and a half, the bodies match the rules"
       expect visit.world.log.entries is [entry]
         and entry.counts == shown.tallies.map(tally => tally.count)
     }
+
+    if 200_000 <= visit.world.now < 210_000 { expect visit.world.is_baking() }
   }
 }
 

@@ -30,16 +30,23 @@ pub type World {
   streaked_until: Size = 0,
   wild_hawk_due: Size = day.day_length + 50_000,
 }
-  // Each evening's stove is tried at 30 s. If it's lit, it burns until 70 s, and no other does.
+  // Each evening's stove is tried at 30 s. If it's lit, it burns until 70 s. Nothing else burns
+  // but the bakery's oven.
   claim if @time_of_day() >= 30_000 { @lighting?.chimney == stove.wanted_on(@evening()) }
   claim if 30_000 <= @time_of_day() < 70_000 and @lighting is some(tried) and tried.was_lit {
     @flock.roost.lit == tried.chimney
   } else {
-    @flock.roost.lit is none or @is_baking()
+    if @is_baking() { @flock.roost.lit == :bakery } else { @flock.roost.lit is none }
   }
   // The oven burns from 175 s until 210 s of every day, except while a bird is still in the bakery.
   claim @is_baking() == (175_000 <= @time_of_day() < 210_000 and not @flock.is_occupied(:bakery))
-  claim if @is_baking() { @flock.roost.lit == :bakery }
+  // Its picture goes by `oven_lit_at`, which is of this day just when it has been lit today.
+  claim if @oven_lit_at is some(lit_at) {
+    lit_at <= @now and 175_000 <= lit_at % day.day_length < 210_000
+  }
+  claim if @time_of_day() < 210_000 {
+    @is_baking() == (@oven_lit_at is some(lit_at) and lit_at >= @now - @time_of_day())
+  }
   // Every evening is over within 4 s of dark.
   claim every one in @flock.swifts {
     if one.doing is :diving(dive) {
@@ -135,8 +142,19 @@ fn try_stove(edit flock: Flock, evening: Size) -> Lighting? {
 // The oven is tried at every step until it's lit, since birds that slept in the bakery are still
 // leaving when it's due. Returns whether it has just been lit.
 fn tend_oven(edit flock: Flock, time: TimeOfDay) -> Bool {
-  // It disturbs nobody, unless a bird is diving, and none is in the morning.
-  claim (old flock).has_divers() or identical(flock.swifts, old flock.swifts)
+  proved require time < 175_000 or not flock.has_divers()
+  claim flock.roost.lit
+    == if result {
+      some(Chimney.bakery)
+    } else if time < 210_000 {
+      old flock.roost.lit
+    } else {
+      none
+    }
+
+  // It never disturbs a bird, and does nothing at all in the evening or the night.
+  claim every bird, one in flock.swifts { identical(one, old flock.swifts[bird]) }
+  claim if time < 175_000 { not result and identical(flock, old flock) }
 
   if time >= oven.out_at { flock.put_out_stove() }
   oven.is_wanted_at(time) and flock.roost.lit is none and flock.light_stove(oven.chimney)
