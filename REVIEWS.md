@@ -1,5 +1,39 @@
 # Reviews
 
+## 2027-01-09, a second review, of 7e40fdd
+
+**Two small bugs, both in the page.** I found none in the world. The two questions of the first review, below, are still open. Times are the world's, from that day's sunset.
+
+### Bugs, worst first
+
+1. **A chimney's tooltip goes stale, and the button then does something else.**
+   - **Input.** At 1,366 by 650, touch nothing until 188 s. Rest the mouse on the school's button, so that its tooltip says "Look inside the school chimney". Keep it on the button until 202 s, when the school is empty, and click. Tab and Enter do the same.
+   - **Right answer.** The tooltip should by then say "Cap the school chimney". README.md says that a chimney's button does what it says, and the tooltip is the only place where a viewer can see what that is.
+   - **What it did.** The tooltip still said "Look inside the school chimney", and the click capped the school. With that cap left on, the second evening's entry was "2,400 on the wing. Nobody got in."
+   - It goes wrong the other way too. Rest the mouse on the same button as the page opens. The first birds are in after a few seconds, but the tooltip goes on saying "Cap the school chimney", and a click zooms in.
+2. **`?` lists no keys in a narrow window.**
+   - **Input.** With a mouse and keyboard, at 683 by 650, which is half of a laptop's screen, press `?`.
+   - **Right answer.** The guide should list the keys. README.md says that `?` does, and gives no limit.
+   - **What it did.** The guide had its four paragraphs and Close, and no keys. They work at that width, but the page names them nowhere else.
+
+### For the owner to decide
+
+1. **Should the toolbar's buttons move under a finger?** They shift as Back comes and goes, so a second tap does something else.
+   - At 390 by 750, at 40 s, tap the middle of Follow twice, as if to pick another swift. The second tap sends the hawk. Hawk takes about three quarters of Follow's place from 320 to 412 pixels wide, and over half of it at 430, 568 and 700.
+   - At 1,366 by 650, follow a swift at 165 s, and double-click Back. The second click starts a skip.
+2. **Should a tap go through a card?** At 568 by 320, at about 160 s, tap the bottom edge of the entry's card, just above the chapel's cap. The chapel opens. At 1,366 by 650, a click on a followed swift's card goes to the sky behind it, and all 52 of mine ended the following.
+3. **Should a hawk that's dragged during a pause come afterwards?** README.md says that during a pause "a hawk waits". Pause, press H and go on, and it comes. Pause, drag across the funnel, let go and go on, and none does.
+4. **Should the log have more room in a very short window?** At 568 by 260, at 205 s, its table gets 22 pixels, which is about one line. It had at least 45 in every other window that I tried.
+
+### What I tried
+
+- **The page, in Chromium.** Tooltips by mouse and by keyboard, the guide opened during a drag, a touch that's cancelled, a phone turned during a drag, Caps Lock, the number pad, high contrast, and a crash of the GPU's process, after which the evening went on.
+- **The panels,** in 46 windows from 320 to 3,440 pixels wide, on both sides of the widths at which the layout changes, in seven states each. None covered another or left the window. With the browser's text at 20 or 24 pixels, in ten windows, the only fault was that the figures ran off a 390-pixel window at 24.
+- **A long visit.** In 120 evenings on one page there was no error, each had its entry, each entry added up to 2,400, and the heap stayed near 5 MB. The flock alone still roosts and leaves as usual on day 150,000.
+- **Barely enough room.** With the mill and just one of the small chimneys opened at 0, 30, 60 or 90 s, the whole flock got in, in all of 80 runs.
+- **A hawk held for 30 s** in each of 20 places, with every chimney open. It drove no swift into the ground or far from the town.
+- **Not tried:** a real GPU, a real touch screen, a screen reader, or any other browser.
+
 ## 2027-01-09, of 89d125e
 
 **No bug found.** Two things are left for the owner. Times are the world's, from that day's sunset.
