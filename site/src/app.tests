@@ -8,15 +8,24 @@ with test_tabs
 
 // At this size the window shows from x = -100 to 100, and from y = -97 to 17, with five pixels to
 // each of the world's units.
-pub fn open_town() -> BrowserTab {
+pub fn open_town() -> BrowserTab { open_window(1000, 570, has_touch_screen: true) }
+
+pub fn open_window(width: Int, height: Int, has_touch_screen: Bool = false) -> BrowserTab {
   tab = open_blank_tab()
-  tab.add_touch_screen()
+  if has_touch_screen { tab.add_touch_screen() }
   tab.add_gpu()
-  tab.resize(1000, 570)
+  tab.resize(width, height)
   tab.set_frame_rate(4)
   tab.visit("/")
   tab.set_gpu_drawing(false)
   tab
+}
+
+// Lets this much of the world's time pass at 4×, and goes on at 1×.
+pub fn fast_forward(tab: BrowserTab, time: Duration) {
+  tab.click("Fast forward")
+  wait(time / 4)
+  tab.click("Normal speed")
 }
 
 // Drawing is slow in software, so it's only done for the last frame of a wait.
