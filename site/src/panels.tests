@@ -1,11 +1,12 @@
 import test_tabs { BrowserTab, css, role, wait }
 import ./app { fast_forward, open_window }
+import ./rules/chimneys { Chimney }
 
 with test_tabs
 
 // ## Tooltips
 
-const school_button = css(".chimney:nth-child(3)")
+fn button_of(chimney: Chimney) -> Text { css(".chimney:nth-child({Int(chimney) + 1})") }
 
 type Device = mouse | keyboard
 
@@ -28,19 +29,70 @@ test "the school's tooltip doesn't offer a look inside once it has emptied" {
   device = each(Device.all)
   tab = open_window(1366, 650)
   fast_forward(tab, 188s)
-  rest_on(tab, school_button, device)
+  rest_on(tab, button_of(:school), device)
   expect tooltips(tab) == ["Look inside the school chimney"]
   wait(13500ms)
-  expect tab.name_of(school_button) == "Cap the school chimney"
+  expect tab.name_of(button_of(:school)) == "Cap the school chimney"
   expect tooltips(tab) is [] | ["Cap the school chimney"]
-  expect device == :mouse or tab.is_focused(school_button)
+  expect device == :mouse or tab.is_focused(button_of(:school))
 }
 
 test "the school's tooltip doesn't offer a cap once birds are in" {
   set_time_limit(15m)
   tab = open_window(1366, 650)
-  rest_on(tab, school_button, :mouse)
+  rest_on(tab, button_of(:school), :mouse)
   expect tooltips(tab) == ["Cap the school chimney"]
   wait(19500ms)
   expect tooltips(tab) is [] | ["Look inside the school chimney"]
+}
+
+fn is_offered(tab: BrowserTab, button: Str) -> Bool {
+  tab.is_visible(button) and tab.is_enabled(button)
+}
+
+// Rests on a chimney's button until what it would do changes, and reads its tooltip at each frame.
+fn watch_chimney(tab: BrowserTab, chimney: Chimney, device: Device) {
+  button = button_of(chimney)
+  tab.click("Pause")
+  rest_on(tab, button, device)
+  deed = tab.name_of(button)
+  expect tooltips(tab) == [deed]
+
+  // A key or a press would hide the tooltip by itself.
+  tab.fire_event("Fast forward", "click")
+  while tab.name_of(button) == deed {
+    expect tooltips(tab) == [deed]
+    wait(250ms)
+  }
+
+  expect tooltips(tab).all(tip => tip == tab.name_of(button))
+}
+
+test "through a whole day, a tooltip stays while it's true, and not for a frame longer" {
+  set_time_limit(15m)
+  device = each(Device.all)
+  tab = open_window(1366, 650)
+  watch_chimney(tab, :school, device)
+  wait(10s)
+  for chimney in [Chimney.mill, :bakery, :chapel] {
+    tab.click("Pause")
+    tab.click(button_of(chimney))
+    wait(250ms)
+    watch_chimney(tab, chimney, device)
+  }
+
+  tab.click(button_of(:school))
+  wait(250ms)
+  expect tab.name_of(button_of(:school)) == "Step back from the school chimney"
+  watch_chimney(tab, :school, device)
+
+  rest_on(tab, "Skip", device)
+  expect tooltips(tab) == ["Skip the night"]
+  while is_offered(tab, "Skip") { wait(250ms) }
+  expect tooltips(tab).is_empty()
+
+  // All four chimneys take in their first birds of the next evening meanwhile.
+  rest_on(tab, "Hawk", device)
+  wait(10s)
+  expect tooltips(tab) == ["Send the hawk, or drag across the sky"]
 }
