@@ -3,7 +3,6 @@ import browser
 import gpu
 import graphics
 import extra/gestures
-import widgets/tooltips
 import ./controls
 import ./help
 import ./life/flock
@@ -13,6 +12,7 @@ import ./picture/scene
 import ./report { Report }
 import ./rules/airway
 import ./rules/roost
+import ./tips
 import ./visit { Visit }
 import ./world
 
@@ -111,6 +111,6 @@ view Page() {
       <panels.Toolbar now={now}/>
     }
     <help.Guide/>
-    <tooltips.Tooltips/>
+    <tips.Tooltips/>
   </main>
 }
