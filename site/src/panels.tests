@@ -1,5 +1,5 @@
-import test_tabs { BrowserTab, css, role, wait }
-import ./app { fast_forward, open_window }
+import test_tabs { BoundingBox, BrowserTab, css, role, wait }
+import ./app { fast_forward, news, open_window }
 import ./rules/chimneys { Chimney }
 
 with test_tabs
@@ -95,4 +95,46 @@ test "through a whole day, a tooltip stays while it's true, and not for a frame 
   rest_on(tab, "Hawk", device)
   wait(10s)
   expect tooltips(tab) == ["Send the hawk, or drag across the sky"]
+}
+
+// ## The tools
+
+// These press a place in the window, and not a control, so they hit whatever is there by then.
+fn tap_middle(tab: BrowserTab, box: BoundingBox) {
+  tab.finger_down(css("main"), box.x + box.width / 2.0, box.y + box.height / 2.0)
+  tab.finger_up()
+}
+
+fn click_middle(tab: BrowserTab, box: BoundingBox) {
+  tab.point_at(css("main"), box.x + box.width / 2.0, box.y + box.height / 2.0)
+  tab.pointer_down()
+  tab.pointer_up()
+}
+
+test "on a phone, a second tap where Follow was follows again, and sends no hawk" {
+  set_time_limit(15m)
+  tab = open_window(390, 750, has_touch_screen: true)
+  fast_forward(tab, 40s)
+  follow = tab.bounding_box("Follow")
+  for _ in 0..2 {
+    tap_middle(tab, follow)
+    wait(500ms)
+    expect tab.count(css(".story")) == 1 and news(tab) != "A hawk! The swifts scatter."
+  }
+}
+
+test "a double click on Back shows the whole town, and starts no skip" {
+  set_time_limit(15m)
+  tab = open_window(1366, 650)
+  fast_forward(tab, 165s)
+  tab.click("Follow")
+  tab.set_frame_rate(20)
+  wait(500ms)
+  back = tab.bounding_box("Back")
+  for _ in 0..2 {
+    click_middle(tab, back)
+    wait(200ms)
+    expect tab.count(css(".story")) == 0 and not is_offered(tab, "Back")
+    expect tab.attribute("Normal speed", "aria-pressed") == "true"
+  }
 }
