@@ -455,7 +455,7 @@ test "on a phone, a followed swift's card doesn't cover the counts" {
   expect not tab.bounding_box(css(".story")).overlaps(tab.bounding_box(css(".figures")))
 }
 
-const window_sizes: [(Int, Int); 13] = [
+pub const window_sizes: [(Int, Int); 13] = [
   (320, 568), (360, 640), (390, 750), (390, 780), (568, 320), (667, 330), (700, 500),
   (740, 360), (844, 340), (768, 1024), (800, 500), (1000, 570), (1366, 650),
 ]

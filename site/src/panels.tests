@@ -1,6 +1,7 @@
 import test_tabs { BoundingBox, BrowserTab, css, role, wait }
-import ./app { fast_forward, news, open_window }
+import ./app { fast_forward, news, open_window, window_sizes }
 import ./rules/chimneys { Chimney }
+import ./visit { speeds }
 
 with test_tabs
 
@@ -137,4 +138,74 @@ test "a double click on Back shows the whole town, and starts no skip" {
     expect tab.count(css(".story")) == 0 and not is_offered(tab, "Back")
     expect tab.attribute("Normal speed", "aria-pressed") == "true"
   }
+}
+
+const steady_tools: List<Text> = ["Hawk", "Follow", "Log", "About"] + speeds.map(pace => pace.title)
+
+// These are on both sides of each width at which the toolbar's layout changes.
+const toolbar_windows: List<(Int, Int)> = window_sizes.map(size => size)
+  + [420, 700, 995, 1180, 1400].flat_map(width => [(width, 600), (width + 1, 600)])
+
+// In each window, just these tools are offered, and each is where it was first found.
+fn expect_tools_in_place(
+  tab: BrowserTab,
+  edit places: Map<(Int, Int, Text), BoundingBox>,
+  offered: List<Text>,
+) {
+  wait(250ms)
+  for tool in ["Skip", "Back"] { expect is_offered(tab, tool) == offered.has(tool) }
+  for (width, height) in toolbar_windows {
+    tab.resize(width, height)
+    for tool in steady_tools + offered {
+      box = tab.bounding_box(tool)
+      expect places.get_or_insert((width, height, tool), box) == box
+    }
+  }
+}
+
+test "in any window, each tool keeps its place, and one that isn't offered does nothing there" {
+  set_time_limit(15m)
+  tab = open_window(1366, 650)
+  var places = Map<(Int, Int, Text), BoundingBox>()
+  fast_forward(tab, 40s)
+  expect_tools_in_place(tab, edit places, [])
+  tab.click("Pause")
+  tab.click("Follow")
+  expect_tools_in_place(tab, edit places, ["Back"])
+  tab.click("Back")
+  fast_forward(tab, 120s)
+  tab.click("Slow motion")
+  expect_tools_in_place(tab, edit places, ["Skip"])
+  tab.click("Follow")
+  expect_tools_in_place(tab, edit places, ["Skip", "Back"])
+  tab.click("Log")
+  tab.click("Skip")
+  expect_tools_in_place(tab, edit places, ["Skip", "Back"])
+
+  // The hint would go if a press got through to the town.
+  tab.reload()
+  wait(250ms)
+  tab.click("Pause")
+  for (width, height, tool), box in places {
+    if steady_tools.has(tool) { continue }
+    tab.resize(width, height)
+    before = tab.screen()
+    tap_middle(tab, box)
+    click_middle(tab, box)
+    wait(500ms)
+    expect tab.screen() == before and tab.count(css(".hint")) == 1
+  }
+}
+
+test "the keys still work once the tool that had the focus is no longer offered" {
+  set_time_limit(15m)
+  tab = open_window(1366, 650)
+  tab.press("f")
+  wait(250ms)
+  tab.press_in("Back", "enter")
+  wait(250ms)
+  expect not is_offered(tab, "Back")
+  tab.press("f")
+  wait(250ms)
+  expect is_offered(tab, "Back")
 }
