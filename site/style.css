@@ -37,6 +37,7 @@ main > footer { padding: 0.6rem 1.25rem; align-items: end; }
 .chimneys { align-items: end; }
 .tools button { color: inherit; }
 .tools > * { background: var(--glass); }
+.tools button:disabled { opacity: 1; color: rgb(255 246 234 / 0.35); }
 .tools [aria-pressed="true"] { background: #ffc670; color: #1c1428; }
 
 .chimney {
@@ -95,8 +96,16 @@ main > footer { padding: 0.6rem 1.25rem; align-items: end; }
   .tools button { min-width: 2.2rem; padding-inline: 0.4rem; }
 }
 
-@media (max-width: 1180px) {
+@media (max-width: 1220px) {
   .tools .word { display: none; }
+}
+
+@media (700px < width <= 740px), (995px < width <= 1020px) {
+  .tools { gap: 2px; }
+  .tools button { min-width: 1.9rem; padding-inline: 0.2rem; }
+}
+
+@media (max-width: 1180px) {
   .chimney { width: 9.2rem; }
   main > header, main > footer, .cards { padding-inline: 0.6rem; }
 }
@@ -116,7 +125,7 @@ main > footer { padding: 0.6rem 1.25rem; align-items: end; }
   .guide .shortcuts { display: none; }
 }
 
-/* With both Skip and Back, ten buttons have to share one row. */
+/* Ten buttons have to share one row. */
 @media (max-width: 420px) {
   .tools { gap: 2px; }
   .tools button { flex: 1; min-width: 0; padding-inline: 0; }

@@ -34,7 +34,7 @@ test "each evening's entry shows on a card, and stays in the log until a reload"
   tab.click("Fast forward")
   wait(7500ms)
   for key in ["1", "2", "4"] { tab.press(key) }
-  expect not tab.is_visible("Skip")
+  expect tab.is_disabled("Skip")
   first = wait_until_all_are_in(tab)
 
   // Skip is offered before dark, and the evening still gets its entry.

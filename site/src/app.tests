@@ -210,10 +210,10 @@ test "choosing an occupied chimney looks inside it, and the wheel zooms" {
 
   tab.click("Back")
   wait(3s)
-  expect not tab.is_visible("Back")
+  expect tab.is_disabled("Back")
   tab.scroll_by(css("canvas"), 0.0, -300.0)
   wait(500ms)
-  expect tab.is_visible("Back")
+  expect tab.is_enabled("Back")
 }
 
 test "close up, a tap on a clinging swift brings up its card" {
@@ -341,7 +341,7 @@ test "on a phone every button is on the screen, and two fingers zoom" {
   tab.finger_down(css("canvas"), 210.0, 400.0, finger: 2)
   tab.finger_move(css("canvas"), 300.0, 400.0, finger: 2)
   wait(500ms)
-  expect tab.is_visible("Back") and news(tab) == "Sunset. The swifts are gathering."
+  expect tab.is_enabled("Back") and news(tab) == "Sunset. The swifts are gathering."
   expect tab.bounding_boxes(css("footer button")).all(box => 0.0 <= box.x <= 360.0 - box.width)
 }
 
@@ -355,7 +355,7 @@ test "the finger that's left at the end of a pinch doesn't call the hawk" {
   tab.finger_up(finger: 2)
   tab.finger_move(css("canvas"), 449.0, 200.0)
   wait(250ms)
-  expect tab.is_visible("Back") and news(tab) == "Sunset. The swifts are gathering."
+  expect tab.is_enabled("Back") and news(tab) == "Sunset. The swifts are gathering."
 }
 
 // Puts this many fingers down, and then moves and lifts them in any order, with a frame after each
@@ -460,9 +460,9 @@ pub const window_sizes: [(Int, Int); 13] = [
   (740, 360), (844, 340), (768, 1024), (800, 500), (1000, 570), (1366, 650),
 ]
 
-// In each window, this many panels fit, cover no other, and leave the chimneys' words whole. Only
-// the log may cover the followed swift.
-fn expect_panels_to_fit(tab: BrowserTab, count: Int) {
+// In each window, this many cards and the 13 other panels fit, cover no other, and leave the
+// chimneys' words whole. Only the log may cover the followed swift.
+fn expect_panels_to_fit(tab: BrowserTab, cards: Int) {
   tab.resize(1000, 570)
   words = tab.texts(css(".chimney .state, .chimney .stove"))
   expect words.size >= 4
@@ -476,7 +476,7 @@ fn expect_panels_to_fit(tab: BrowserTab, count: Int) {
     middle = BoundingBox { x, y, width: reach * 2.0, height: reach * 2.0 }
     boxes = tab.bounding_boxes(css("hgroup, .figures, .story, .entry, .log, .chimney, .tools > *"))
     log = if tab.count(css(".log")) == 1 { some(tab.bounding_box(css(".log"))) } else { none }
-    expect boxes.size == count
+    expect boxes.size == 13 + cards
     for k, box in boxes {
       expect 0.0 <= box.x <= right - box.width and 0.0 <= box.y <= bottom - box.height
       expect not boxes[..k].any(other => other.overlaps(box))
@@ -493,7 +493,7 @@ fn expect_panels_to_fit(tab: BrowserTab, count: Int) {
 
 test "in any window, the panels fit, and cover neither each other nor the followed swift" {
   set_time_limit(15m)
-  expect_panels_to_fit(follow_when_school_is_full(), 13)
+  expect_panels_to_fit(follow_when_school_is_full(), 1)
 }
 
 test "in any window, the stove's words, the entry's card and the log fit too" {
@@ -508,7 +508,7 @@ test "in any window, the stove's words, the entry's card and the log fit too" {
   tab.click("Follow")
   wait(250ms)
   expect tab.texts(css(".chimney:nth-child(2) .stove")) == ["Stove due"]
-  expect_panels_to_fit(tab, 13)
+  expect_panels_to_fit(tab, 1)
 
   // The card is at its longest for a bird that has left a queue for the smoke.
   tab.press("escape")
@@ -525,9 +525,9 @@ test "in any window, the stove's words, the entry's card and the log fit too" {
 
   tab.click("Pause")
   expect tab.texts(css(".chimney:nth-child(2) .stove")) == ["Lit"]
-  expect_panels_to_fit(tab, 13)
+  expect_panels_to_fit(tab, 1)
   tab.press("l")
-  expect_panels_to_fit(tab, 14)
+  expect_panels_to_fit(tab, 2)
   tab.press("l")
 
   tab.press("escape")
@@ -537,10 +537,10 @@ test "in any window, the stove's words, the entry's card and the log fit too" {
   tab.click("Pause")
   tab.click("Follow")
   wait(250ms)
-  expect tab.count(css(".entry")) == 1 and tab.is_visible("Skip")
-  expect_panels_to_fit(tab, 15)
+  expect tab.count(css(".entry")) == 1 and tab.is_enabled("Skip")
+  expect_panels_to_fit(tab, 2)
   tab.press("l")
-  expect_panels_to_fit(tab, 15)
+  expect_panels_to_fit(tab, 2)
 }
 
 test "in any window, the oven's word fits beside the cards, the log and the stove's line" {
@@ -551,19 +551,19 @@ test "in any window, the oven's word fits beside the cards, the log and the stov
   wait(45s)
   tab.click("Pause")
   expect bakery_button(tab) == ["Baking", "Capped"]
-  expect_panels_to_fit(tab, 13)
+  expect_panels_to_fit(tab, 1)
   tab.click("Follow")
   wait(250ms)
-  expect_panels_to_fit(tab, 15)
+  expect_panels_to_fit(tab, 2)
   tab.press("l")
-  expect_panels_to_fit(tab, 15)
+  expect_panels_to_fit(tab, 2)
 
   // On the second morning, two buttons have a word.
   tab.click("Fast forward")
   expect becomes_true(90s, () => tab.is_visible("Keep the chapel empty. Its stove is due in 45 s."))
   tab.click("Pause")
   expect tab.texts(css(".stove")) == ["Baking", "Stove due"]
-  expect_panels_to_fit(tab, 15)
+  expect_panels_to_fit(tab, 2)
 }
 
 fn stove_line(tab: BrowserTab) -> List<Text> { tab.texts(css(".stove-line")) }

@@ -35,7 +35,7 @@ test "a pinch whose first finger slides before the second lands zooms, and calls
   expect time_to_hawk(tab, 200) is none
   tab.finger_up()
   tab.finger_up(finger: 2)
-  expect time_to_hawk(tab, 200) is none and tab.is_visible("Back")
+  expect time_to_hawk(tab, 200) is none and tab.is_enabled("Back")
 }
 
 test "a quick swipe does nothing, and a longer drag calls the hawk" {
@@ -46,7 +46,7 @@ test "a quick swipe does nothing, and a longer drag calls the hawk" {
   expect time_to_hawk(tab, 90) is none
   tab.finger_up()
   expect time_to_hawk(tab, 300) is none
-  expect tab.count(css(".hint")) == 1 and not tab.is_visible("Back")
+  expect tab.count(css(".hint")) == 1 and tab.is_disabled("Back")
 
   tab.finger_down(css("canvas"), 485.0, 160.0)
   tab.finger_move(css("canvas"), 600.0, 160.0)

@@ -79,11 +79,11 @@ fn open_town_after_dark() -> BrowserTab {
   tab.click("Pause")
   tab.press("s")
   wait(500ms)
-  expect not tab.is_visible("Skip") and speed(tab) == "Pause" and clock(tab) == "8:07 pm"
+  expect tab.is_disabled("Skip") and speed(tab) == "Pause" and clock(tab) == "8:07 pm"
 
   tab.click("Normal speed")
   wait(14750ms)
-  expect tab.is_visible("Skip")
+  expect tab.is_enabled("Skip")
   tab
 }
 
@@ -96,7 +96,7 @@ test "Skip runs from a pause to 210 s in 2.75 s, and goes on at the last speed" 
   expect tab.attribute("Skip", "aria-pressed") == "true" and speed(tab) is none
   wait(250ms)
   expect clock(tab) == "3:00 pm" and figures(tab)[..2] == ["2,400", "0"]
-  expect speed(tab) == "Normal speed" and not tab.is_visible("Skip")
+  expect speed(tab) == "Normal speed" and tab.is_disabled("Skip")
   wait(2500ms)
   expect clock(tab) == "4:00 pm"
 }

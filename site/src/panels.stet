@@ -5,7 +5,7 @@ import ./controls
 import ./help
 import ./report { Report, Tally }
 import ./story { Story }
-import ./visit { Order, speeds }
+import ./visit { speeds }
 
 pub view Heading(now: Report) {
   <header>
@@ -51,39 +51,40 @@ pub view Toolbar(now: Report) {
       for tally in now.tallies { <ChimneyButton tally={tally}/> }
     </div>
     <div class="tools">
-      if controls.is_skip_offered {
-        <button
-          aria-label="Skip"
-          aria-pressed={controls.pace == :skipping}
-          data-tip="Skip the night"
-          on.click={controls.skip()}
-        >
-          <Icon name={icons.skip_forward}/><span class="word">"Skip"</span>
-        </button>
-      }
-      if now.is_close_up {
-        <Tool word="Back" tip="See the whole town" icon={icons.zoom_out} order={:step_back}/>
-      }
+      <Tool
+        word="Skip"
+        tip="Skip the night"
+        icon={icons.skip_forward}
+        is_offered={controls.is_skip_offered}
+        aria-pressed={controls.pace == :skipping}
+        on.click={controls.skip()}
+      />
+      <Tool
+        word="Back"
+        tip="See the whole town"
+        icon={icons.zoom_out}
+        is_offered={now.is_close_up}
+        on.click={controls.give(:step_back)}
+      />
       <Tool
         word="Hawk"
         tip="Send the hawk, or drag across the sky"
         icon={icons.bird}
-        order={:send_hawk}
+        on.click={controls.give(:send_hawk)}
       />
       <Tool
         word="Follow"
         tip="Follow a swift, or tap any one"
         icon={icons.binoculars}
-        order={:follow}
+        on.click={controls.give(:follow)}
       />
-      <button
-        aria-label="Log"
+      <Tool
+        word="Log"
+        tip="The latest evenings"
+        icon={icons.notebook_text}
         aria-pressed={controls.is_log_open}
-        data-tip="The latest evenings"
         on.click={controls.toggle_log()}
-      >
-        <Icon name={icons.notebook_text}/><span class="word">"Log"</span>
-      </button>
+      />
       <div class="segmented" role="group" aria-label="Speed">
         for pace in speeds {
           <button
@@ -102,8 +103,14 @@ pub view Toolbar(now: Report) {
   </footer>
 }
 
-view Tool(word: Str, tip: Str, icon: icons.Drawing, order: Order) {
-  <button aria-label={word} data-tip={tip} on.click={controls.give(order)}>
+// A tool that isn't offered is only dimmed, so that no other moves under the viewer's finger.
+view Tool(word: Str, tip: Str, icon: icons.Drawing, is_offered: Bool = true, ...button) {
+  <button
+    aria-label={word}
+    data-tip={if is_offered { tip } else { none }}
+    disabled={not is_offered}
+    ...
+  >
     <Icon name={icon}/><span class="word">{word}</span>
   </button>
 }

@@ -47,10 +47,6 @@ test "the school's tooltip doesn't offer a cap once birds are in" {
   expect tooltips(tab) is [] | ["Look inside the school chimney"]
 }
 
-fn is_offered(tab: BrowserTab, button: Str) -> Bool {
-  tab.is_visible(button) and tab.is_enabled(button)
-}
-
 // Rests on a chimney's button until what it would do changes, and reads its tooltip at each frame.
 fn watch_chimney(tab: BrowserTab, chimney: Chimney, device: Device) {
   button = button_of(chimney)
@@ -89,7 +85,7 @@ test "through a whole day, a tooltip stays while it's true, and not for a frame 
 
   rest_on(tab, "Skip", device)
   expect tooltips(tab) == ["Skip the night"]
-  while is_offered(tab, "Skip") { wait(250ms) }
+  while tab.is_enabled("Skip") { wait(250ms) }
   expect tooltips(tab).is_empty()
 
   // All four chimneys take in their first birds of the next evening meanwhile.
@@ -135,7 +131,7 @@ test "a double click on Back shows the whole town, and starts no skip" {
   for _ in 0..2 {
     click_middle(tab, back)
     wait(200ms)
-    expect tab.count(css(".story")) == 0 and not is_offered(tab, "Back")
+    expect tab.count(css(".story")) == 0 and tab.is_disabled("Back")
     expect tab.attribute("Normal speed", "aria-pressed") == "true"
   }
 }
@@ -144,7 +140,7 @@ const steady_tools: List<Text> = ["Hawk", "Follow", "Log", "About"] + speeds.map
 
 // These are on both sides of each width at which the toolbar's layout changes.
 const toolbar_windows: List<(Int, Int)> = window_sizes.map(size => size)
-  + [420, 700, 995, 1180, 1400].flat_map(width => [(width, 600), (width + 1, 600)])
+  + [420, 700, 740, 995, 1020, 1180, 1220, 1400].flat_map(width => [(width, 600), (width + 1, 600)])
 
 // In each window, just these tools are offered, and each is where it was first found.
 fn expect_tools_in_place(
@@ -153,7 +149,7 @@ fn expect_tools_in_place(
   offered: List<Text>,
 ) {
   wait(250ms)
-  for tool in ["Skip", "Back"] { expect is_offered(tab, tool) == offered.has(tool) }
+  for tool in ["Skip", "Back"] { expect tab.is_enabled(tool) == offered.has(tool) }
   for (width, height) in toolbar_windows {
     tab.resize(width, height)
     for tool in steady_tools + offered {
@@ -204,8 +200,18 @@ test "the keys still work once the tool that had the focus is no longer offered"
   wait(250ms)
   tab.press_in("Back", "enter")
   wait(250ms)
-  expect not is_offered(tab, "Back")
+  expect tab.is_disabled("Back")
   tab.press("f")
   wait(250ms)
-  expect is_offered(tab, "Back")
+  expect tab.is_enabled("Back")
+}
+
+test "above 700 pixels, all the tools fit beside the chimneys' buttons, and so stay on the lawn" {
+  set_time_limit(15m)
+  tab = open_window(1366, 650)
+  for (width, height) in toolbar_windows {
+    tab.resize(width, height)
+    (chimneys, tools) = (tab.bounding_box(css(".chimneys")), tab.bounding_box(css(".tools")))
+    expect (tools.x > chimneys.x + chimneys.width) == (width > 700)
+  }
 }
