@@ -250,6 +250,20 @@ test "a followed swift is ringed in white, and has a card with its own arrival" 
   expect (rows.last() else 0) - (rows.first() else 0) >= 8
 }
 
+test "a swift that's followed high in the night is in the middle, with sky all the way up" {
+  set_time_limit(15m)
+  tab = open_window(1366, 650)
+  fast_forward(tab, 160s)
+  tab.click("Pause")
+  tab.click("Follow")
+  look_after(tab, 3s)
+
+  // Its ring crosses the middle column both above and below the middle of the window.
+  column = List.filled_by(325, k => tab.color_at(css("canvas"), 683.0, F64(k * 2)))
+  expect [column[109..162], column[163..216]].all(part => part.any(it => brightness(it) > 245))
+  expect column[..109].all(color => color.b > color.r and color.b > 20)
+}
+
 test "a followed diver's card says at once that it saw the cap, even during a pause" {
   set_time_limit(15m)
   tab = open_town()

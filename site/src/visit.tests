@@ -1,5 +1,7 @@
 import random
 import ./life/flock { expect_bodies_to_match_rules, expect_no_clash_in_view }
+import ./picture/light { Light }
+import ./picture/marker
 import ./picture/shapes
 import ./picture/stacks
 import ./report { Report }
@@ -271,4 +273,42 @@ test "a skip is offered at dark, and doesn't slow for a followed bird's dive" {
   expect visit.can_skip() and Report(visit).story?.words == "Sees a gap, and commits!"
   visit.advance(10, :skipping)
   expect visit.world.now == 150_200
+}
+
+// ## Following
+
+// Whether all of the ring that's drawn round the followed swift is in a window this high.
+fn is_ring_in_window(visit: Visit, height: F32) -> Bool {
+  bird = visit.followed() else panic("no bird is followed")
+  light = Light(0, 0, visit.camera.view().size.y / height)
+  ring = marker.rings(visit.world, bird, light).last() else panic("the swift has no ring")
+  quad = ring.quad(light)
+  [quad.center - quad.across - quad.down, quad.center + quad.across + quad.down].all(corner => {
+    point = point_over(visit, corner)
+    0 <= point.x <= 1 and 0 <= point.y <= 1
+  })
+}
+
+test "on a phone, the leftmost swift at the mill stays in the window, and Back shows the town" {
+  set_time_limit(5m)
+  (pace, has_hawk) = each((Pace.normal, false), (Pace.fast, false), (Pace.normal, true))
+  var visit = Visit(1)
+  visit.camera.resize(390.0 / 750.0)
+  for chimney in [Chimney.mill, :school] { visit.obey(:choose(chimney)) }
+  visit.advance(30_000, :normal)
+  whole_town = visit.camera.view()
+  leftmost = visit.best_bird(one => one.at.x)
+  tap_on(edit visit, air.project(visit.world.flock.swifts[leftmost].at))
+  expect visit.followed() == leftmost
+
+  for elapsed in 20..=62_000 by 20 {
+    visit.advance(20, pace)
+    if has_hawk and elapsed == 5000 { visit.obey(:send_hawk) }
+    if elapsed >= 2000 { expect is_ring_in_window(visit, 750) }
+  }
+
+  visit.obey(:step_back)
+  for _ in 0..300 { visit.advance(20, :paused) }
+  expect (visit.camera.view().top_left - whole_town.top_left).length() < 0.001
+  expect (visit.camera.view().size - whole_town.size).length() < 0.001
 }
