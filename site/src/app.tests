@@ -484,8 +484,8 @@ fn expect_panels_to_fit(tab: BrowserTab, cards: Int) {
     tab.resize(width, height)
     (right, bottom) = (F64(width), F64(height))
 
-    // The camera keeps the swift about this near to the middle.
-    reach = min(right, bottom) / 10.0
+    // The camera keeps the swift this near to the middle.
+    reach = min(right, bottom) / 8.0
     (x, y) = (right / 2.0 - reach, bottom / 2.0 - reach)
     middle = BoundingBox { x, y, width: reach * 2.0, height: reach * 2.0 }
     boxes = tab.bounding_boxes(css("hgroup, .figures, .story, .entry, .log, .chimney, .tools > *"))

@@ -312,3 +312,54 @@ test "on a phone, the leftmost swift at the mill stays in the window, and Back s
   expect (visit.camera.view().top_left - whole_town.top_left).length() < 0.001
   expect (visit.camera.view().size - whole_town.size).length() < 0.001
 }
+
+const windows = [vec2(320, 568), vec2(390, 750), vec2(568, 320), vec2(800, 600), vec2(1366, 650)]
+
+// The swift that's farthest out in some direction, which is often beyond the edge of the town.
+fn outermost_bird(visit: Visit, edit rng: random.Rng) -> Bird {
+  way = shading.direction(F32(rng.float()) * 6.283)
+  visit.best_bird(one => air.project(one.at).dot(way))
+}
+
+// No card comes this near to the middle of the window, as the tests of the panels show.
+fn is_clear_of_cards(visit: Visit, bird: Bird, window: Vec2) -> Bool {
+  point = point_over(visit, air.project(visit.world.flock.swifts[bird].at))
+  ((point - 0.5) * window).length() <= min(window.x, window.y) / 8 + 3
+}
+
+test "in any window and at any speed, a swift is in sight from 2 s after it's picked" {
+  set_time_limit(10m)
+  var rng = random.new(each(1, 2, 3, 4)), visit = visit_after(0), frames_checked = 0
+  while visit.world.now < 440_000 {
+    // The viewer picks a swift from wherever this leaves the camera.
+    for _ in 0..3 {
+      visit.obey(any_order(edit rng))
+      visit.advance(rng.below(250), :normal)
+    }
+
+    if rng.chance(0.3) {
+      visit.obey(:follow)
+    } else {
+      tap_on(edit visit, air.project(visit.world.flock.swifts[outermost_bird(visit, edit rng)].at))
+    }
+
+    bird = visit.followed() else continue
+    var watched = 0, pace = Pace.fast, window = windows[rng.below(5)], longest_frame = 250
+    while watched < 5000 {
+      if rng.chance(0.03) { pace = Pace.all[rng.below(5)] }
+      if rng.chance(0.03) { window = windows[rng.below(5)] }
+      if rng.chance(0.1) { longest_frame = [8, 33, 250][rng.below(3)] }
+      if rng.chance(0.02) { visit.obey(:lead_hawk(vec2(0.5, 0.5), rng.chance(0.5))) }
+      if rng.chance(0.05) { visit.obey(:release_hawk) }
+      frame = rng.below(longest_frame + 1)
+      visit.camera.resize(window.x / window.y)
+      visit.advance(frame, pace)
+      watched += frame
+      if watched < 2000 { continue }
+      expect is_ring_in_window(visit, window.y) and is_clear_of_cards(visit, bird, window)
+      frames_checked += 1
+    }
+  }
+
+  expect frames_checked > 1000
+}
