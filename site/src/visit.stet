@@ -77,7 +77,7 @@ pub fn Visit.obey(edit self, order: Order) {
       @camera.pinch(from, to, scale)
       @gaze = if @camera.zoom > 1 { :free } else { :whole_town }
     }
-    :follow => @gaze = :following(@bird_to_follow())
+    :follow => @follow(@bird_to_follow())
     :step_back => @gaze = :whole_town
   }
 }
@@ -90,15 +90,16 @@ fn Visit.tap(edit self, at: Vec2) {
 
   claim identical(@world, old @world) or @gaze == old @gaze
 
-  if @clinging_bird_at(at) is some(bird) {
-    @gaze = :following(bird)
-    return
-  }
-
+  if @clinging_bird_at(at) is some(bird) { return @follow(bird) }
   if @chimney_at(at) is some(chimney) { return @choose(chimney) }
   nearest = @best_bird(one => (air.project(one.at) - at).length())
   is_hit = @distance_to_bird(nearest, at) < 3
-  @gaze = if is_hit { :following(nearest) } else { :whole_town }
+  if is_hit { @follow(nearest) } else { @gaze = :whole_town }
+}
+
+fn Visit.follow(edit self, bird: Bird) {
+  @gaze = :following(bird)
+  @camera.begin_chase(air.project(@world.flock.swifts[bird].at))
 }
 
 // From afar the birds on a wall are too small to pick, so there a tap is meant for the chimney.
@@ -216,6 +217,7 @@ fn resting_lift(world: World, chimney: Chimney) -> F32 {
 pub fn Visit.openness(self, chimney: Chimney) -> F32 { @caps_lifted[Int(chimney)] }
 
 fn Visit.aim_camera(edit self, seconds: F32) {
+  if @followed() is none { @camera.draw_back(seconds) }
   match @gaze {
     :whole_town => @camera.glide_out(seconds)
     :inside(chimney) => @camera.glide(@top_of_crowd(chimney), 20, seconds)
@@ -227,9 +229,9 @@ fn Visit.aim_camera(edit self, seconds: F32) {
 fn Visit.keep_up_with(edit self, one: Swift, seconds: F32) {
   at = air.project(one.at)
   match one.doing {
-    :clinging => @camera.glide(at, 20, seconds)
-    :diving(dive) => @camera.glide(at.mix(town.mouth(dive.chimney), 0.3), 32, seconds)
-    else => @camera.glide(at, 62, seconds)
+    :clinging => @camera.chase(at, at, 20, seconds)
+    :diving(dive) => @camera.chase(at, at.mix(town.mouth(dive.chimney), 0.3), 32, seconds)
+    else => @camera.chase(at, at, 62, seconds)
   }
 }
 

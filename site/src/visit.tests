@@ -1,5 +1,6 @@
 import random
 import ./life/flock { expect_bodies_to_match_rules, expect_no_clash_in_view }
+import ./picture/grounds
 import ./picture/light { Light }
 import ./picture/marker
 import ./picture/shapes
@@ -362,4 +363,50 @@ test "in any window and at any speed, a swift is in sight from 2 s after it's pi
   }
 
   expect frames_checked > 1000
+}
+
+// The viewer follows the leftmost swift, and keeps the hawk at its tail until it's this far out.
+fn drive_swift_out(distance: F32) -> Visit {
+  var visit = visit_after(20)
+  bird = visit.best_bird(one => one.at.x)
+  visit.follow(bird)
+  while visit.world.flock.swifts[bird].at.x > -distance {
+    behind = air.project(visit.world.flock.swifts[bird].at) + vec2(11, 8)
+    visit.obey(:lead_hawk(point_over(visit, behind), false))
+    visit.advance(33, :normal)
+    expect visit.world.now < 150_000
+  }
+
+  visit
+}
+
+test "a swift that the hawk drives far from the town is in sight, with lawn under all the view" {
+  set_time_limit(5m)
+  visit = drive_swift_out(600)
+  (view, lawn) = (visit.camera.view(), grounds.lawn_in(visit.camera.view()))
+  (from, to) = (lawn.center - lawn.across - lawn.down, lawn.center + lawn.across + lawn.down)
+  expect is_ring_in_window(visit, 570)
+  expect from.x < view.top_left.x and from.y < 0
+  expect to.x > view.top_left.x + view.size.x and to.y > view.top_left.y + view.size.y
+}
+
+test "however a chase outside the town ends, the view doesn't jump, and is soon inside again" {
+  set_time_limit(5m)
+  chasing = drive_swift_out(110)
+  (town_view, start) = (visit_after(0).camera.view(), chasing.camera.view())
+  expect start.top_left.x < town_view.top_left.x - 30
+
+  middle = vec2(0.5, 0.5)
+  for order in [Order.step_back, :choose(:school), :pinch(middle, middle, 1.1), :follow] {
+    var visit = copy chasing
+    visit.obey(order)
+    visit.advance(1, :paused)
+    expect (visit.camera.place_under(middle) - chasing.camera.place_under(middle)).length() < 1
+
+    visit.advance(4000, :paused)
+    for corner in [vec2(0, 0), vec2(1, 1)] {
+      inset = visit.camera.place_under(corner) - town_view.top_left
+      expect -0.01 < inset.x < town_view.size.x + 0.01 and -0.01 < inset.y < town_view.size.y + 0.01
+    }
+  }
 }

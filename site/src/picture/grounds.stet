@@ -1,5 +1,5 @@
 // The lawn, its trees and its street lamps.
-import shading { Quad, Rgb, Rgba, Vec2, abs, exp, mix, noise, rgb, sin, smoothstep, vec2 }
+import shading { Camera2d, Quad, Rgb, Rgba, Vec2, abs, exp, mix, noise, rgb, sin, smoothstep, vec2 }
 import ./light { Light, lamplight }
 import ./shapes { box, limb, scatter }
 
@@ -9,7 +9,11 @@ const lamp_height: F32 = 7
 // The path runs from the school's door, which is at this x.
 const door: F32 = 20
 
-pub const lawn = Quad { center: vec2(0, 199.5), across: vec2(900, 0), down: vec2(0, 200) }
+// A hawk can drive a followed swift any distance from the town, so the lawn goes with the view.
+pub fn lawn_in(view: Camera2d) -> Quad {
+  middle = view.top_left.x + view.size.x / 2
+  Quad { center: vec2(middle, 199.5), across: vec2(view.size.x, 0), down: vec2(0, 200) }
+}
 
 pub fn lawn_color(at: Vec2, light: Light) -> Rgb {
   // The ground is seen at a low angle, so its patches are wide, and grow toward the viewer.

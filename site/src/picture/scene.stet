@@ -61,7 +61,7 @@ fn draw_grounds(edit pass: RenderPass, light: Light) {
     (pixel, tree) => tree.color_at(pixel.position_2d(), light),
   )
   pass.draw_quads(
-    Buffer.of([grounds.lawn]),
+    Buffer.of([grounds.lawn_in(pass.camera)]),
     :replace,
     lawn => lawn,
     (pixel, _) => grounds.lawn_color(pixel.position_2d(), light).opaque(),
