@@ -1,6 +1,6 @@
 import random
 import test_tabs { BrowserTab, css, wait }
-import ./app { news, open_town }
+import ./app { fast_forward, news, open_town, open_window }
 
 with test_tabs
 
@@ -101,4 +101,44 @@ test "at any speed, a finger that has slid calls the hawk just when it's been al
       if ending == :joined { tab.cancel_touch() }
     }
   }
+}
+
+// ## The cards
+
+fn chapel_state(tab: BrowserTab) -> List<Text> { tab.texts(css(".chimney:nth-child(4) .state")) }
+
+fn tap_at(tab: BrowserTab, x: F64, y: F64) {
+  tab.finger_down(css("main"), x, y)
+  tab.finger_up()
+  wait(250ms)
+}
+
+fn click_at(tab: BrowserTab, x: F64, y: F64) {
+  tab.point_at(css("main"), x, y)
+  tab.pointer_down()
+  tab.pointer_up()
+  wait(250ms)
+}
+
+test "a tap on the entry's card leaves the chapel capped, and one below the card opens it" {
+  set_time_limit(15m)
+  tab = open_window(568, 320, has_touch_screen: true)
+  fast_forward(tab, 160s)
+  card = tab.bounding_box(css(".entry"))
+  (chapel, bottom) = (444.0, card.y + card.height)
+  tap_at(tab, chapel, bottom - 1.0)
+  expect chapel_state(tab) == ["Capped"]
+  tap_at(tab, chapel, bottom + 20.0)
+  expect chapel_state(tab) == ["Open"]
+}
+
+test "a click on a swift's card leaves the same swift followed" {
+  set_time_limit(15m)
+  tab = open_window(1366, 650)
+  fast_forward(tab, 40s)
+  tab.click("Follow")
+  wait(250ms)
+  (name, card) = (tab.texts(css(".story h2")), tab.bounding_box(css(".story")))
+  click_at(tab, card.x + card.width / 2.0, card.y + card.height / 2.0)
+  expect tab.texts(css(".story h2")) == name
 }
