@@ -92,7 +92,12 @@ task play {
 fn next_frame() -> Int { (await Window.next_frame()).to_int_clamped() }
 
 view Page() {
-  <main class="dark" on.keydown={help.hear(event)}>
+  <main
+    class="dark"
+    on.keydown={help.hear(event)}
+    on.pointerdown={controls.note_press(event)}
+    on.touchend={if controls.was_card_pressed and not help.is_open { event.prevent_default() }}
+  >
     <canvas
       role="img"
       aria-label="Thousands of swifts circle the chimney of an old school at dusk."

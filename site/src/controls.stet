@@ -1,4 +1,5 @@
 // Turns the pointer and the buttons into orders, which wait here for the next frame.
+import page
 import shading { Vec2, vec2 }
 import extra/gestures
 import ./visit { Order, Pace }
@@ -21,6 +22,7 @@ var pointers = gestures.Pointers.new()
 // Fingers never lift together, so a pinch lasts until the last of them has.
 var is_pinching = false
 var early_finger: EarlyFinger? = none
+pub var was_card_pressed = false
 
 pub fn give(order: Order) {
   @orders.push(order)
@@ -88,7 +90,21 @@ fn pinch(motion: gestures.Motion, event: PointerEvent) {
 }
 
 pub fn lift(event: PointerEvent) {
-  if @pointers.lift(event) { give(:tap(point_of(event))) } else { end_drag(event) }
+  if not @pointers.lift(event) { return end_drag(event) }
+  if not @was_card_pressed and not is_on_card(event) { give(:tap(point_of(event))) }
+}
+
+// A browser gives a finger that lands near a button to that button, even from a card. So this hears
+// every press outside the guide, and the page withholds the click at the end of the touch.
+pub fn note_press(event: PointerEvent) { @was_card_pressed = is_on_card(event) }
+
+// The cards let the pointer through, so that a drag, a pinch and the wheel work over them. Only a
+// tap has to be stopped.
+fn is_on_card(event: PointerEvent) -> Bool {
+  [".story", ".entry"].any(card => {
+    box = page.rect(card) else return false
+    0.0 <= event.client_x - box.x <= box.width and 0.0 <= event.client_y - box.y <= box.height
+  })
 }
 
 pub fn cancel(event: PointerEvent) {

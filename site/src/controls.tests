@@ -244,3 +244,32 @@ test "over either card, the pointer and so its wheel reach the sky" {
     tab.point_at(css("canvas"), card.x + card.width / 2.0, card.y + card.height / 2.0)
   }
 }
+
+test "in any window, a tap on the guide's Close works, even over a card or after a tap on one" {
+  set_time_limit(15m)
+  tab = open_both_cards()
+  var times_over_card = 0
+  for (width, height) in window_sizes {
+    tab.resize(width, height)
+    entry = tab.bounding_box(css(".entry"))
+    tap_at(tab, entry.x + 20.0, entry.y + 20.0)
+    tab.press("?")
+    wait(500ms)
+    tab.focus("Close")
+    close = tab.bounding_box("Close")
+    middle = BoundingBox {
+      x: close.x + close.width / 2.0,
+      y: close.y + close.height / 2.0,
+      width: 1.0,
+      height: 1.0,
+    }
+
+    times_over_card += tab.bounding_boxes(css("aside")).count(card => card.overlaps(middle))
+    tab.finger_down("Close", close.width / 2.0, close.height / 2.0)
+    tab.finger_up()
+    wait(250ms)
+    expect tab.count(css("dialog")) == 0
+  }
+
+  expect times_over_card > 0
+}

@@ -21,7 +21,7 @@ const commands: List<Command<Deed>> = [
 ]
 
 var listener = shortcuts.Listener()
-var is_open = false
+pub var is_open = false
 
 pub fn open() { @is_open = true }
 
