@@ -1,5 +1,5 @@
 import test_tabs { BrowserTab, css, wait }
-import ./app { figures, open_town }
+import ./app { figures, open_town, open_window }
 import ./visit { speeds }
 
 test "no key does anything more while it's held" with test_tabs {
@@ -33,6 +33,14 @@ test "the guide opens at its top, even in a window that's too short for it" with
     expect title.y > guide.y
     tab.click("Close")
   }
+}
+
+test "in half of a laptop's screen, ? lists all eleven keys" with test_tabs {
+  set_time_limit(15m)
+  tab = open_window(683, 650)
+  tab.press("?")
+  expect tab.texts(css("dialog kbd.shortcut"))
+    == ["1", "2", "3", "4", "H", "F", "Esc", "P", "S", "L", "?"]
 }
 
 test "the guide tells of the oven, and that it waits for the swifts" with test_tabs {
