@@ -1,5 +1,5 @@
 import test_tabs { BrowserTab, css, wait }
-import ./app { figures, open_town, open_window }
+import ./app { figures, open_town, open_window, window_sizes }
 import ./visit { speeds }
 
 test "no key does anything more while it's held" with test_tabs {
@@ -41,6 +41,25 @@ test "in half of a laptop's screen, ? lists all eleven keys" with test_tabs {
   tab.press("?")
   expect tab.texts(css("dialog kbd.shortcut"))
     == ["1", "2", "3", "4", "H", "F", "Esc", "P", "S", "L", "?"]
+}
+
+test "in any window, ? and About list every key uncut, and Close can be reached" with test_tabs {
+  set_time_limit(15m)
+  tab = open_window(1366, 650)
+  for (width, height) in window_sizes {
+    tab.resize(width, height)
+    for is_by_key in [true, false] {
+      if is_by_key { tab.press("?") } else { tab.click("About") }
+      wait(500ms)
+      expect tab.texts(css("dialog dt")) == commands.map(command => command.label)
+      expect tab.texts(css("dialog kbd.shortcut")).size == commands.size
+      expect tab.bounding_boxes(css("dialog dt, dialog kbd"))
+        .all(box => 0.0 <= box.x <= F64(width) - box.width)
+      expect not tab.overflows_horizontally(css("dialog, dialog dl, dialog dt"))
+      tab.click("Close")
+      expect tab.count(css("dialog")) == 0
+    }
+  }
 }
 
 test "the guide tells of the oven, and that it waits for the swifts" with test_tabs {
