@@ -122,7 +122,6 @@ main > footer { padding: 0.6rem 1.25rem; align-items: end; }
   .figures { text-align: left; }
   .chimneys, .tools { width: 100%; }
   .chimney, .tools > button { flex: 1; }
-  .guide .shortcuts { display: none; }
 }
 
 /* Ten buttons have to share one row. */
