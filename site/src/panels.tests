@@ -142,7 +142,8 @@ const steady_tools: List<Text> = ["Hawk", "Follow", "Log", "About"] + speeds.map
 const toolbar_windows: List<(Int, Int)> = window_sizes.map(size => size)
   + [420, 700, 740, 995, 1020, 1180, 1220, 1400].flat_map(width => [(width, 600), (width + 1, 600)])
 
-// In each window, just these tools are offered, and each is where it was first found.
+// In each window, just these tools are offered, each is where it was first found, and no panel
+// covers another.
 fn expect_tools_in_place(
   tab: BrowserTab,
   edit places: Map<(Int, Int, Text), BoundingBox>,
@@ -156,6 +157,9 @@ fn expect_tools_in_place(
       box = tab.bounding_box(tool)
       expect places.get_or_insert((width, height, tool), box) == box
     }
+
+    panels = tab.bounding_boxes(css("hgroup, .figures, aside, .chimney, .tools > *"))
+    for k, panel in panels { expect not panels[..k].any(other => other.overlaps(panel)) }
   }
 }
 
