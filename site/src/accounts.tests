@@ -1,5 +1,5 @@
 import test_tabs { BrowserTab, css, wait }
-import ./app { figures, open_town }
+import ./testing/tabs { fast_forward, figures, open_town }
 
 with test_tabs
 
@@ -31,9 +31,9 @@ test "each evening's entry shows on a card, and stays in the log until a reload"
   tab.click("Log")
   expect tab.has_text(css(".log"), "No evening has ended yet.")
   tab.click("Close the log")
-  tab.click("Fast forward")
-  wait(7500ms)
+  fast_forward(tab, 30s)
   for key in ["1", "2", "4"] { tab.press(key) }
+  tab.click("Fast forward")
   expect tab.is_disabled("Skip")
   first = wait_until_all_are_in(tab)
 

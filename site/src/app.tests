@@ -1,32 +1,13 @@
 import random
 import shading { Vec2, vec2 }
-import test_tabs {
-  BoundingBox, BrowserTab, TestColor, becomes_true, css, open_blank_tab, open_tab, wait,
+import test_tabs { BoundingBox, BrowserTab, TestColor, becomes_true, css, open_tab, wait }
+import ./rules/chimneys { Chimney }
+import ./testing/tabs {
+  Pixel, button_of, fast_forward, figures, news, open_town, open_window, pixel_over, press_at,
+  states, window_sizes, words_on,
 }
 
 with test_tabs
-
-// At this size the window shows from x = -100 to 100, and from y = -97 to 17, with five pixels to
-// each of the world's units.
-pub fn open_town() -> BrowserTab { open_window(1000, 570, has_touch_screen: true) }
-
-pub fn open_window(width: Int, height: Int, has_touch_screen: Bool = false) -> BrowserTab {
-  tab = open_blank_tab()
-  if has_touch_screen { tab.add_touch_screen() }
-  tab.add_gpu()
-  tab.resize(width, height)
-  tab.set_frame_rate(4)
-  tab.visit("/")
-  tab.set_gpu_drawing(false)
-  tab
-}
-
-// Lets this much of the world's time pass at 4×, and goes on at 1×.
-pub fn fast_forward(tab: BrowserTab, time: Duration) {
-  tab.click("Fast forward")
-  wait(time / 4)
-  tab.click("Normal speed")
-}
 
 // Drawing is slow in software, so it's only done for the last frame of a wait.
 fn look_after(tab: BrowserTab, time: Duration) {
@@ -36,23 +17,20 @@ fn look_after(tab: BrowserTab, time: Duration) {
   wait(250ms)
 }
 
+// This is `fast_forward`, with the last frame drawn.
+fn fast_forward_and_look(tab: BrowserTab, time: Duration) {
+  tab.click("Fast forward")
+  look_after(tab, time / 4)
+  tab.click("Normal speed")
+}
+
 fn color_at(tab: BrowserTab, at: Vec2) -> TestColor {
-  tab.color_at(css("canvas"), F64(at.x + 100) * 5.0, F64(at.y + 97) * 5.0)
+  tab.color_at(css("canvas"), pixel_over(at).x, pixel_over(at).y)
 }
 
 fn point_at(tab: BrowserTab, at: Vec2) {
-  tab.point_at(css("canvas"), F64(at.x + 100) * 5.0, F64(at.y + 97) * 5.0)
+  tab.point_at(css("canvas"), pixel_over(at).x, pixel_over(at).y)
 }
-
-fn tap(tab: BrowserTab, at: Vec2) {
-  point_at(tab, at)
-  tab.pointer_down()
-  tab.pointer_up()
-}
-
-pub fn figures(tab: BrowserTab) -> List<Text> { tab.texts(css(".figures dd")) }
-fn states(tab: BrowserTab) -> List<Text> { tab.texts(css(".chimney .state")) }
-pub fn news(tab: BrowserTab) -> Text { tab.texts(css(".news")).join("") }
 
 fn brightness(color: TestColor) -> Int { (Int(color.r) + color.g + color.b) / 3 }
 
@@ -141,15 +119,14 @@ test "the page counts the birds, and says when there's no room" {
   expect figures(tab)[..2] == ["2,400", "0"] and figures(tab)[3] == "7:00 pm"
   expect news(tab) == "Sunset. The swifts are gathering."
 
-  tab.click("Fast forward")
-  wait(10s)
+  fast_forward(tab, 40s)
   expect news(tab) == "860 swifts won't fit. Open another chimney."
-  wait(24s)
+  fast_forward(tab, 96s)
   expect figures(tab)[..3] == ["860", "1,540", "24 ms"]
   expect states(tab) == ["Capped", "Capped", "Full", "Capped"]
   expect tab.texts(css(".chimney small")) == ["0 of 648", "0 of 240", "1,540 of 1,540", "0 of 288"]
   expect news(tab) == "No room for the last 860 swifts. Open another chimney!"
-  wait(6s)
+  fast_forward(tab, 24s)
   expect news(tab) == "860 swifts must spend the night on the wing."
 }
 
@@ -160,17 +137,16 @@ test "a tap or a button lifts a cap, a second funnel forms, and the whole flock 
   cap = vec2(-64, -43)
   expect is_tin(color_at(tab, cap))
 
-  tap(tab, vec2(-64, -30))
+  press_at(tab, :mouse, pixel_over(vec2(-64, -30)))
   tab.click("Open the chapel chimney")
-  tab.click("Fast forward")
-  look_after(tab, 10s)
+  fast_forward_and_look(tab, 40s)
   expect [-43, -48].sum(y => count_along(tab, vec2(-68, F32(y)), 8, is_tin)) == 0
   expect count_along(tab, vec2(-66, -36), 4, color => color.r > 150) > 10
   expect count_along(tab, vec2(-76, -58), 24, is_dark) >= 2
   expect states(tab).map(state => state.ends_with(" circling")) == [true, false, true, true]
   expect news(tab) == "There's room for all, if the light lasts."
 
-  look_after(tab, 29s)
+  fast_forward_and_look(tab, 116s)
   expect color_at(tab, cap).b > color_at(tab, cap).g * 5 / 4
   expect figures(tab)[..3] == ["0", "2,400", "–"] and news(tab) == "The whole flock is asleep."
 }
@@ -220,14 +196,12 @@ test "close up, a tap on a clinging swift brings up its card" {
   set_time_limit(15m)
   tab = open_town()
   wait(70s)
-  tap(tab, vec2(-3, -8))
+  press_at(tab, :mouse, pixel_over(vec2(-3, -8)))
   wait(3s)
   expect tab.is_visible("Step back from the school chimney") and tab.count(css(".story")) == 0
 
   // The settled crowd now fills the bottom of the window.
-  tab.point_at(css("canvas"), 500.0, 420.0)
-  tab.pointer_down()
-  tab.pointer_up()
+  press_at(tab, :mouse, Pixel { x: 500.0, y: 420.0 })
   wait(250ms)
   expect tab.has_text(css(".story h2"), "Swift no. ")
     and tab.has_text(css(".story p"), "Clinging in row ")
@@ -286,14 +260,12 @@ test "a followed diver's card says at once that it saw the cap, even during a pa
 test "a followed swift that's left out spends the night on the wing, and hunts in the morning" {
   set_time_limit(15m)
   tab = open_town()
-  wait(250ms)
-  tab.click("Fast forward")
-  wait(39750ms)
+  fast_forward(tab, 160s)
   tab.click("Follow")
   wait(250ms)
   expect news(tab) == "860 swifts must spend the night on the wing."
   expect tab.texts(css(".story p")) == ["Spending the night on the wing."]
-  wait(7500ms)
+  fast_forward(tab, 30s)
   expect tab.texts(css(".story p")) == ["Hunting insects with the flock."]
 }
 
@@ -438,7 +410,7 @@ test "a cap that's lifted during a pause is drawn off, and the news waits for th
   tab = open_town()
   wait(1s)
   tab.click("Pause")
-  tap(tab, vec2(-64, -30))
+  press_at(tab, :mouse, pixel_over(vec2(-64, -30)))
   look_after(tab, 2s)
   expect states(tab)[0] == "Open" and not is_tin(color_at(tab, vec2(-64, -43)))
 
@@ -453,8 +425,7 @@ test "a cap that's lifted during a pause is drawn off, and the news waits for th
 // The news is at its longest, and the followed swift's card has its strip of arrivals.
 fn follow_when_school_is_full() -> BrowserTab {
   tab = open_town()
-  tab.click("Fast forward")
-  wait(33s)
+  fast_forward(tab, 132s)
   tab.click("Pause")
   tab.click("Follow")
   wait(250ms)
@@ -468,11 +439,6 @@ test "on a phone, a followed swift's card doesn't cover the counts" {
   tab.resize(390, 750)
   expect not tab.bounding_box(css(".story")).overlaps(tab.bounding_box(css(".figures")))
 }
-
-pub const window_sizes: [(Int, Int); 13] = [
-  (320, 568), (360, 640), (390, 750), (390, 780), (568, 320), (667, 330), (700, 500),
-  (740, 360), (844, 340), (768, 1024), (800, 500), (1000, 570), (1366, 650),
-]
 
 // In each window, this many cards and the 13 other panels fit, cover no other, and leave the
 // chimneys' words whole. Only the log may cover the followed swift.
@@ -499,9 +465,7 @@ fn expect_panels_to_fit(tab: BrowserTab, cards: Int) {
 
     expect tab.texts(css(".chimney .state, .chimney .stove")) == words
     expect tab.is_visible("Capped") and not tab.overflows_horizontally(css(".tools"))
-    for k in 1..=4 {
-      expect not tab.overflows_horizontally(css(".chimney:nth-child({k})"))
-    }
+    for chimney in Chimney.all { expect not tab.overflows_horizontally(button_of(chimney)) }
   }
 }
 
@@ -513,15 +477,13 @@ test "in any window, the panels fit, and cover neither each other nor the follow
 test "in any window, the stove's words, the entry's card and the log fit too" {
   set_time_limit(15m)
   tab = open_town()
-  wait(250ms)
-  tab.click("Fast forward")
-  wait(52500ms)
+  fast_forward(tab, 210s)
   tab.click("Cap the school chimney")
-  wait(7500ms)
+  fast_forward(tab, 30s)
   tab.click("Pause")
   tab.click("Follow")
   wait(250ms)
-  expect tab.texts(css(".chimney:nth-child(2) .stove")) == ["Stove due"]
+  expect tab.texts(button_of(:bakery, part: ".stove")) == ["Stove due"]
   expect_panels_to_fit(tab, 1)
 
   // The card is at its longest for a bird that has left a queue for the smoke.
@@ -538,7 +500,7 @@ test "in any window, the stove's words, the entry's card and the log fit too" {
   )
 
   tab.click("Pause")
-  expect tab.texts(css(".chimney:nth-child(2) .stove")) == ["Lit"]
+  expect tab.texts(button_of(:bakery, part: ".stove")) == ["Lit"]
   expect_panels_to_fit(tab, 1)
   tab.press("l")
   expect_panels_to_fit(tab, 2)
@@ -547,7 +509,7 @@ test "in any window, the stove's words, the entry's card and the log fit too" {
   tab.press("escape")
   tab.click("Fast forward")
   expect becomes_true(40s, () => figures(tab)[2] == "–")
-  wait(2500ms)
+  fast_forward(tab, 10s)
   tab.click("Pause")
   tab.click("Follow")
   wait(250ms)
@@ -560,11 +522,9 @@ test "in any window, the stove's words, the entry's card and the log fit too" {
 test "in any window, the oven's word fits beside the cards, the log and the stove's line" {
   set_time_limit(15m)
   tab = open_town()
-  wait(250ms)
-  tab.click("Fast forward")
-  wait(45s)
+  fast_forward(tab, 180s)
   tab.click("Pause")
-  expect bakery_button(tab) == ["Baking", "Capped"]
+  expect words_on(tab, :bakery) == ["Baking", "Capped"]
   expect_panels_to_fit(tab, 1)
   tab.click("Follow")
   wait(250ms)
@@ -598,33 +558,27 @@ fn bakery_fire(tab: BrowserTab, sky_red: Int = 190) -> List<Int> {
 test "the bakery burns from 30 s to 70 s, and smokes from under its cap or from its mouth" {
   set_time_limit(15m)
   tab = open_town()
-  wait(250ms)
-  tab.click("Fast forward")
-  wait(49s)
+  fast_forward(tab, 196s)
   expect stove_line(tab).is_empty() and tab.texts(css(".stove")) == ["Baking"]
-  look_after(tab, 13s)
+  fast_forward_and_look(tab, 52s)
   expect stove_line(tab) == ["Keep the bakery empty. Its stove is due in 2 s."]
-  expect tab.texts(css(".capped:nth-child(2) .stove")) == ["Stove due"]
+  expect words_on(tab, :bakery) == ["Stove due", "Capped"] and tab.count(css(".capped .stove")) == 1
   expect bakery_fire(tab) == [0, 0, 0, 0]
 
-  look_after(tab, 3s)
+  fast_forward_and_look(tab, 12s)
   expect stove_line(tab) == ["The bakery's stove burns for 30 s more."]
-  expect tab.texts(css(".capped:nth-child(2) .stove")) == ["Lit"] and states(tab)[1] == "Capped"
+  expect words_on(tab, :bakery) == ["Lit", "Capped"] and tab.count(css(".capped .stove")) == 1
   expect bakery_fire(tab) is [21..=40, 21..=40, 0, 21..=40]
 
   tab.click("Open the bakery chimney")
-  look_after(tab, 7s)
+  fast_forward_and_look(tab, 28s)
   expect tab.texts(css(".stove")) == ["Lit"] and states(tab)[1] == "Open"
   expect bakery_fire(tab) is [21..=40, 0, 40, 0]
 
   tab.click("Cap the bakery chimney")
-  look_after(tab, 1500ms)
+  fast_forward_and_look(tab, 6s)
   expect stove_line(tab).is_empty() and tab.count(css(".stove")) == 0
   expect bakery_fire(tab) == [0, 0, 0, 0]
-}
-
-fn bakery_button(tab: BrowserTab) -> List<Text> {
-  tab.texts(css(".chimney:nth-child(2) .stove, .chimney:nth-child(2) .state"))
 }
 
 // The morning's sky is less red than the evening's.
@@ -633,31 +587,29 @@ fn oven_fire(tab: BrowserTab) -> List<Int> { bakery_fire(tab, sky_red: 180) }
 test "each morning the bakery bakes, and smokes from under its cap or from its mouth" {
   set_time_limit(15m)
   tab = open_town()
-  wait(250ms)
-  tab.click("Fast forward")
   for once_out in ["Stove due, Capped", "Capped"] {
-    look_after(tab, 43500ms)
-    expect bakery_button(tab) == ["Capped"] and oven_fire(tab) == [0, 0, 0, 0]
-    look_after(tab, 1500ms)
-    expect bakery_button(tab) == ["Baking", "Capped"] and stove_line(tab).is_empty()
+    fast_forward_and_look(tab, 174s)
+    expect words_on(tab, :bakery) == ["Capped"] and oven_fire(tab) == [0, 0, 0, 0]
+    fast_forward_and_look(tab, 6s)
+    expect words_on(tab, :bakery) == ["Baking", "Capped"] and stove_line(tab).is_empty()
     expect oven_fire(tab) is [21..=40, 21..=40, 0, 21..=40]
 
     tab.set_gpu_drawing(false)
-    wait(1250ms)
+    fast_forward(tab, 5s)
     tab.click("Open the bakery chimney")
-    look_after(tab, 2500ms)
-    expect bakery_button(tab) == ["Baking", "Open"]
+    fast_forward_and_look(tab, 10s)
+    expect words_on(tab, :bakery) == ["Baking", "Open"]
     expect oven_fire(tab) is [21..=40, 0, 40, 0]
 
     tab.click("Cap the bakery chimney")
-    look_after(tab, 2500ms)
-    expect bakery_button(tab) == ["Baking", "Capped"]
+    fast_forward_and_look(tab, 10s)
+    expect words_on(tab, :bakery) == ["Baking", "Capped"]
     expect stove_line(tab) is [line] and line.ends_with(" empty. Its stove is due in 45 s.")
     expect oven_fire(tab) is [21..=40, 21..=40, 0, 21..=40]
 
-    look_after(tab, 1500ms)
-    expect bakery_button(tab).join(", ") == once_out and oven_fire(tab)[0] == 0
-    look_after(tab, 2250ms)
+    fast_forward_and_look(tab, 6s)
+    expect words_on(tab, :bakery).join(", ") == once_out and oven_fire(tab)[0] == 0
+    fast_forward_and_look(tab, 9s)
     expect oven_fire(tab) == [0, 0, 0, 0]
   }
 }

@@ -1,6 +1,9 @@
 import random
 import test_tabs { BoundingBox, BrowserTab, becomes_true, css, wait }
-import ./app { fast_forward, news, open_town, open_window, window_sizes }
+import ./testing/tabs {
+  Pixel, Pointer, fast_forward, middle_of, news, open_town, open_window, press_at, window_sizes,
+  words_on,
+}
 
 with test_tabs
 
@@ -105,31 +108,18 @@ test "at any speed, a finger that has slid calls the hawk just when it's been al
 
 // ## The cards
 
-fn chapel_state(tab: BrowserTab) -> List<Text> { tab.texts(css(".chimney:nth-child(4) .state")) }
-
-fn tap_at(tab: BrowserTab, x: F64, y: F64) {
-  tab.finger_down(css("main"), x, y)
-  tab.finger_up()
-  wait(250ms)
-}
-
-fn click_at(tab: BrowserTab, x: F64, y: F64) {
-  tab.point_at(css("main"), x, y)
-  tab.pointer_down()
-  tab.pointer_up()
-  wait(250ms)
-}
-
 test "a tap on the entry's card leaves the chapel capped, and one below the card opens it" {
   set_time_limit(15m)
   tab = open_window(568, 320, has_touch_screen: true)
   fast_forward(tab, 160s)
   card = tab.bounding_box(css(".entry"))
   (chapel, bottom) = (444.0, card.y + card.height)
-  tap_at(tab, chapel, bottom - 1.0)
-  expect chapel_state(tab) == ["Capped"]
-  tap_at(tab, chapel, bottom + 20.0)
-  expect chapel_state(tab) == ["Open"]
+  press_at(tab, :finger, Pixel { x: chapel, y: bottom - 1.0 })
+  wait(250ms)
+  expect words_on(tab, :chapel) == ["Capped"]
+  press_at(tab, :finger, Pixel { x: chapel, y: bottom + 20.0 })
+  wait(250ms)
+  expect words_on(tab, :chapel) == ["Open"]
 }
 
 test "a click on a swift's card leaves the same swift followed" {
@@ -139,7 +129,8 @@ test "a click on a swift's card leaves the same swift followed" {
   tab.click("Follow")
   wait(250ms)
   (name, card) = (tab.texts(css(".story h2")), tab.bounding_box(css(".story")))
-  click_at(tab, card.x + card.width / 2.0, card.y + card.height / 2.0)
+  press_at(tab, :mouse, middle_of(card))
+  wait(250ms)
   expect tab.texts(css(".story h2")) == name
 }
 
@@ -164,10 +155,17 @@ test "in any window, a tap or a click anywhere on any card does nothing" {
     for card in tab.bounding_boxes(css("aside")) {
       (left, top) = (card.x + 1.0, card.y + 1.0)
       (right, bottom) = (card.x + card.width - 1.0, card.y + card.height - 1.0)
-      tap_at(tab, left, top)
-      tap_at(tab, right, bottom)
-      click_at(tab, right, top)
-      click_at(tab, left, bottom)
+      presses: List<(Pointer, F64, F64)> = [
+        (:finger, left, top),
+        (:finger, right, bottom),
+        (:mouse, right, top),
+        (:mouse, left, bottom),
+      ]
+      for (pointer, x, y) in presses {
+        press_at(tab, pointer, Pixel { x, y })
+        wait(250ms)
+      }
+
       expect tab.screen() == before
     }
   }
@@ -184,11 +182,12 @@ test "a press does nothing if a card comes or goes under it before it lifts" {
     expect becomes_true(60s, () => is_under_entry(tab, cap) != is_covered_at_first)
     tab.pointer_up()
     wait(250ms)
-    expect chapel_state(tab) == ["Capped"]
+    expect words_on(tab, :chapel) == ["Capped"]
   }
 
-  click_at(tab, cap.x, cap.y)
-  expect chapel_state(tab) == ["Open"]
+  press_at(tab, :mouse, Pixel { x: cap.x, y: cap.y })
+  wait(250ms)
+  expect words_on(tab, :chapel) == ["Open"]
 }
 
 fn is_under_entry(tab: BrowserTab, place: BoundingBox) -> Bool {
@@ -241,7 +240,7 @@ test "over either card, the pointer and so its wheel reach the sky" {
   set_time_limit(15m)
   tab = open_both_cards()
   for card in tab.bounding_boxes(css("aside")) {
-    tab.point_at(css("canvas"), card.x + card.width / 2.0, card.y + card.height / 2.0)
+    tab.point_at(css("canvas"), middle_of(card).x, middle_of(card).y)
   }
 }
 
@@ -252,18 +251,13 @@ test "in any window, a tap on the guide's Close works, even over a card or after
   for (width, height) in window_sizes {
     tab.resize(width, height)
     entry = tab.bounding_box(css(".entry"))
-    tap_at(tab, entry.x + 20.0, entry.y + 20.0)
+    press_at(tab, :finger, Pixel { x: entry.x + 20.0, y: entry.y + 20.0 })
+    wait(250ms)
     tab.press("?")
     wait(500ms)
     tab.focus("Close")
     close = tab.bounding_box("Close")
-    middle = BoundingBox {
-      x: close.x + close.width / 2.0,
-      y: close.y + close.height / 2.0,
-      width: 1.0,
-      height: 1.0,
-    }
-
+    middle = BoundingBox { x: middle_of(close).x, y: middle_of(close).y, width: 1.0, height: 1.0 }
     times_over_card += tab.bounding_boxes(css("aside")).count(card => card.overlaps(middle))
     tab.finger_down("Close", close.width / 2.0, close.height / 2.0)
     tab.finger_up()

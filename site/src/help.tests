@@ -1,5 +1,5 @@
 import test_tabs { BrowserTab, css, wait }
-import ./app { figures, open_town, open_window, window_sizes }
+import ./testing/tabs { fast_forward, figures, open_town, open_window, window_sizes }
 import ./visit { speeds }
 
 test "no key does anything more while it's held" with test_tabs {
@@ -100,16 +100,14 @@ fn clock(tab: BrowserTab) -> Text { figures(tab)[3] }
 // It's 155 s, and the speed is 1×.
 fn open_town_after_dark() -> BrowserTab {
   tab = open_town()
-  wait(250ms)
-  tab.click("Fast forward")
-  wait(35s)
+  fast_forward(tab, 140s)
   tab.click("Pause")
   tab.press("s")
   wait(500ms)
   expect tab.is_disabled("Skip") and speed(tab) == "Pause" and clock(tab) == "8:07 pm"
 
   tab.click("Normal speed")
-  wait(14750ms)
+  wait(15s)
   expect tab.is_enabled("Skip")
   tab
 }

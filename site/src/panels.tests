@@ -1,13 +1,13 @@
 import test_tabs { BoundingBox, BrowserTab, css, role, wait }
-import ./app { fast_forward, news, open_window, window_sizes }
 import ./rules/chimneys { Chimney }
+import ./testing/tabs {
+  button_of, fast_forward, middle_of, news, open_window, press_at, window_sizes,
+}
 import ./visit { speeds }
 
 with test_tabs
 
 // ## Tooltips
-
-fn button_of(chimney: Chimney) -> Text { css(".chimney:nth-child({Int(chimney) + 1})") }
 
 type Device = mouse | keyboard
 
@@ -70,7 +70,7 @@ test "through a whole day, a tooltip stays while it's true, and not for a frame 
   device = each(Device.all)
   tab = open_window(1366, 650)
   watch_chimney(tab, :school, device)
-  wait(10s)
+  fast_forward(tab, 40s)
   for chimney in [Chimney.mill, :bakery, :chapel] {
     tab.click("Pause")
     tab.click(button_of(chimney))
@@ -88,7 +88,7 @@ test "through a whole day, a tooltip stays while it's true, and not for a frame 
   while tab.is_enabled("Skip") { wait(250ms) }
   expect tooltips(tab).is_empty()
 
-  // All four chimneys take in their first birds of the next evening meanwhile.
+  // It's still at 4×, so all four chimneys take in their first birds of the next evening meanwhile.
   rest_on(tab, "Hawk", device)
   wait(10s)
   expect tooltips(tab) == ["Send the hawk, or drag across the sky"]
@@ -96,25 +96,13 @@ test "through a whole day, a tooltip stays while it's true, and not for a frame 
 
 // ## The tools
 
-// These press a place in the window, and not a control, so they hit whatever is there by then.
-fn tap_middle(tab: BrowserTab, box: BoundingBox) {
-  tab.finger_down(css("main"), box.x + box.width / 2.0, box.y + box.height / 2.0)
-  tab.finger_up()
-}
-
-fn click_middle(tab: BrowserTab, box: BoundingBox) {
-  tab.point_at(css("main"), box.x + box.width / 2.0, box.y + box.height / 2.0)
-  tab.pointer_down()
-  tab.pointer_up()
-}
-
 test "on a phone, a second tap where Follow was follows again, and sends no hawk" {
   set_time_limit(15m)
   tab = open_window(390, 750, has_touch_screen: true)
   fast_forward(tab, 40s)
   follow = tab.bounding_box("Follow")
   for _ in 0..2 {
-    tap_middle(tab, follow)
+    press_at(tab, :finger, middle_of(follow))
     wait(500ms)
     expect tab.count(css(".story")) == 1 and news(tab) != "A hawk! The swifts scatter."
   }
@@ -129,7 +117,7 @@ test "a double click on Back shows the whole town, and starts no skip" {
   wait(500ms)
   back = tab.bounding_box("Back")
   for _ in 0..2 {
-    click_middle(tab, back)
+    press_at(tab, :mouse, middle_of(back))
     wait(200ms)
     expect tab.count(css(".story")) == 0 and tab.is_disabled("Back")
     expect tab.attribute("Normal speed", "aria-pressed") == "true"
@@ -190,8 +178,8 @@ test "in any window, each tool keeps its place, and one that isn't offered does 
     if steady_tools.has(tool) { continue }
     tab.resize(width, height)
     before = tab.screen()
-    tap_middle(tab, box)
-    click_middle(tab, box)
+    press_at(tab, :finger, middle_of(box))
+    press_at(tab, :mouse, middle_of(box))
     wait(500ms)
     expect tab.screen() == before and tab.count(css(".hint")) == 1
   }
