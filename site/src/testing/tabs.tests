@@ -1,6 +1,6 @@
 // What the page's tests share: opening the page, passing the time, pressing it and reading it.
 import shading { Vec2 }
-import test_tabs { BoundingBox, BrowserTab, css, open_blank_tab, wait }
+import test_tabs { BoundingBox, BrowserTab, TestColor, css, open_blank_tab, wait }
 import ../rules/chimneys { Chimney }
 
 pub const window_sizes: [(Int, Int); 13] = [
@@ -29,6 +29,14 @@ pub fn fast_forward(tab: BrowserTab, time: Duration) {
   tab.click("Fast forward")
   wait(time / 4)
   tab.click("Normal speed")
+}
+
+// Drawing is slow in software, so it's only done for the last frame of a wait.
+pub fn look_after(tab: BrowserTab, time: Duration) {
+  tab.set_gpu_drawing(false)
+  wait(time - 250ms)
+  tab.set_gpu_drawing(true)
+  wait(250ms)
 }
 
 // ## Pressing
@@ -61,6 +69,11 @@ pub fn press_at(tab: BrowserTab, pointer: Pointer, at: Pixel) {
 }
 
 // ## Reading
+
+// The picture's color at a place in the world, as for `pixel_over`.
+pub fn color_at(tab: BrowserTab, at: Vec2) -> TestColor {
+  tab.color_at(css("canvas"), pixel_over(at).x, pixel_over(at).y)
+}
 
 pub fn news(tab: BrowserTab) -> Text { tab.texts(css(".news")).join("") }
 
