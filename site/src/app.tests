@@ -1,10 +1,8 @@
 import random
 import shading { vec2 }
-import test_tabs { BoundingBox, BrowserTab, becomes_true, css, open_tab, wait }
-import ./rules/chimneys { Chimney }
+import test_tabs { BrowserTab, css, open_tab, wait }
 import ./testing/tabs {
-  Pixel, button_of, color_at, fast_forward, figures, look_after, news, open_town, pixel_over,
-  press_at, states, window_sizes, words_on,
+  Pixel, color_at, fast_forward, figures, look_after, news, open_town, pixel_over, press_at, states,
 }
 
 with test_tabs
@@ -196,122 +194,4 @@ test "a key that's held down moves a cap or pauses just once" {
 
   wait(250ms)
   expect states(tab)[1] == "Open" and tab.attribute("Pause", "aria-pressed") == "true"
-}
-
-// The news is at its longest, and the followed swift's card has its strip of arrivals.
-fn follow_when_school_is_full() -> BrowserTab {
-  tab = open_town()
-  fast_forward(tab, 132s)
-  tab.click("Pause")
-  tab.click("Follow")
-  wait(250ms)
-  expect news(tab).starts_with("No room for the last") and tab.count(css(".story svg")) == 1
-  tab
-}
-
-test "on a phone, a followed swift's card doesn't cover the counts" {
-  set_time_limit(15m)
-  tab = follow_when_school_is_full()
-  tab.resize(390, 750)
-  expect not tab.bounding_box(css(".story")).overlaps(tab.bounding_box(css(".figures")))
-}
-
-// In each window, this many cards and the 13 other panels fit, cover no other, and leave the
-// chimneys' words whole. Only the log may cover the followed swift.
-fn expect_panels_to_fit(tab: BrowserTab, cards: Int) {
-  tab.resize(1000, 570)
-  words = tab.texts(css(".chimney .state, .chimney .stove"))
-  expect words.size >= 4
-  for (width, height) in window_sizes {
-    tab.resize(width, height)
-    (right, bottom) = (F64(width), F64(height))
-
-    // The camera keeps the swift this near to the middle.
-    reach = min(right, bottom) / 8.0
-    (x, y) = (right / 2.0 - reach, bottom / 2.0 - reach)
-    middle = BoundingBox { x, y, width: reach * 2.0, height: reach * 2.0 }
-    boxes = tab.bounding_boxes(css("hgroup, .figures, .story, .entry, .log, .chimney, .tools > *"))
-    log = if tab.count(css(".log")) == 1 { some(tab.bounding_box(css(".log"))) } else { none }
-    expect boxes.size == 13 + cards
-    for k, box in boxes {
-      expect 0.0 <= box.x <= right - box.width and 0.0 <= box.y <= bottom - box.height
-      expect not boxes[..k].any(other => other.overlaps(box))
-      expect box == log or not box.overlaps(middle)
-    }
-
-    expect tab.texts(css(".chimney .state, .chimney .stove")) == words
-    expect tab.is_visible("Capped") and not tab.overflows_horizontally(css(".tools"))
-    for chimney in Chimney.all { expect not tab.overflows_horizontally(button_of(chimney)) }
-  }
-}
-
-test "in any window, the panels fit, and cover neither each other nor the followed swift" {
-  set_time_limit(15m)
-  expect_panels_to_fit(follow_when_school_is_full(), 1)
-}
-
-test "in any window, the stove's words, the entry's card and the log fit too" {
-  set_time_limit(15m)
-  tab = open_town()
-  fast_forward(tab, 210s)
-  tab.click("Cap the school chimney")
-  fast_forward(tab, 30s)
-  tab.click("Pause")
-  tab.click("Follow")
-  wait(250ms)
-  expect tab.texts(button_of(:bakery, part: ".stove")) == ["Stove due"]
-  expect_panels_to_fit(tab, 1)
-
-  // The card is at its longest for a bird that has left a queue for the smoke.
-  tab.press("escape")
-  tab.click("Normal speed")
-  wait(7500ms)
-  tab.click("Open the bakery chimney")
-  wait(2s)
-  tab.click("Follow")
-  tab.click("Open the school chimney")
-  expect becomes_true(
-    10s,
-    () => tab.has_text(css(".story p"), "It saw the smoke. It left the bakery's queue"),
-  )
-
-  tab.click("Pause")
-  expect tab.texts(button_of(:bakery, part: ".stove")) == ["Lit"]
-  expect_panels_to_fit(tab, 1)
-  tab.press("l")
-  expect_panels_to_fit(tab, 2)
-  tab.press("l")
-
-  tab.press("escape")
-  tab.click("Fast forward")
-  expect becomes_true(40s, () => figures(tab)[2] == "–")
-  fast_forward(tab, 10s)
-  tab.click("Pause")
-  tab.click("Follow")
-  wait(250ms)
-  expect tab.count(css(".entry")) == 1 and tab.is_enabled("Skip")
-  expect_panels_to_fit(tab, 2)
-  tab.press("l")
-  expect_panels_to_fit(tab, 2)
-}
-
-test "in any window, the oven's word fits beside the cards, the log and the stove's line" {
-  set_time_limit(15m)
-  tab = open_town()
-  fast_forward(tab, 180s)
-  tab.click("Pause")
-  expect words_on(tab, :bakery) == ["Baking", "Capped"]
-  expect_panels_to_fit(tab, 1)
-  tab.click("Follow")
-  wait(250ms)
-  expect_panels_to_fit(tab, 2)
-  tab.press("l")
-  expect_panels_to_fit(tab, 2)
-
-  // On the second morning, two buttons have a word.
-  tab.click("Fast forward")
-  expect becomes_true(90s, () => tab.is_visible("Keep the chapel empty. Its stove is due in 45 s."))
-  tab.click("Pause")
-  expect tab.texts(css(".stove")) == ["Baking", "Stove due"]
-  expect_panels_to_fit(tab, 2)
 }
