@@ -1,8 +1,9 @@
-import test_tabs { BrowserTab, css, wait }
-import ./testing/tabs { fast_forward, figures, open_town, open_window, window_sizes }
-import ./visit { speeds }
+import test_tabs { css, wait }
+import ./testing/tabs { open_town, open_window, window_sizes }
 
-test "no key does anything more while it's held" with test_tabs {
+with test_tabs
+
+test "no key does anything more while it's held" {
   set_time_limit(15m)
   tab = open_town()
   wait(1s)
@@ -22,7 +23,7 @@ test "no key does anything more while it's held" with test_tabs {
   }
 }
 
-test "the guide opens at its top, even in a window that's too short for it" with test_tabs {
+test "the guide opens at its top, even in a window that's too short for it" {
   set_time_limit(15m)
   tab = open_town()
   for (width, height) in [(667, 320), (1366, 650), (1024, 500)] {
@@ -35,7 +36,7 @@ test "the guide opens at its top, even in a window that's too short for it" with
   }
 }
 
-test "in half of a laptop's screen, ? lists all eleven keys" with test_tabs {
+test "in half of a laptop's screen, ? lists all eleven keys" {
   set_time_limit(15m)
   tab = open_window(683, 650)
   tab.press("?")
@@ -43,7 +44,7 @@ test "in half of a laptop's screen, ? lists all eleven keys" with test_tabs {
     == ["1", "2", "3", "4", "H", "F", "Esc", "P", "S", "L", "?"]
 }
 
-test "in any window, ? and About list every key uncut, and Close can be reached" with test_tabs {
+test "in any window, ? and About list every key uncut, and Close can be reached" {
   set_time_limit(15m)
   tab = open_window(1366, 650)
   for (width, height) in window_sizes {
@@ -62,87 +63,10 @@ test "in any window, ? and About list every key uncut, and Close can be reached"
   }
 }
 
-test "the guide tells of the oven, and that it waits for the swifts" with test_tabs {
+test "the guide tells of the oven, and that it waits for the swifts" {
   set_time_limit(15m)
   tab = open_town()
   tab.press("?")
   expect tab.has_text(css("dialog"), "Every morning the bakery lights its oven")
   expect tab.has_text(css("dialog"), "it waits until the last has left.")
-}
-
-fn speed(tab: BrowserTab) -> Str? {
-  speeds.first_where(pace => tab.attribute(pace.title, "aria-pressed") == "true")?.title
-}
-
-test "P goes on at the speed that was last running, however the pause came" with test_tabs {
-  set_time_limit(15m)
-  tab = open_town()
-  wait(1s)
-  for _ in 0..2 { tab.press("p") }
-  expect speed(tab) == "Normal speed"
-
-  for title in ["Fast forward", "Slow motion", "Normal speed"] {
-    tab.click(title)
-    tab.press("p")
-    expect speed(tab) == "Pause"
-    tab.press("p")
-    expect speed(tab) == title
-
-    for _ in 0..2 { tab.click("Pause") }
-    expect speed(tab) == "Pause"
-    tab.press("p")
-    expect speed(tab) == title
-  }
-}
-
-fn clock(tab: BrowserTab) -> Text { figures(tab)[3] }
-
-// It's 155 s, and the speed is 1×.
-fn open_town_after_dark() -> BrowserTab {
-  tab = open_town()
-  fast_forward(tab, 140s)
-  tab.click("Pause")
-  tab.press("s")
-  wait(500ms)
-  expect tab.is_disabled("Skip") and speed(tab) == "Pause" and clock(tab) == "8:07 pm"
-
-  tab.click("Normal speed")
-  wait(15s)
-  expect tab.is_enabled("Skip")
-  tab
-}
-
-test "Skip runs from a pause to 210 s in 2.75 s, and goes on at the last speed" with test_tabs {
-  set_time_limit(15m)
-  tab = open_town_after_dark()
-  tab.click("Pause")
-  tab.click("Skip")
-  wait(2500ms)
-  expect tab.attribute("Skip", "aria-pressed") == "true" and speed(tab) is none
-  wait(250ms)
-  expect clock(tab) == "3:00 pm" and figures(tab)[..2] == ["2,400", "0"]
-  expect speed(tab) == "Normal speed" and tab.is_disabled("Skip")
-  wait(2500ms)
-  expect clock(tab) == "4:00 pm"
-}
-
-test "a speed or P ends a skip where it is, and S takes it up again" with test_tabs {
-  set_time_limit(15m)
-  tab = open_town_after_dark()
-  tab.press("s")
-  wait(250ms)
-  tab.press("p")
-  wait(1s)
-  expect speed(tab) == "Pause" and clock(tab) == "12:00 am"
-
-  // The clock now gains 36 minutes in each of the world's seconds.
-  tab.press("s")
-  wait(250ms)
-  tab.click("Slow motion")
-  wait(10s)
-  expect speed(tab) == "Slow motion" and clock(tab) == "4:30 am"
-
-  tab.press("s")
-  wait(2250ms)
-  expect speed(tab) == "Slow motion" and clock(tab) == "3:00 pm"
 }

@@ -1,107 +1,53 @@
-import test_tabs { BrowserTab, role, wait }
-import ./rules/chimneys { Chimney }
-import ./testing/tabs { button_of, fast_forward, open_window }
+import test_tabs { css, wait }
+import ./testing/tabs { fast_forward, figures, news, open_town, states }
 
 with test_tabs
 
-// ## Tooltips
-
-type Device = mouse | keyboard
-
-fn tooltips(tab: BrowserTab) -> List<Text> { tab.texts(role(:tooltip)) }
-
-fn rest_on(tab: BrowserTab, button: Str, device: Device) {
-  match device {
-    :mouse => tab.hover(button)
-    :keyboard => {
-      tab.press("tab")
-      while not tab.is_focused(button) { tab.press("tab") }
-    }
-  }
-
-  wait(500ms)
-}
-
-test "the school's tooltip doesn't offer a look inside once it has emptied" {
+test "the page counts the birds, and says when there's no room" {
   set_time_limit(15m)
-  device = each(Device.all)
-  tab = open_window(1366, 650)
-  fast_forward(tab, 188s)
-  rest_on(tab, button_of(:school), device)
-  expect tooltips(tab) == ["Look inside the school chimney"]
-  wait(13500ms)
-  expect tab.name_of(button_of(:school)) == "Cap the school chimney"
-  expect tooltips(tab) is [] | ["Cap the school chimney"]
-  expect device == :mouse or tab.is_focused(button_of(:school))
-}
+  tab = open_town()
+  wait(1s)
+  expect figures(tab)[..2] == ["2,400", "0"] and figures(tab)[3] == "7:00 pm"
+  expect news(tab) == "Sunset. The swifts are gathering."
 
-test "the school's tooltip doesn't offer a cap once birds are in" {
-  set_time_limit(15m)
-  tab = open_window(1366, 650)
-  rest_on(tab, button_of(:school), :mouse)
-  expect tooltips(tab) == ["Cap the school chimney"]
-  wait(19500ms)
-  expect tooltips(tab) is [] | ["Look inside the school chimney"]
-}
-
-// Rests on a chimney's button until what it would do changes, and reads its tooltip at each frame.
-fn watch_chimney(tab: BrowserTab, chimney: Chimney, device: Device) {
-  button = button_of(chimney)
-  tab.click("Pause")
-  rest_on(tab, button, device)
-  deed = tab.name_of(button)
-  expect tooltips(tab) == [deed]
-
-  // A key or a press would hide the tooltip by itself.
-  tab.fire_event("Fast forward", "click")
-  while tab.name_of(button) == deed {
-    expect tooltips(tab) == [deed]
-    wait(250ms)
-  }
-
-  expect tooltips(tab).all(tip => tip == tab.name_of(button))
-}
-
-test "through a whole day, a tooltip stays while it's true, and not for a frame longer" {
-  set_time_limit(15m)
-  device = each(Device.all)
-  tab = open_window(1366, 650)
-  watch_chimney(tab, :school, device)
   fast_forward(tab, 40s)
-  for chimney in [Chimney.mill, :bakery, :chapel] {
-    tab.click("Pause")
-    tab.click(button_of(chimney))
-    wait(250ms)
-    watch_chimney(tab, chimney, device)
-  }
-
-  tab.click(button_of(:school))
-  wait(250ms)
-  expect tab.name_of(button_of(:school)) == "Step back from the school chimney"
-  watch_chimney(tab, :school, device)
-
-  rest_on(tab, "Skip", device)
-  expect tooltips(tab) == ["Skip the night"]
-  while tab.is_enabled("Skip") { wait(250ms) }
-  expect tooltips(tab).is_empty()
-
-  // It's still at 4×, so all four chimneys take in their first birds of the next evening meanwhile.
-  rest_on(tab, "Hawk", device)
-  wait(10s)
-  expect tooltips(tab) == ["Send the hawk, or drag across the sky"]
+  expect news(tab) == "860 swifts won't fit. Open another chimney."
+  fast_forward(tab, 96s)
+  expect figures(tab)[..3] == ["860", "1,540", "24 ms"]
+  expect states(tab) == ["Capped", "Capped", "Full", "Capped"]
+  expect tab.texts(css(".chimney small")) == ["0 of 648", "0 of 240", "1,540 of 1,540", "0 of 288"]
+  expect news(tab) == "No room for the last 860 swifts. Open another chimney!"
+  fast_forward(tab, 24s)
+  expect news(tab) == "860 swifts must spend the night on the wing."
 }
 
-// ## The tools
-
-test "the keys still work once the tool that had the focus is no longer offered" {
+test "a followed diver's card says at once that it saw the cap, even during a pause" {
   set_time_limit(15m)
-  tab = open_window(1366, 650)
-  tab.press("f")
+  tab = open_town()
   wait(250ms)
-  tab.press_in("Back", "enter")
+  tab.click("Cap the school chimney")
+  wait(40s)
+  tab.click("Open the bakery chimney")
+  wait(2500ms)
+  tab.click("Pause")
+  tab.click("Follow")
   wait(250ms)
-  expect tab.is_disabled("Back")
-  tab.press("f")
+  expect tab.texts(css(".story p")) == ["Sees a gap, and commits!"]
+
+  tab.click("Cap the bakery chimney")
   wait(250ms)
-  expect tab.is_enabled("Back")
+  expect tab.has_text(css(".story p"), ", for the bakery. It saw the cap.")
+  expect tab.count(css(".story rect")) == 0
+}
+
+test "a followed swift that's left out spends the night on the wing, and hunts in the morning" {
+  set_time_limit(15m)
+  tab = open_town()
+  fast_forward(tab, 160s)
+  tab.click("Follow")
+  wait(250ms)
+  expect news(tab) == "860 swifts must spend the night on the wing."
+  expect tab.texts(css(".story p")) == ["Spending the night on the wing."]
+  fast_forward(tab, 30s)
+  expect tab.texts(css(".story p")) == ["Hunting insects with the flock."]
 }

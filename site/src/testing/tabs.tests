@@ -77,6 +77,17 @@ pub fn color_at(tab: BrowserTab, at: Vec2) -> TestColor {
 
 pub fn news(tab: BrowserTab) -> Text { tab.texts(css(".news")).join("") }
 
+// Waits for this many milliseconds, and returns how many had passed when a hawk was first told of.
+pub fn time_to_hawk(tab: BrowserTab, milliseconds: Int) -> Int? {
+  var first: Int? = none
+  for elapsed in 10..=milliseconds by 10 {
+    wait(10ms)
+    if first is none and news(tab) == "A hawk! The swifts scatter." { first = elapsed }
+  }
+
+  first
+}
+
 // Outside, Inside, Gap wanted and Time, in that order.
 pub fn figures(tab: BrowserTab) -> List<Text> { tab.texts(css(".figures dd")) }
 

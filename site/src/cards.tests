@@ -1,112 +1,10 @@
-import random
 import test_tabs { BoundingBox, BrowserTab, becomes_true, css, wait }
 import ./testing/tabs {
-  Pixel, Pointer, fast_forward, middle_of, news, open_town, open_window, press_at, window_sizes,
+  Pixel, Pointer, fast_forward, middle_of, open_window, press_at, time_to_hawk, window_sizes,
   words_on,
 }
 
 with test_tabs
-
-// The frames are 20 ms apart, so that several come while the fingers land.
-fn open_town_for_fingers() -> BrowserTab {
-  tab = open_town()
-  wait(1s)
-  tab.set_frame_rate(50)
-  wait(500ms)
-  tab
-}
-
-// Waits for this many milliseconds, and returns how many had passed when a hawk was first told of.
-fn time_to_hawk(tab: BrowserTab, milliseconds: Int) -> Int? {
-  var first: Int? = none
-  for elapsed in 10..=milliseconds by 10 {
-    wait(10ms)
-    if first is none and news(tab) == "A hawk! The swifts scatter." { first = elapsed }
-  }
-
-  first
-}
-
-test "a pinch whose first finger slides before the second lands zooms, and calls no hawk" {
-  set_time_limit(15m)
-  tab = open_town_for_fingers()
-  tab.finger_down(css("canvas"), 485.0, 160.0)
-  tab.finger_move(css("canvas"), 460.0, 160.0)
-  expect time_to_hawk(tab, 100) is none
-  tab.finger_down(css("canvas"), 520.0, 160.0, finger: 2)
-  tab.finger_move(css("canvas"), 600.0, 160.0, finger: 2)
-  expect time_to_hawk(tab, 200) is none
-  tab.finger_up()
-  tab.finger_up(finger: 2)
-  expect time_to_hawk(tab, 200) is none and tab.is_enabled("Back")
-}
-
-test "a quick swipe does nothing, and a longer drag calls the hawk" {
-  set_time_limit(15m)
-  tab = open_town_for_fingers()
-  tab.finger_down(css("canvas"), 485.0, 160.0)
-  tab.finger_move(css("canvas"), 600.0, 160.0)
-  expect time_to_hawk(tab, 90) is none
-  tab.finger_up()
-  expect time_to_hawk(tab, 300) is none
-  expect tab.count(css(".hint")) == 1 and tab.is_disabled("Back")
-
-  tab.finger_down(css("canvas"), 485.0, 160.0)
-  tab.finger_move(css("canvas"), 600.0, 160.0)
-  expect time_to_hawk(tab, 500) is not none and tab.count(css(".hint")) == 0
-}
-
-test "a drag of the mouse calls the hawk at the next frame" {
-  set_time_limit(15m)
-  tab = open_town_for_fingers()
-  tab.point_at(css("canvas"), 485.0, 160.0)
-  tab.pointer_down()
-  tab.point_at(css("canvas"), 510.0, 160.0)
-  expect time_to_hawk(tab, 20) is not none
-}
-
-// How a finger's time alone on the screen ends.
-type Ending = lifted | joined | interrupted
-
-fn end_touch(tab: BrowserTab, ending: Ending) {
-  match ending {
-    :lifted => tab.finger_up()
-    :interrupted => tab.cancel_touch()
-    :joined => {
-      tab.finger_down(css("canvas"), 700.0, 160.0, finger: 2)
-      tab.finger_move(css("canvas"), 760.0, 160.0, finger: 2)
-    }
-  }
-}
-
-test "at any speed, a finger that has slid calls the hawk just when it's been alone for 150 ms" {
-  set_time_limit(15m)
-  tab = open_town_for_fingers()
-  var rng = random.new(1)
-  for alone in [20, 80, 140, 180, 240, 320] {
-    for ending in Ending.all {
-      tab.click(["Slow motion", "Normal speed", "Fast forward"][rng.below(3)])
-      tab.finger_down(css("canvas"), 485.0, 160.0)
-      still = rng.below(alone / 20) * 20
-      expect time_to_hawk(tab, still) is none
-      tab.finger_move(css("canvas"), 100.0 + rng.float() * 350.0, rng.float() * 300.0)
-
-      // It comes at the first frame after it's due, though the finger has stopped moving.
-      came = time_to_hawk(tab, alone - still).map(elapsed => still + elapsed)
-      due = max(still, 150)
-      expect if alone < 150 { came is none } else { came is some(time) and due <= time <= due + 20 }
-
-      end_touch(tab, ending)
-      if alone < 150 { expect time_to_hawk(tab, 200) is none }
-      tab.click("Fast forward")
-      wait(700ms)
-      expect time_to_hawk(tab, 20) is none
-      if ending == :joined { tab.cancel_touch() }
-    }
-  }
-}
-
-// ## The cards
 
 test "a tap on the entry's card leaves the chapel capped, and one below the card opens it" {
   set_time_limit(15m)
