@@ -1,4 +1,6 @@
 import random
+import ./testing/worlds { all_opened }
+import ./visit { report_at, visit_to }
 
 // Chooses a chimney, and says what came of that.
 fn verb_for_choosing(edit visit: Visit, chimney: Chimney) -> Text {
@@ -34,8 +36,8 @@ test "the news and the gap follow the day, when every bird finds room" {
   visit.obey(:choose(:mill))
   visit.obey(:choose(:chapel))
   for second in [10, 75, 149, 160, 180, 210, 230] {
-    visit.advance(second * 1000 - visit.world.now, :normal)
-    told.push((Report(visit).news, Report(visit).gap))
+    shown = report_at(edit visit, 1, second * 1000)
+    told.push((shown.news, shown.gap))
   }
 
   expect told == [
@@ -81,19 +83,6 @@ test "all day and wherever the camera is, each chimney's button does what it say
   expect verbs.size == 4
 }
 
-// Runs the visit to this many milliseconds after the sunset of this evening.
-fn report_at(edit visit: Visit, evening: Size, time: Size) -> Report {
-  visit.advance((evening - 1) * day.day_length + time - visit.world.now, :normal)
-  Report(visit)
-}
-
-fn open_all_at_30_s(seed: Int) -> Visit {
-  var visit = Visit(seed)
-  _ = report_at(edit visit, 1, 30_000)
-  for chimney in [Chimney.mill, :bakery, :chapel] { visit.obey(:choose(chimney)) }
-  visit
-}
-
 // Each button's words, with its stove's first.
 fn buttons(shown: Report) -> List<Text> {
   shown.tallies.map(
@@ -134,7 +123,7 @@ test "the stove's line counts down from 200 s of the day before, and its button 
 
 test "the button says Baking only once the bakery's swifts are out, and then its cap can go on" {
   set_time_limit(3m)
-  var visit = open_all_at_30_s(1)
+  var visit = visit_to(all_opened(1))
   waiting = report_at(edit visit, 1, 180_000)
   expect buttons(waiting)[1] == "- open" and waiting.tallies[1].count > 0
   expect buttons(report_at(edit visit, 1, 199_000))[1] == "Baking open"
@@ -176,7 +165,7 @@ test "the oven burns during a skip, and is out when that ends" {
 
 test "the line says that a stove stayed cold, until 70 s" {
   set_time_limit(3m)
-  var visit = open_all_at_30_s(1)
+  var visit = visit_to(all_opened(1))
   expect buttons(report_at(edit visit, 2, 29_999))[1] == "Stove due open"
   for time in [30_000, 69_999] {
     shown = report_at(edit visit, 2, time)
@@ -205,7 +194,7 @@ test "the news counts a chimney's room while its stove is due, and afterwards if
 
 test "a viewer who caps each stove's chimney in time has five good evenings in a row" {
   set_time_limit(10m)
-  var visit = open_all_at_30_s(each(1, 2, 3))
+  var visit = visit_to(all_opened(each(1, 2, 3)))
   for k, chimney in [Chimney.bakery, :chapel, :mill, :school] {
     _ = report_at(edit visit, k + 1, 210_000)
     visit.obey(:choose(chimney))

@@ -1,5 +1,5 @@
 import ./rules/chimneys { Chimney }
-import ./world { run_to, rush_for_bakery, rush_for_stove }
+import ./testing/worlds { run_to, rush_for_bakery, rush_for_stove }
 
 test "on any evening, a swift is shown the divers for its own mouth, and which of them it can see" {
   set_time_limit(3m)
@@ -29,6 +29,24 @@ test "on any evening, a swift is shown the divers for its own mouth, and which o
   expect seen.size == 2
 }
 
+// Runs the world for a second, and checks that the card of each bird that holds back from the
+// bakery tells what it saw. Returns how many did.
+fn expect_holding_back_told(edit world: World, seen: Str) -> Int {
+  var held_back = 0
+  for _ in 0..20 {
+    before = copy world.flock.swifts
+    world.advance(50)
+    for bird, one in world.flock.swifts {
+      if before[bird].doing == :circling(:bakery) and one.laps > before[bird].laps {
+        expect Story(world, bird).words == "Lap {one.laps + 1}, for the bakery. It saw the {seen}."
+        held_back += 1
+      }
+    }
+  }
+
+  held_back
+}
+
 test "a swift that pulls out or holds back for a cap says so, until it has newer news" {
   set_time_limit(3m)
   var world = rush_for_bakery()
@@ -37,18 +55,7 @@ test "a swift that pulls out or holds back for a cap says so, until it has newer
   lap = world.flock.swifts[diver].laps + 1
   expect Story(world, diver).words == "Lap {lap}, for the bakery. It saw the cap."
 
-  var held_back = 0
-  for _ in 0..20 {
-    before = copy world.flock.swifts
-    world.advance(50)
-    for bird, one in world.flock.swifts {
-      if before[bird].doing == :circling(:bakery) and one.laps > before[bird].laps {
-        expect Story(world, bird).words == "Lap {one.laps + 1}, for the bakery. It saw the cap."
-        held_back += 1
-      }
-    }
-  }
-
+  held_back = expect_holding_back_told(edit world, "cap")
   expect held_back > 50
   expect world.toggle_cap(:bakery)
   while world.flock.swifts[diver].setback == :saw_cap
@@ -65,19 +72,7 @@ test "a swift that holds back from a lit chimney saw the smoke, or the cap if th
   var world = rush_for_stove()
   world.advance(1)
   for seen in ["smoke", "cap", "smoke"] {
-    var held_back = 0
-    for _ in 0..20 {
-      before = copy world.flock.swifts
-      world.advance(50)
-      for bird, one in world.flock.swifts {
-        if before[bird].doing == :circling(:bakery) and one.laps > before[bird].laps {
-          expect Story(world, bird).words
-            == "Lap {one.laps + 1}, for the bakery. It saw the {seen}."
-          held_back += 1
-        }
-      }
-    }
-
+    held_back = expect_holding_back_told(edit world, seen)
     expect held_back > 10 and world.toggle_cap(:bakery)
   }
 }

@@ -1,5 +1,5 @@
 import random
-import ./life/flock { expect_bodies_to_match_rules, expect_no_clash_in_view }
+import ./life/flock { expect_rules_to_hold }
 import ./picture/grounds
 import ./picture/light { Light }
 import ./picture/marker
@@ -8,6 +8,16 @@ import ./picture/stacks
 import ./report { Report }
 import ./rules/roost { Perch }
 import ./story { Story }
+import ./testing/worlds { all_opened, run_to }
+
+// These two let report.tests use the world's own helpers, since only this module can reach into a
+// visit.
+pub fn visit_to(take world: World) -> Visit { Visit { ..Visit(1), world } }
+
+pub fn report_at(edit visit: Visit, evening: Size, time: Size) -> Report {
+  run_to(edit visit.world, evening, time)
+  Report(visit)
+}
 
 fn visit_after(seconds: Size) -> Visit {
   var visit = Visit(1)
@@ -16,47 +26,15 @@ fn visit_after(seconds: Size) -> Visit {
   visit
 }
 
-test "slow motion loses no time to rounding" {
-  var visit = visit_after(0)
-  for _ in 0..100 { visit.advance(7, :slow) }
-  expect visit.world.now == 175
+fn point_over(visit: Visit, at: Vec2) -> Vec2 {
+  view = visit.camera.view()
+  (at - view.top_left) / view.size
 }
 
-test "time slows for a followed bird's dive" {
-  var visit = visit_after(40)
-  visit.obey(:follow)
-  expect Report(visit).story?.words == "Sees a gap, and commits!"
-  visit.advance(100, :paused)
-  visit.advance(100, :fast)
-  expect visit.world.now == 40_025
-}
+fn tap_on(edit visit: Visit, at: Vec2) { visit.obey(:tap(point_over(visit, at))) }
 
-test "a followed bird's story says how its dive went" {
-  var visit = visit_after(40), endings = Set<Bool>()
-  for _ in 0..12 {
-    visit.obey(:follow)
-    bird = visit.followed() else panic("no bird is followed")
-    while visit.world.flock.swifts[bird].doing is :diving(_) { visit.advance(200, :normal) }
-    (words, laps) = (Story(visit.world, bird).words, visit.world.flock.swifts[bird].laps)
-    endings.add(visit.world.flock.roost.perches[bird] is none)
-    if visit.world.flock.roost.perches[bird] is some(perch) {
-      expect words == "Got in on try {laps + 1}. Clinging in row {perch.foothold / 22 + 1} of 70."
-    } else {
-      expect words
-        == "Lap {laps + 1}, for the school. It pulled out for a bird that it hadn't seen."
-    }
-  }
-
-  expect endings.size == 2
-}
-
-test "a tap on a bird follows it, and a tap on empty sky stops" {
-  var visit = visit_after(60)
-  bird = visit.best_bird(one => one.at.y)
-  visit.obey(:tap(point_over(visit, air.project(visit.world.flock.swifts[bird].at))))
-  expect visit.gaze == :following(bird)
-  visit.obey(:tap(vec2(0.02, 0.5)))
-  expect visit.gaze == :whole_town
+fn zoom_in(edit visit: Visit, at: Vec2, scale: F32) {
+  visit.obey(:pinch(point_over(visit, at), vec2(0.5, 0.5), scale))
 }
 
 // Points may be outside the window, since a drag goes on past its edges.
@@ -74,14 +52,15 @@ fn any_order(edit rng: random.Rng) -> Order {
   }
 }
 
+// ## A viewer who acts at random
+
 test "whatever the viewer does for a day and a half, the bodies match the rules" {
   set_time_limit(5m)
   var rng = random.new(each(1, 2, 3)), visit = visit_after(0)
   while visit.world.now < 330_000 {
     if rng.chance(0.15) { visit.obey(any_order(edit rng)) }
     visit.advance(rng.below(120), Pace.all[rng.below(5)])
-    expect_bodies_to_match_rules(visit.world.flock)
-    expect_no_clash_in_view(visit.world.flock, visit.world.now)
+    expect_rules_to_hold(visit.world.flock, visit.world.now)
     shown = Report(visit)
     expect shown.outside + shown.tallies.sum(tally => tally.count) == 2400
     if 154_000 <= visit.world.now < 170_000 {
@@ -110,13 +89,61 @@ test "at any speed, the picture soon shows the caps and the hawk that the words 
   }
 }
 
-fn point_over(visit: Visit, at: Vec2) -> Vec2 {
-  view = visit.camera.view()
-  (at - view.top_left) / view.size
+// ## The pace and Skip
+
+test "slow motion loses no time to rounding" {
+  var visit = visit_after(0)
+  for _ in 0..100 { visit.advance(7, :slow) }
+  expect visit.world.now == 175
 }
 
-fn zoom_in(edit visit: Visit, at: Vec2, scale: F32) {
-  visit.obey(:pinch(point_over(visit, at), vec2(0.5, 0.5), scale))
+test "time slows for a followed bird's dive" {
+  var visit = visit_after(40)
+  visit.obey(:follow)
+  expect Report(visit).story?.words == "Sees a gap, and commits!"
+  visit.advance(100, :paused)
+  visit.advance(100, :fast)
+  expect visit.world.now == 40_025
+}
+
+test "a skip is offered once all are in, and runs by the usual rules to exactly 210 s" {
+  set_time_limit(3m)
+  var visit = visit_to(all_opened(1))
+  while visit.world.flock.roost.outside > 0 {
+    expect not visit.can_skip()
+    visit.advance(50, :normal)
+  }
+
+  expect visit.world.now < 140_000
+  var waited = copy visit.world
+  waited.advance(210_000 - waited.now)
+  while visit.can_skip() { visit.advance(35, :skipping) }
+  expect visit.world.now == 210_000 and visit.world.flock.swifts == waited.flock.swifts
+  expect visit.world.log.entries is [entry] and entry.is_good()
+  expect Chimney.all.all(chimney => not visit.world.flock.is_occupied(chimney))
+}
+
+test "a skip is offered at dark, and doesn't slow for a followed bird's dive" {
+  set_time_limit(3m)
+  var visit = visit_after(149)
+  visit.advance(999, :normal)
+  expect not visit.can_skip()
+  visit.advance(1, :normal)
+  visit.obey(:follow)
+  expect visit.can_skip() and Report(visit).story?.words == "Sees a gap, and commits!"
+  visit.advance(10, :skipping)
+  expect visit.world.now == 150_200
+}
+
+// ## Taps
+
+test "a tap on a bird follows it, and a tap on empty sky stops" {
+  var visit = visit_after(60)
+  bird = visit.best_bird(one => one.at.y)
+  tap_on(edit visit, air.project(visit.world.flock.swifts[bird].at))
+  expect visit.gaze == :following(bird)
+  visit.obey(:tap(vec2(0.02, 0.5)))
+  expect visit.gaze == :whole_town
 }
 
 test "close up, a tap on a swift that's well above a chimney follows it" {
@@ -124,7 +151,7 @@ test "close up, a tap on a swift that's well above a chimney follows it" {
   above = town.mouth(:school) - vec2(0, 4)
   zoom_in(edit visit, above, 10)
   bird = visit.best_bird(one => (air.project(one.at) - above).length())
-  visit.obey(:tap(point_over(visit, air.project(visit.world.flock.swifts[bird].at))))
+  tap_on(edit visit, air.project(visit.world.flock.swifts[bird].at))
   expect visit.gaze == :following(bird)
 }
 
@@ -154,7 +181,7 @@ test "at any zoom, a tap on a chimney chooses it, and one on a swift that's clea
         if piece.opacity < 0.5 { continue }
         for corner in [vec2(-0.5, -1), vec2(0.5, -1)] {
           var tapped = copy visit
-          tapped.obey(:tap(point_over(visit, piece.foot + piece.size * corner)))
+          tap_on(edit tapped, piece.foot + piece.size * corner)
           expect tapped.gaze == chosen.gaze and tapped.world.flock.roost == chosen.world.flock.roost
         }
       }
@@ -163,7 +190,7 @@ test "at any zoom, a tap on a chimney chooses it, and one on a swift that's clea
       for bird, one in evening.world.flock.swifts {
         at = air.project(one.at)
         if fingertip < distance_to_stacks(visit, at) < fingertip + 3 {
-          visit.obey(:tap(point_over(visit, at)))
+          tap_on(edit visit, at)
           expect visit.gaze == :following(bird)
           followed += 1
         }
@@ -173,8 +200,6 @@ test "at any zoom, a tap on a chimney chooses it, and one on a swift that's clea
 
   expect followed > 150
 }
-
-fn tap_on(edit visit: Visit, at: Vec2) { visit.obey(:tap(point_over(visit, at))) }
 
 test "a tap on the crowd looks inside, one on a swift there follows it, and the brickwork steps back" {
   var visit = visit_after(70)
@@ -246,37 +271,26 @@ test "in every view, a tap on a chimney follows a clinging swift or else does wh
   expect followed.size == 3 and missed > 100
 }
 
-test "a skip is offered once all are in, and runs by the usual rules to exactly 210 s" {
-  set_time_limit(3m)
-  var visit = visit_after(30)
-  for chimney in [Chimney.mill, :bakery, :chapel] { visit.obey(:choose(chimney)) }
-  while visit.world.flock.roost.outside > 0 {
-    expect not visit.can_skip()
-    visit.advance(50, :normal)
+// ## Following
+
+test "a followed bird's story says how its dive went" {
+  var visit = visit_after(40), endings = Set<Bool>()
+  for _ in 0..12 {
+    visit.obey(:follow)
+    bird = visit.followed() else panic("no bird is followed")
+    while visit.world.flock.swifts[bird].doing is :diving(_) { visit.advance(200, :normal) }
+    (words, laps) = (Story(visit.world, bird).words, visit.world.flock.swifts[bird].laps)
+    endings.add(visit.world.flock.roost.perches[bird] is none)
+    if visit.world.flock.roost.perches[bird] is some(perch) {
+      expect words == "Got in on try {laps + 1}. Clinging in row {perch.foothold / 22 + 1} of 70."
+    } else {
+      expect words
+        == "Lap {laps + 1}, for the school. It pulled out for a bird that it hadn't seen."
+    }
   }
 
-  expect visit.world.now < 140_000
-  var waited = copy visit.world
-  waited.advance(210_000 - waited.now)
-  while visit.can_skip() { visit.advance(35, :skipping) }
-  expect visit.world.now == 210_000 and visit.world.flock.swifts == waited.flock.swifts
-  expect visit.world.log.entries is [entry] and entry.is_good()
-  expect Chimney.all.all(chimney => not visit.world.flock.is_occupied(chimney))
+  expect endings.size == 2
 }
-
-test "a skip is offered at dark, and doesn't slow for a followed bird's dive" {
-  set_time_limit(3m)
-  var visit = visit_after(149)
-  visit.advance(999, :normal)
-  expect not visit.can_skip()
-  visit.advance(1, :normal)
-  visit.obey(:follow)
-  expect visit.can_skip() and Report(visit).story?.words == "Sees a gap, and commits!"
-  visit.advance(10, :skipping)
-  expect visit.world.now == 150_200
-}
-
-// ## Following
 
 // Whether all of the ring that's drawn round the followed swift is in a window this high.
 fn is_ring_in_window(visit: Visit, height: F32) -> Bool {

@@ -1,31 +1,33 @@
 import random
 import ./life/air
-import ./life/flock { expect_bodies_to_match_rules, expect_no_clash_in_view }
+import ./life/flock { expect_rules_to_hold }
 import ./life/trails { Trail }
 import ./rules/logbook { Entry }
-import ./rules/roost { Bird }
 import ./story { Story }
+import ./testing/worlds { all_opened, divers, run_to, rush_for_bakery, rush_for_stove }
 
-fn run(edit world: World, seconds: Size) {
+// Runs the world for this many seconds more, and checks the flock every 100 ms.
+fn run_for(edit world: World, seconds: Size) {
   for _ in 0..seconds * 10 {
     world.advance(100)
-    expect_bodies_to_match_rules(world.flock)
-    expect_no_clash_in_view(world.flock, world.now)
+    expect_rules_to_hold(world.flock, world.now)
   }
 }
+
+// ## The hawk
 
 test "a hawk breaks off dives and drives birds to another chimney, and then it goes" {
   set_time_limit(3m)
   var calm = World(1)
   expect calm.toggle_cap(:mill)
-  run(edit calm, 45)
+  run_for(edit calm, 45)
   var hunted = copy calm
   hunted.send_hawk()
-  run(edit hunted, 3)
+  run_for(edit hunted, 3)
   expect hunted.flock.swifts.any(one => one.setback == :hawk)
 
-  run(edit hunted, 3)
-  run(edit calm, 6)
+  run_for(edit hunted, 3)
+  run_for(edit calm, 6)
   expect hunted.hawk is none
   expect hunted.flock.queue(:mill) > calm.flock.queue(:mill) + 150
 }
@@ -33,22 +35,22 @@ test "a hawk breaks off dives and drives birds to another chimney, and then it g
 test "nobody gets in past a hawk that's held at the mouth, and they do once it's let go" {
   set_time_limit(3m)
   var world = World(2)
-  run(edit world, 40)
+  run_for(edit world, 40)
   world.lead_hawk(town.mouth(:school) - vec2(0, 6), true)
-  run(edit world, 2)
+  run_for(edit world, 2)
   inside = world.flock.roost.inside()
-  run(edit world, 10)
+  run_for(edit world, 10)
   expect world.flock.roost.inside() == inside
 
   world.release_hawk()
-  run(edit world, 15)
+  run_for(edit world, 15)
   expect world.flock.roost.inside() > inside + 60
 }
 
 test "a hawk that's sent makes for the biggest funnel, even at a small chimney" {
   var world = World(7)
   expect world.toggle_cap(:school) and world.toggle_cap(:chapel)
-  run(edit world, 10)
+  run_for(edit world, 10)
   world.send_hawk()
   expect world.hawk?.errand == :stooping(town.mouth(:chapel) - vec2(0, 15))
 }
@@ -60,30 +62,6 @@ test "a hawk that's led into the ground stays in the air" {
     world.advance(100)
     expect (world.hawk?.at.y else 0) < -12
   }
-}
-
-test "short steps leave no more streaks than ordinary ones" {
-  var world = World(4)
-  run(edit world, 60)
-  var slowed = copy world
-  for _ in 0..50 { world.advance(12) }
-  for _ in 0..600 { slowed.advance(1) }
-  expect 500 < slowed.streaks.size < world.streaks.size * 3 / 2
-}
-
-test "divers leave gold trails, and blue ones last only just after a bird pulls out" {
-  var world = World(8)
-  run(edit world, 60)
-  for one in world.flock.swifts {
-    streak = world.streaks.last_where(it => it.to == air.project(one.at))
-    if one.doing is :diving(_) { expect streak?.trail == :diving }
-    if one.doing is :circling(_) and one.veer > 0 { expect streak?.trail == :pulling_out }
-  }
-
-  expect world.streaks.any(it => it.trail == :pulling_out)
-    and world.streaks.any(it => it.trail == :diving)
-  world.advance(100_000)
-  expect world.streaks.is_empty()
 }
 
 test "left alone, the hawk comes once on each evening after the first" {
@@ -100,6 +78,8 @@ test "left alone, the hawk comes once on each evening after the first" {
 
   expect evenings == [1, 2]
 }
+
+// ## Caps
 
 // This goes by where the birds are, and not by what they're said to be doing.
 fn is_in_flue(at: Vec2, chimney: Chimney) -> Bool {
@@ -126,22 +106,8 @@ test "at dawn a cap waits for the last bird to fly up the flue, and then goes on
     world.advance(50)
   }
 
-  run(edit world, 2)
+  run_for(edit world, 2)
   expect world.toggle_cap(chimney) and not world.flock.roost.is_open(chimney)
-}
-
-// The bakery is opened at 40 s. At 42.5 s it's still empty, and birds are diving for it.
-pub fn rush_for_bakery() -> World {
-  var world = World(1)
-  world.advance(40_000)
-  expect world.toggle_cap(:bakery)
-  world.advance(2500)
-  expect world.flock.roost.count(:bakery) == 0 and divers(world, :bakery).size > 5
-  world
-}
-
-fn divers(world: World, chimney: Chimney) -> List<Bird> {
-  world.flock.airways[Int(chimney)].approaches.map(approach => approach.bird)
 }
 
 test "a cap makes its own divers pull out in blue, and no more dives begin there" {
@@ -170,9 +136,9 @@ test "when a cap comes off again, dives begin again and birds get in" {
   expect world.toggle_cap(:bakery)
   world.advance(2500)
   expect world.toggle_cap(:bakery) and divers(world, :bakery).is_empty()
-  run(edit world, 1)
+  run_for(edit world, 1)
   expect not divers(world, :bakery).is_empty()
-  run(edit world, 4)
+  run_for(edit world, 4)
   expect world.flock.roost.count(:bakery) > 5
 }
 
@@ -187,7 +153,7 @@ test "a cap that goes on and off during a pause ends the dives there, and moves 
 
   expect world.flock.roost.is_open(:bakery) and divers(world, :bakery).is_empty()
   expect world.flock.swifts.map(one => one.at) == places
-  run(edit world, 1)
+  run_for(edit world, 1)
   expect not divers(world, :bakery).is_empty()
 }
 
@@ -260,18 +226,7 @@ test "at any cap, on any evening and at any length of step, the funnel thins out
   }
 }
 
-// Runs the world to this many milliseconds after the sunset of this evening.
-pub fn run_to(edit world: World, evening: Size, time: Size) {
-  world.advance((evening - 1) * day.day_length + time - world.now)
-}
-
-// The three capped chimneys are opened at 30 s of the first evening.
-pub fn all_opened(seed: Int) -> World {
-  var world = World(seed)
-  run_to(edit world, 1, 30_000)
-  for chimney in [Chimney.mill, :bakery, :chapel] { expect world.toggle_cap(chimney) }
-  world
-}
+// ## Stoves
 
 test "left alone, each stove burns in its turn from 30 s to 70 s, but the school's stays cold" {
   set_time_limit(10m)
@@ -304,17 +259,6 @@ test "birds know nothing of a stove that's due, and nobody is disturbed if it st
   expect world.flock.swifts == stoveless.swifts and world.flock.roost == stoveless.roost
 }
 
-// The bakery is opened at 27.5 s of the second evening. Just before 30 s it's still empty, and
-// birds are diving for it.
-pub fn rush_for_stove() -> World {
-  var world = World(1)
-  run_to(edit world, 2, 27_500)
-  expect world.toggle_cap(:bakery)
-  run_to(edit world, 2, 29_999)
-  expect world.flock.roost.count(:bakery) == 0 and divers(world, :bakery).size > 2
-  world
-}
-
 test "smoke ends its own chimney's dives, its funnel thins out, and birds come back afterwards" {
   set_time_limit(3m)
   var world = rush_for_stove()
@@ -326,18 +270,18 @@ test "smoke ends its own chimney's dives, its funnel thins out, and birds come b
     expect Story(world, bird).words.ends_with(", for the bakery. It saw the smoke.")
   }
 
-  run(edit world, 3)
+  run_for(edit world, 3)
   expect bound_for(world, :bakery) > 100 and world.toggle_cap(:bakery)
-  run(edit world, 3)
+  run_for(edit world, 3)
   expect world.toggle_cap(:bakery)
-  run(edit world, 4)
+  run_for(edit world, 4)
   while world.time_of_day() < 70_000 {
     expect bound_for(world, :bakery) == 0
-    run(edit world, 1)
+    run_for(edit world, 1)
   }
 
   expect world.flock.roost.count(:bakery) == 0
-  run(edit world, 15)
+  run_for(edit world, 15)
   expect world.flock.roost.count(:bakery) > 0
 }
 
@@ -359,6 +303,8 @@ test "a bird that's due by 30 s spoils the stove and a later one doesn't, howeve
 
   expect outcomes.size == 2
 }
+
+// ## The oven
 
 test "left alone, the oven burns from 175 s until 210 s of every morning" {
   set_time_limit(10m)
@@ -431,6 +377,8 @@ test "the oven takes no stove's turn, and evenings are good without it" {
     and second.stove == Lighting { chimney: :bakery, was_lit: true }
   expect world.log.good_in_a_row() == 2
 }
+
+// ## The log
 
 fn only_entry(world: World) -> Entry {
   [entry] = world.log.entries else panic("there are {world.log.entries.size} entries")
@@ -509,6 +457,32 @@ test "a cap that ends the last dives during a pause brings the entry at once" {
   run_to(edit world, 1, 150_000)
   expect not divers(world, :bakery).is_empty() and world.log.entries.is_empty()
   expect world.toggle_cap(:bakery) and only_entry(world).on_wing == 2400
+}
+
+// ## Trails
+
+test "short steps leave no more streaks than ordinary ones" {
+  var world = World(4)
+  run_for(edit world, 60)
+  var slowed = copy world
+  for _ in 0..50 { world.advance(12) }
+  for _ in 0..600 { slowed.advance(1) }
+  expect 500 < slowed.streaks.size < world.streaks.size * 3 / 2
+}
+
+test "divers leave gold trails, and blue ones last only just after a bird pulls out" {
+  var world = World(8)
+  run_for(edit world, 60)
+  for one in world.flock.swifts {
+    streak = world.streaks.last_where(it => it.to == air.project(one.at))
+    if one.doing is :diving(_) { expect streak?.trail == :diving }
+    if one.doing is :circling(_) and one.veer > 0 { expect streak?.trail == :pulling_out }
+  }
+
+  expect world.streaks.any(it => it.trail == :pulling_out)
+    and world.streaks.any(it => it.trail == :diving)
+  world.advance(100_000)
+  expect world.streaks.is_empty()
 }
 
 fn green_streaks(world: World) -> List<Streak> {

@@ -1,14 +1,18 @@
-// Runs the flock from one second to another, and checks it after every step.
-fn run(edit flock: Flock, from: Size, to: Size) {
+// A flock has no clock, so this runs it from one second to another. It checks it after every step.
+fn run_between(edit flock: Flock, from: Size, to: Size) {
   for now in from * 1000..to * 1000 by 50 {
     flock.step(Tick { now: now + 50, step: 0.05 })
-    expect_bodies_to_match_rules(flock)
-    expect_no_clash_in_view(flock, now + 50)
+    expect_rules_to_hold(flock, now + 50)
   }
 }
 
+pub fn expect_rules_to_hold(flock: Flock, now: Size) {
+  expect_bodies_to_match_rules(flock)
+  expect_no_clash_in_view(flock, now)
+}
+
 // The birds that are drawn inside are those in the roost, and the divers are those that committed.
-pub fn expect_bodies_to_match_rules(flock: Flock) {
+fn expect_bodies_to_match_rules(flock: Flock) {
   var divers = 0
   for bird, one in flock.swifts {
     expect (one.doing == :clinging) == (flock.roost.perches[bird] is not none)
@@ -37,7 +41,7 @@ test "the loose cloud winds itself into a funnel above the school" {
   var flock = Flock(1)
   expect mean_reach(flock.swifts) > 30
 
-  run(edit flock, 0, 45)
+  run_between(edit flock, 0, 45)
   circling = flock.swifts.filter(one => one.doing == :circling(:school))
   expect circling.size > 2000
   expect mean_reach(circling.filter(one => one.at.y > -62)) < 8
@@ -47,15 +51,15 @@ test "the loose cloud winds itself into a funnel above the school" {
 test "birds get in faster as the light fails, until the school is full" {
   set_time_limit(3m)
   var flock = Flock(2)
-  run(edit flock, 0, 30)
+  run_between(edit flock, 0, 30)
   early = flock.roost.inside()
-  run(edit flock, 30, 60)
+  run_between(edit flock, 30, 60)
   expect 80 < early < (flock.roost.inside() - early) / 2
   expect flock.swifts.any(one => one.setback == :no_gap)
   expect flock.swifts.any(one => one.setback == :gave_way)
   expect not flock.swifts.any(one => one.setback == :turned_away)
 
-  run(edit flock, 60, 135)
+  run_between(edit flock, 60, 135)
   expect (flock.roost.inside(), flock.roost.outside, flock.queue(:school)) == (1540, 860, 860)
   expect flock.swifts.any(one => one.setback == :turned_away)
 }
@@ -89,7 +93,7 @@ fn diving_pairs(flock: Flock, now: Size) -> List<DivingPair> {
 const rounding: F32 = 0.04
 
 // Whether it has just committed or has come into sight since, no diver clashes with one in view.
-pub fn expect_no_clash_in_view(flock: Flock, now: Size) {
+fn expect_no_clash_in_view(flock: Flock, now: Size) {
   for pair in diving_pairs(flock, now) {
     expect pair.spare_sight < rounding or pair.spare_time >= 0
   }
@@ -138,7 +142,7 @@ test "a dive runs from where the bird was, without a jump, to its own chimney's 
 test "birds shuffle down, so the wall fills from the bottom and the top stays clear" {
   set_time_limit(3m)
   var flock = Flock(4)
-  run(edit flock, 0, 80)
+  run_between(edit flock, 0, 80)
   rows = flock.roost.walls[Int(Chimney.school)].footholds.chunks(22)
     .map(row => row.count(holder => holder is not none))
   expect rows[60..].all(count => count == 22) and rows[..7].sum() < 50
@@ -153,15 +157,15 @@ test "birds shuffle down, so the wall fills from the bottom and the top stays cl
 test "those left out fly all night, the rest pour out at dawn, and the next evening is the same" {
   set_time_limit(3m)
   var flock = Flock(5)
-  run(edit flock, 0, 169)
+  run_between(edit flock, 0, 169)
   expect flock.roost.inside() == 1540
   expect flock.swifts.count(one => one.doing == :roaming) == 860
 
-  run(edit flock, 169, 182)
+  run_between(edit flock, 169, 182)
   expect 700 < flock.roost.inside() < 840
-  run(edit flock, 182, 219)
+  run_between(edit flock, 182, 219)
   expect flock.swifts.all(one => one.doing == :roaming and one.laps == 0)
-  run(edit flock, 219, 360)
+  run_between(edit flock, 219, 360)
   expect flock.roost.inside() == 1540
 }
 
@@ -174,9 +178,9 @@ fn set_open(edit flock: Flock, chimneys: [Chimney], is_open: Bool) {
 test "some birds leave the school's queue for a fresh one, and most stay" {
   set_time_limit(3m)
   var flock = Flock(6)
-  run(edit flock, 0, 60)
+  run_between(edit flock, 0, 60)
   set_open(edit flock, [:mill], true)
-  run(edit flock, 60, 75)
+  run_between(edit flock, 60, 75)
   expect 400 < flock.queue(:mill) < flock.queue(:school)
   expect flock.roost.count(:mill) > 20 and flock.queue(:chapel) == 0
 }
@@ -184,31 +188,31 @@ test "some birds leave the school's queue for a fresh one, and most stay" {
 test "with enough chimneys opened in time, every bird is in by dark" {
   set_time_limit(3m)
   var flock = Flock(7)
-  run(edit flock, 0, 60)
+  run_between(edit flock, 0, 60)
   set_open(edit flock, each([:mill, :bakery], [:mill, :chapel], [:mill, :bakery, :chapel]), true)
-  run(edit flock, 60, 153)
+  run_between(edit flock, 60, 153)
   expect flock.roost.outside == 0
 }
 
 test "when the only open chimney is capped, the funnel comes apart" {
   set_time_limit(3m)
   var flock = Flock(8)
-  run(edit flock, 0, 2)
+  run_between(edit flock, 0, 2)
   expect flock.queue(:school) > 50
   set_open(edit flock, [:school], false)
-  run(edit flock, 2, 40)
+  run_between(edit flock, 2, 40)
   expect flock.swifts.all(one => one.doing == :roaming)
 }
 
 test "birds that find their chimney capped late in the evening give it up" {
   set_time_limit(3m)
   var flock = Flock(15)
-  run(edit flock, 0, 130)
+  run_between(edit flock, 0, 130)
   set_open(edit flock, [:chapel], true)
-  run(edit flock, 130, 131)
+  run_between(edit flock, 130, 131)
   expect flock.queue(:chapel) > 100
   set_open(edit flock, [:chapel], false)
-  run(edit flock, 131, 149)
+  run_between(edit flock, 131, 149)
   expect flock.queue(:chapel) == 0 and flock.roost.count(:chapel) == 0
 }
 
@@ -242,7 +246,7 @@ test "each failed try adds a lap and gives its true reason, and each newcomer la
 test "newcomers spread across the wall, and don't heap up on one side" {
   set_time_limit(3m)
   var flock = Flock(9)
-  run(edit flock, 0, 105)
+  run_between(edit flock, 0, 105)
   left = flock.roost.perches.count(place => place is some(perch) and perch.column() < 11)
   expect (left * 2 - flock.roost.inside()).abs() < 60
 }
@@ -267,31 +271,31 @@ test "mistrust is kept for the chimney that the hawk was at, and is gone 14 s af
   hold_hawk(edit flock, :chapel, 0, 1)
   expect dreads_felt(flock) == [0, 0, 0, 60_000]
 
-  run(edit flock, 1, 8)
+  run_between(edit flock, 1, 8)
   expect 29_990 < dreads_felt(flock)[3] < 30_010
-  run(edit flock, 8, 14)
+  run_between(edit flock, 8, 14)
   expect dreads_felt(flock)[3] > 4000
-  run(edit flock, 14, 15)
+  run_between(edit flock, 14, 15)
   expect dreads_felt(flock)[3] < 10
-  run(edit flock, 15, 30)
+  run_between(edit flock, 15, 30)
   expect dreads_felt(flock) == [0, 0, 0, 0]
 }
 
 test "birds shun a chimney just after a hawk has left it, and later come back" {
   set_time_limit(3m)
   var flock = Flock(12)
-  run(edit flock, 0, 59)
+  run_between(edit flock, 0, 59)
   hold_hawk(edit flock, :chapel, 59, 60)
   set_open(edit flock, [:chapel], true)
   var trusting = copy flock
   trusting.dreads.fill(0)
 
-  run(edit flock, 60, 63)
-  run(edit trusting, 60, 63)
+  run_between(edit flock, 60, 63)
+  run_between(edit trusting, 60, 63)
   expect flock.queue(:chapel) < trusting.queue(:chapel) * 7 / 10
 
-  run(edit flock, 63, 78)
-  run(edit trusting, 63, 78)
+  run_between(edit flock, 63, 78)
+  run_between(edit trusting, 63, 78)
   expect flock.queue(:chapel) > trusting.queue(:chapel) * 7 / 10
 }
 
@@ -303,7 +307,7 @@ test "at any mouth a hawk breaks off dives, spares the birds inside, and the fri
   set_time_limit(3m)
   var flock = Flock(13)
   set_open(edit flock, [:mill, :bakery, :chapel], true)
-  run(edit flock, 0, 45)
+  run_between(edit flock, 0, 45)
   chimney = each(Chimney.all)
   before = copy flock.swifts
   flock.step(Tick { now: 45_050, step: 0.05 }, threat: hawk_at(chimney))

@@ -1,4 +1,4 @@
-import ../world { all_opened, run_to }
+import ../testing/worlds { all_opened, run_to }
 
 // What's drawn at this moment, with the cap on.
 fn drawn(world: World) -> (Fire, List<Puff>)? {
