@@ -1,6 +1,6 @@
 import shading { vec2 }
 import test_tabs { open_tab, wait }
-import ./testing/tabs { color_at, look_after, news, open_town }
+import ./testing/tabs { color_at, figures, look_after, news, open_town, open_window }
 
 with test_tabs
 
@@ -19,4 +19,13 @@ test "the evening goes on from where it was after the GPU is lost" {
   look_after(tab, 5s)
   expect news(tab) == "860 swifts won't fit. Open another chimney."
   expect color_at(tab, vec2(-3, -5)).r > 120
+}
+
+test "a frame moves the world on by 250 ms at most, however long it took to come" {
+  set_time_limit(15m)
+  (frames_a_second, time) = each((4, 50s), (1, 200s))
+  tab = open_window(1366, 650)
+  tab.set_frame_rate(frames_a_second)
+  wait(time)
+  expect figures(tab)[2..] == ["58 ms", "7:24 pm"]
 }

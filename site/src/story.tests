@@ -174,3 +174,35 @@ test "at night, a swift that's inside or fleeing the hawk says so" {
 
   expect told == Set.of(["Fleeing the hawk.", "Spending the night on the wing."])
 }
+
+fn all_cards(world: World) -> List<Text> {
+  List.filled_by(world.flock.swifts.size, bird => Story(world, bird).words)
+}
+
+test "left alone, the cards tell of first laps, then no gap, then a full chimney, and then dawn" {
+  set_time_limit(3m)
+  var world = World(1)
+  run_to(edit world, 1, 5000)
+  expect all_cards(world).has("Lap 1, for the school. Winding down to look for a gap.")
+
+  run_to(edit world, 1, 60_000)
+  expect all_cards(world).count(card => card.ends_with("It saw no gap last time.")) > 1000
+  expect not all_cards(world).any(card => card.ends_with("It was turned away at the mouth."))
+
+  run_to(edit world, 1, 135_000)
+  expect all_cards(world).any(card => card.ends_with("It was turned away at the mouth."))
+
+  run_to(edit world, 1, 180_000)
+  expect all_cards(world).has("Off to feed.")
+}
+
+test "the cards tell of fleeing a hawk that's sent, and later of the dives that it spoiled" {
+  set_time_limit(3m)
+  var world = World(1)
+  run_to(edit world, 1, 60_000)
+  world.send_hawk()
+  run_to(edit world, 1, 62_000)
+  expect all_cards(world).count(card => card == "Fleeing the hawk.") > 1000
+  run_to(edit world, 1, 65_000)
+  expect all_cards(world).any(card => card.ends_with("The hawk spoiled its dive."))
+}

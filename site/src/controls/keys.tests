@@ -1,5 +1,7 @@
 import test_tabs { css, wait }
-import ../testing/tabs { figures, open_town, open_window, states }
+import ../testing/tabs {
+  button_of, fast_forward, figures, open_town, open_window, states, time_to_hawk,
+}
 
 with test_tabs
 
@@ -49,4 +51,22 @@ test "the keys still work once the tool that had the focus is no longer offered"
   tab.press("f")
   wait(250ms)
   expect tab.is_enabled("Back")
+}
+
+test "3 looks inside the school, Esc steps back, and H sends the hawk" {
+  set_time_limit(15m)
+  tab = open_window(1366, 650)
+  fast_forward(tab, 40s)
+  tab.press("3")
+  wait(250ms)
+  expect tab.is_enabled("Back")
+  expect tab.name_of(button_of(:school)) == "Step back from the school chimney"
+
+  tab.press("escape")
+  wait(250ms)
+  expect tab.is_disabled("Back")
+  expect tab.name_of(button_of(:school)) == "Look inside the school chimney"
+
+  tab.press("h")
+  expect time_to_hawk(tab, 500) is not none
 }

@@ -1,7 +1,10 @@
 import random
 import shading { vec2 }
 import test_tabs { BrowserTab, css, wait }
-import ../testing/tabs { Pixel, news, open_town, pixel_over, press_at, states, time_to_hawk }
+import ../testing/tabs {
+  Pixel, fast_forward, middle_of, news, open_town, open_window, pixel_over, press_at, states,
+  time_to_hawk,
+}
 
 with test_tabs
 
@@ -95,6 +98,77 @@ test "one finger's drag calls the hawk, and a touch by several never does, or mo
     wait(3s)
     expect states(tab).map(state => state == "Capped") == [true, true, false, true]
   }
+}
+
+// Presses the mouse's button and drags it to the middle of the sky, where it stays down.
+fn drag_from(tab: BrowserTab, start: Pixel) {
+  tab.point_at(css("main"), start.x, start.y)
+  tab.pointer_down()
+  tab.point_at(css("main"), 683.0, 200.0)
+  wait(500ms)
+}
+
+test "a hawk that's dragged during a pause comes afterwards only if it's still held" {
+  set_time_limit(15m)
+  tab = open_window(1366, 650)
+  sky = Pixel { x: 400.0, y: 200.0 }
+  fast_forward(tab, 40s)
+  tab.click("Pause")
+  drag_from(tab, sky)
+  tab.pointer_up()
+  tab.press("p")
+  expect time_to_hawk(tab, 3000) is none
+
+  tab.click("Pause")
+  drag_from(tab, sky)
+  expect time_to_hawk(tab, 500) is none
+  tab.press("p")
+  expect time_to_hawk(tab, 500) is not none
+}
+
+test "neither a click nor a drag gets through the log to the sky" {
+  set_time_limit(15m)
+  tab = open_window(1366, 650)
+  fast_forward(tab, 40s)
+  tab.click("Pause")
+  tab.click("Follow")
+  tab.press("l")
+  wait(250ms)
+  (followed, heading) = (tab.texts(css(".story h2")), middle_of(tab.bounding_box(css(".log h2"))))
+  press_at(tab, :mouse, heading)
+  wait(250ms)
+  expect followed.size == 1 and tab.texts(css(".story h2")) == followed
+
+  drag_from(tab, heading)
+  tab.press("p")
+  expect time_to_hawk(tab, 1000) is none
+  expect tab.attribute("Normal speed", "aria-pressed") == "true"
+}
+
+// ## The wheel
+
+// A negative turn zooms in.
+fn roll_wheel(tab: BrowserTab, pixels: F64) {
+  tab.scroll_by(css("canvas"), 0.0, pixels)
+  wait(250ms)
+}
+
+test "the wheel offers Back until it has zoomed out again, and lets a followed swift go" {
+  set_time_limit(15m)
+  tab = open_window(1366, 650)
+  wait(2s)
+  roll_wheel(tab, -300.0)
+  expect tab.is_enabled("Back")
+  roll_wheel(tab, 600.0)
+  expect tab.is_disabled("Back")
+
+  wait(500ms)
+  fast_forward(tab, 37s)
+  tab.click("Follow")
+  wait(2s)
+  expect tab.count(css(".story")) == 1
+  roll_wheel(tab, -100.0)
+  expect tab.count(css(".story")) == 0 and tab.is_enabled("Back")
 }
 
 // ## The wait for a second finger
