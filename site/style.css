@@ -49,7 +49,7 @@ main > footer { padding: 0.6rem 1.25rem; align-items: end; }
 .chimney.capped { border-style: dashed; border-color: #7fb5a5; }
 .chimney .state { color: #ffc670; text-align: right; white-space: nowrap; }
 .chimney.capped .state { color: #9fd8c6; }
-.chimney .stove { grid-column: 1 / -1; border-radius: 0.25rem; font-weight: 600; text-align: center; white-space: nowrap; color: #1c1428; background: #ff9f5a; }
+.chimney .fire { grid-column: 1 / -1; border-radius: 0.25rem; font-weight: 600; text-align: center; white-space: nowrap; color: #1c1428; background: #ff9f5a; }
 .chimney small { color: inherit; opacity: 0.8; text-align: right; white-space: nowrap; }
 .gauge { height: 4px; min-width: 2.6rem; border-radius: 2px; background: rgb(255 255 255 / 0.2); }
 .gauge > span { display: block; height: 100%; border-radius: inherit; background: #ffc670; }
@@ -112,7 +112,7 @@ main > footer { padding: 0.6rem 1.25rem; align-items: end; }
 
 @media (max-width: 995px) {
   .chimney { width: 4.8rem; grid-template-columns: 1fr; gap: 0.1rem; padding: 0.2rem 0.15rem 0.3rem; text-align: center; }
-  .chimney .state, .chimney .stove { font-size: 0.68rem; text-align: center; white-space: normal; }
+  .chimney .state, .chimney .fire { font-size: 0.68rem; text-align: center; white-space: normal; }
   .chimney small { display: none; }
   .gauge { margin-inline: 0.3rem; }
 }

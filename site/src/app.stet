@@ -28,20 +28,21 @@ claim never uses flock.watch_mouth except [flock.Flock.step]
 claim never uses flock.wake except [flock.Flock.step]
 claim never uses flock.Flock.step except [world.World.advance]
 
-// Only the viewer moves a cap, and only the passing of time lights a stove or puts it out.
+// Only the viewer moves a cap, and only the passing of time lights a fire or puts it out. A fire is
+// an evening's stove or the morning's oven.
 claim never uses flock.Flock.toggle_cap except [visit.Visit.obey]
-claim never uses roost.Roost.light except [flock.Flock.light_stove]
-claim never uses roost.Roost.put_out except [flock.Flock.put_out_stove]
-claim never uses flock.Flock.light_stove except [world.World.advance]
-claim never uses flock.Flock.put_out_stove except [world.World.advance]
+claim never uses roost.Roost.light except [flock.Flock.light_fire]
+claim never uses roost.Roost.put_out except [flock.Flock.put_out_fire]
+claim never uses flock.Flock.light_fire except [world.World.advance]
+claim never uses flock.Flock.put_out_fire except [world.World.advance]
 
-// A dive ends only at the mouth, or for a clash, a hawk, a cap or a stove.
+// A dive ends only at the mouth, or for a clash, a hawk, a cap or a fire.
 claim never uses airway.Airway.withdraw except [
   airway.Airway.land,
   airway.Airway.give_way,
   flock.raise_alarm,
   flock.Flock.toggle_cap,
-  flock.Flock.light_stove,
+  flock.Flock.light_fire,
 ]
 
 // Every tap and drag begins at controls.press, whose claim says which buttons count.

@@ -22,7 +22,7 @@ fn expect_panels_apart(tab: BrowserTab) -> List<BoundingBox> {
 // chimneys' words whole. Only the log may cover the followed swift.
 fn expect_panels_to_fit(tab: BrowserTab, cards: Int) {
   tab.resize(1000, 570)
-  words = tab.texts(css(".chimney .state, .chimney .stove"))
+  words = tab.texts(css(".chimney .state, .chimney .fire"))
   expect words.size >= 4
   for (width, height) in window_sizes {
     tab.resize(width, height)
@@ -40,7 +40,7 @@ fn expect_panels_to_fit(tab: BrowserTab, cards: Int) {
       expect box == log or not box.overlaps(middle)
     }
 
-    expect tab.texts(css(".chimney .state, .chimney .stove")) == words
+    expect tab.texts(css(".chimney .state, .chimney .fire")) == words
     expect tab.is_visible("Capped") and not tab.overflows_horizontally(css(".tools"))
     for chimney in Chimney.all { expect not tab.overflows_horizontally(button_of(chimney)) }
   }
@@ -71,7 +71,7 @@ test "in any window, the stove's words, the entry's card and the log fit too" {
   tab.click("Pause")
   tab.click("Follow")
   wait(250ms)
-  expect tab.texts(button_of(:bakery, part: ".stove")) == ["Stove due"]
+  expect tab.texts(button_of(:bakery, part: ".fire")) == ["Stove due"]
   expect_panels_to_fit(tab, 1)
 
   // The card is at its longest for a bird that has left a queue for the smoke.
@@ -88,7 +88,7 @@ test "in any window, the stove's words, the entry's card and the log fit too" {
   )
 
   tab.click("Pause")
-  expect tab.texts(button_of(:bakery, part: ".stove")) == ["Lit"]
+  expect tab.texts(button_of(:bakery, part: ".fire")) == ["Lit"]
   expect_panels_to_fit(tab, 1)
   tab.press("l")
   expect_panels_to_fit(tab, 2)
@@ -124,7 +124,7 @@ test "in any window, the oven's word fits beside the cards, the log and the stov
   tab.click("Fast forward")
   expect becomes_true(90s, () => tab.is_visible("Keep the chapel empty. Its stove is due in 45 s."))
   tab.click("Pause")
-  expect tab.texts(css(".stove")) == ["Baking", "Stove due"]
+  expect tab.texts(css(".fire")) == ["Baking", "Stove due"]
   expect_panels_to_fit(tab, 2)
 }
 

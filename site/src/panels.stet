@@ -125,7 +125,7 @@ view ChimneyButton(tally: Tally) {
     data-tip={tally.deed()}
     on.click={controls.give(:choose(tally.chimney))}
   >
-    if tally.stove_status() is some(words) { <span class="stove">{words}</span> }
+    if tally.fire_status() is some(words) { <span class="fire">{words}</span> }
     <strong>{tally.chimney.title}</strong>
     <span class="state">{tally.status()}</span>
     <span class="gauge"><span style.width="{tally.count * 100 / @capacity}%"></span></span>

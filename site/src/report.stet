@@ -170,7 +170,8 @@ pub fn Tally.status(self) -> Text {
   if @queue > 0 { "{@queue.with_commas()} circling" } else { "Open" }
 }
 
-pub fn Tally.stove_status(self) -> Text? {
+// The oven's word takes the place of a stove's.
+pub fn Tally.fire_status(self) -> Text? {
   if @is_baking { return "Baking" }
   match try @stove {
     :due(_) => "Stove due"

@@ -83,10 +83,10 @@ test "all day and wherever the camera is, each chimney's button does what it say
   expect verbs.size == 4
 }
 
-// Each button's words, with its stove's first.
+// Each button's words, with any fire's first.
 fn buttons(shown: Report) -> List<Text> {
   shown.tallies.map(
-    tally => "{tally.stove_status() else "-"} {if tally.is_open { "open" } else { tally.status() }}"
+    tally => "{tally.fire_status() else "-"} {if tally.is_open { "open" } else { tally.status() }}"
   )
 }
 

@@ -112,8 +112,8 @@ fn World.step(edit self, length: Size) {
   @flock.step(tick, threat: @hawk)
   @now = tick.now
   time = @now % day.day_length
-  if time == stove.lit_at { @lighting = try_stove(edit @flock, day.evening_at(@now)) }
-  if time == stove.out_at { @flock.put_out_stove() }
+  if time == stove.due_at { @lighting = try_stove(edit @flock, day.evening_at(@now)) }
+  if time == stove.out_at { @flock.put_out_fire() }
   if tend_oven(edit @flock, time) { @oven_lit_at = @now }
   if @flock.roost.outside < outside { @log.note_arrival(time) }
   close_evening(edit @log, @flock, @now, @lighting)
@@ -136,7 +136,7 @@ fn try_stove(edit flock: Flock, evening: Size) -> Lighting? {
   }
 
   chimney = try stove.wanted_on(evening)
-  Lighting { chimney, was_lit: flock.light_stove(chimney) }
+  Lighting { chimney, was_lit: flock.light_fire(chimney) }
 }
 
 // The oven is tried at every step until it's lit, since birds that slept in the bakery are still
@@ -156,8 +156,8 @@ fn tend_oven(edit flock: Flock, time: TimeOfDay) -> Bool {
   claim every bird, one in flock.swifts { identical(one, old flock.swifts[bird]) }
   claim if time < 175_000 { not result and identical(flock, old flock) }
 
-  if time >= oven.out_at { flock.put_out_stove() }
-  oven.is_wanted_at(time) and flock.roost.lit is none and flock.light_stove(oven.chimney)
+  if time >= oven.out_at { flock.put_out_fire() }
+  oven.is_wanted_at(time) and flock.roost.lit is none and flock.light_fire(oven.chimney)
 }
 
 // Whether it's dark, or later in the day, and the last dive has ended.

@@ -46,7 +46,7 @@ pub type Flock {
         and dive.arrival == mine.arrival
     }
   }
-  // No swift is ever diving for a capped chimney, or for one whose stove is lit.
+  // No swift is ever diving for a capped chimney, or for one that has a fire.
   claim every one in @swifts {
     if one.doing is :diving(dive) { @roost.is_open(dive.chimney) and @roost.lit != dive.chimney }
   }
@@ -54,7 +54,7 @@ pub type Flock {
   claim every one in @swifts {
     if one.doing is :leaving(chimney) { @roost.is_open(chimney) and @roost.lit != chimney }
   }
-  claim every pub method except [light_stove, put_out_stove] { @roost.lit == old @roost.lit }
+  claim every pub method except [light_fire, put_out_fire] { @roost.lit == old @roost.lit }
   // Time under a cap is counted only in steps, so a cap that's moved during a pause resets nothing.
   claim every pub method except [step] { @last_usable == old @last_usable }
 
@@ -113,8 +113,9 @@ pub fn Flock.toggle_cap(edit self, chimney: Chimney) -> Bool {
   @roost.set_open(chimney, not @roost.is_open(chimney))
 }
 
-// Lights a chimney's stove, capped or not, and returns false if there are birds in the way.
-pub fn Flock.light_stove(edit self, chimney: Chimney) -> Bool {
+// Lights a fire in a chimney, capped or not, and returns false if there are birds in the way. To a
+// swift, a stove and the oven are all one.
+pub fn Flock.light_fire(edit self, chimney: Chimney) -> Bool {
   claim result
     == (old @roost.count(chimney) == 0 and every one in @swifts { one.doing != :leaving(chimney) })
   claim if result {
@@ -129,7 +130,7 @@ pub fn Flock.light_stove(edit self, chimney: Chimney) -> Bool {
   true
 }
 
-pub fn Flock.put_out_stove(edit self) { @roost.put_out() }
+pub fn Flock.put_out_fire(edit self) { @roost.put_out() }
 
 pub fn Flock.step(edit self, tick: Tick, threat: Hawk? = none) {
   // Dives begin only in the evening, and nobody is woken before dawn.

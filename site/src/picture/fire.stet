@@ -26,8 +26,8 @@ pub data Burning { chimney: Chimney, age: F32, life: F32 }
 // The stove or the oven that's burning, or whose last smoke is still drifting off.
 pub fn lit_lately(world: World) -> Burning? {
   if world.lighting is some(lighting) and lighting.was_lit {
-    age = world.time_of_day() - stove.lit_at
-    if in_sight(lighting.chimney, age, stove.out_at - stove.lit_at) is some(lit) { return lit }
+    age = world.time_of_day() - stove.due_at
+    if in_sight(lighting.chimney, age, stove.out_at - stove.due_at) is some(lit) { return lit }
   }
 
   lit_at = try world.oven_lit_at

@@ -273,25 +273,25 @@ test "the bakery burns from 30 s to 70 s, and smokes from under its cap or from 
   set_time_limit(15m)
   tab = open_town()
   fast_forward(tab, 196s)
-  expect stove_line(tab).is_empty() and tab.texts(css(".stove")) == ["Baking"]
+  expect stove_line(tab).is_empty() and tab.texts(css(".fire")) == ["Baking"]
   fast_forward_and_look(tab, 52s)
   expect stove_line(tab) == ["Keep the bakery empty. Its stove is due in 2 s."]
-  expect words_on(tab, :bakery) == ["Stove due", "Capped"] and tab.count(css(".capped .stove")) == 1
+  expect words_on(tab, :bakery) == ["Stove due", "Capped"] and tab.count(css(".capped .fire")) == 1
   expect bakery_fire(tab) == [0, 0, 0, 0]
 
   fast_forward_and_look(tab, 12s)
   expect stove_line(tab) == ["The bakery's stove burns for 30 s more."]
-  expect words_on(tab, :bakery) == ["Lit", "Capped"] and tab.count(css(".capped .stove")) == 1
+  expect words_on(tab, :bakery) == ["Lit", "Capped"] and tab.count(css(".capped .fire")) == 1
   expect bakery_fire(tab) is [21..=40, 21..=40, 0, 21..=40]
 
   tab.click("Open the bakery chimney")
   fast_forward_and_look(tab, 28s)
-  expect tab.texts(css(".stove")) == ["Lit"] and states(tab)[1] == "Open"
+  expect tab.texts(css(".fire")) == ["Lit"] and states(tab)[1] == "Open"
   expect bakery_fire(tab) is [21..=40, 0, 40, 0]
 
   tab.click("Cap the bakery chimney")
   fast_forward_and_look(tab, 6s)
-  expect stove_line(tab).is_empty() and tab.count(css(".stove")) == 0
+  expect stove_line(tab).is_empty() and tab.count(css(".fire")) == 0
   expect bakery_fire(tab) == [0, 0, 0, 0]
 }
 

@@ -1,5 +1,5 @@
 // The day, which is mostly evening, and what the failing light does to a swift's judgment. Times
-// are in milliseconds of the viewer's time, and a day starts at sunset.
+// are in milliseconds of the world's time, and a day starts at sunset.
 
 pub const evening_ends = 150_000
 pub const night_ends = 170_000

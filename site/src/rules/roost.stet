@@ -18,7 +18,7 @@ pub type Wall {
   claim @is_open or @count == 0
 
 // `perches` has an entry for each bird, which is none while it's outside. `lit` is the chimney
-// whose stove is burning. To a swift, the bakery's oven is just another stove.
+// that has a fire, which may be a stove or the oven.
 pub type Roost {
   pub readonly walls: List<Wall>,
   pub readonly perches: List<Perch?>,
@@ -41,7 +41,7 @@ pub type Roost {
       if holder is some(bird) { @perches[bird] == Perch { chimney, foothold } }
     }
   }
-  // No bird is ever inside a chimney whose stove is lit.
+  // No bird is ever inside a chimney that has a fire.
   claim if @lit is some(chimney) { @walls[Int(chimney)].count == 0 }
   claim every pub method except [light, put_out] { @lit == old @lit }
   // Birds that come and go never move a cap.

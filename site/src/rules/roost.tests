@@ -21,7 +21,7 @@ test "a capped chimney admits nobody, and an occupied one can't be capped" {
   expect roost.set_open(:school, false)
 }
 
-test "a lit chimney admits nobody until its stove is out, and its cap still moves" {
+test "a lit chimney admits nobody until its fire is out, and its cap still moves" {
   var roost = with_bakery_open()
   roost.light(:bakery)
   expect roost.set_open(:bakery, false) and roost.set_open(:bakery, true)

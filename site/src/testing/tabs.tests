@@ -101,5 +101,5 @@ pub fn button_of(chimney: Chimney, part: Str = "") -> Text {
 
 // What a chimney's button says of any fire, and then its state.
 pub fn words_on(tab: BrowserTab, chimney: Chimney) -> List<Text> {
-  tab.texts(button_of(chimney, part: ":is(.stove, .state)"))
+  tab.texts(button_of(chimney, part: ":is(.fire, .state)"))
 }
