@@ -1,5 +1,6 @@
 // The world, which is everything that changes with time. It keeps nothing on the GPU.
 import shading { Vec2, vec2 }
+import ./fires { Fires }
 import ./life/flock { Flock, Tick }
 import ./life/hawk { Hawk }
 import ./life/trails { Streak }
@@ -17,36 +18,32 @@ const longest_step = 50
 const shortest_streak = 12
 
 // `now` is in milliseconds since the first sunset. After the first evening, the hawk also comes
-// once each evening of its own accord. `lighting` is what came of the latest stove, and
-// `oven_lit_at` is what `now` was when the oven was last lit.
+// once each evening of its own accord.
 pub type World {
   pub readonly now: Size = 0,
   pub readonly flock: Flock,
   pub readonly streaks: List<Streak> = [],
   pub readonly hawk: Hawk? = none,
-  pub readonly lighting: Lighting? = none,
-  pub readonly oven_lit_at: Size? = none,
+  pub readonly fires: Fires = Fires(),
   pub readonly log: Logbook = Logbook(),
   streaked_until: Size = 0,
   wild_hawk_due: Size = day.day_length + 50_000,
 }
   // Each evening's stove is tried at 30 s. If it's lit, it burns until 70 s. Nothing else burns
   // but the bakery's oven.
-  claim if @time_of_day() >= 30_000 { @lighting?.chimney == stove.wanted_on(@evening()) }
-  claim if 30_000 <= @time_of_day() < 70_000 and @lighting is some(tried) and tried.was_lit {
+  claim if @time_of_day() >= 30_000 { @fires.lighting?.chimney == stove.wanted_on(@evening()) }
+  claim if 30_000 <= @time_of_day() < 70_000 and @fires.lighting is some(tried) and tried.was_lit {
     @flock.roost.lit == tried.chimney
   } else {
     if @is_baking() { @flock.roost.lit == :bakery } else { @flock.roost.lit is none }
   }
   // The oven burns from 175 s until 210 s of every day, except while a bird is still in the bakery.
   claim @is_baking() == (175_000 <= @time_of_day() < 210_000 and not @flock.is_occupied(:bakery))
-  // Its picture goes by `oven_lit_at`, which is of this day just when it has been lit today.
-  claim if @oven_lit_at is some(lit_at) {
-    lit_at <= @now and 175_000 <= lit_at % day.day_length < 210_000
-  }
-  claim if @time_of_day() < 210_000 {
-    @is_baking() == (@oven_lit_at is some(lit_at) and lit_at >= @now - @time_of_day())
-  }
+  // The picture goes by the latest fire, which is the one that's burning until the time that it
+  // ends.
+  claim @flock.roost.lit
+    == if @fires.latest is some(burn) and @now < burn.ends { some(burn.chimney) } else { none }
+  claim if @fires.latest is some(burn) { burn.began <= @now }
   // Every evening is over within 4 s of dark.
   claim every one in @flock.swifts {
     if one.doing is :diving(dive) {
@@ -59,7 +56,7 @@ pub type World {
   claim if is_evening_over(@flock, @now) and @time_of_day() < day.night_ends {
     @log.entries.last() is some(entry)
       and entry.on_wing == @flock.roost.outside
-      and entry.stove == @lighting
+      and entry.stove == @fires.lighting
       and every chimney: Chimney { entry.counts[Int(chimney)] == @flock.roost.count(chimney) }
   }
   // No entry is ever changed or removed.
@@ -98,9 +95,9 @@ fn World.step(edit self, length: Size) {
 
   // What's said to have come of a stove is what came of trying it.
   claim if @time_of_day() == 30_000 {
-    last try_stove returned tried and @lighting == tried
+    last Fires.try_stove returned tried and @fires.lighting == tried
   } else {
-    @lighting == old @lighting
+    @fires.lighting == old @fires.lighting
   }
 
   // Once the oven is lit, nothing puts it out before 210 s.
@@ -111,53 +108,13 @@ fn World.step(edit self, length: Size) {
   outside = @flock.roost.outside
   @flock.step(tick, threat: @hawk)
   @now = tick.now
-  time = @now % day.day_length
-  if time == stove.due_at { @lighting = try_stove(edit @flock, day.evening_at(@now)) }
-  if time == stove.out_at { @flock.put_out_fire() }
-  if tend_oven(edit @flock, time) { @oven_lit_at = @now }
-  if @flock.roost.outside < outside { @log.note_arrival(time) }
-  close_evening(edit @log, @flock, @now, @lighting)
+  @fires.tend(edit @flock, @now)
+  if @flock.roost.outside < outside { @log.note_arrival(@now % day.day_length) }
+  close_evening(edit @log, @flock, @now, @fires.lighting)
   if @now - @streaked_until >= shortest_streak {
     trails.extend(edit @streaks, @flock.swifts, F32(@now - @streaked_until) / 1000)
     @streaked_until = @now
   }
-}
-
-fn try_stove(edit flock: Flock, evening: Size) -> Lighting? {
-  proved require flock.roost.lit is none
-  claim result?.chimney == stove.wanted_on(evening)
-
-  // It's lit just if no bird is in its chimney. If it isn't, nobody is disturbed.
-  claim if result is some(tried) { tried.was_lit == not (old flock).is_occupied(tried.chimney) }
-  claim if result is some(tried) and tried.was_lit {
-    flock.roost.lit == tried.chimney
-  } else {
-    identical(flock, old flock)
-  }
-
-  chimney = try stove.wanted_on(evening)
-  Lighting { chimney, was_lit: flock.light_fire(chimney) }
-}
-
-// The oven is tried at every step until it's lit, since birds that slept in the bakery are still
-// leaving when it's due. Returns whether it has just been lit.
-fn tend_oven(edit flock: Flock, time: TimeOfDay) -> Bool {
-  proved require time < 175_000 or not flock.has_divers()
-  claim flock.roost.lit
-    == if result {
-      some(Chimney.bakery)
-    } else if time < 210_000 {
-      old flock.roost.lit
-    } else {
-      none
-    }
-
-  // It never disturbs a bird, and does nothing at all in the evening or the night.
-  claim every bird, one in flock.swifts { identical(one, old flock.swifts[bird]) }
-  claim if time < 175_000 { not result and identical(flock, old flock) }
-
-  if time >= oven.out_at { flock.put_out_fire() }
-  oven.is_wanted_at(time) and flock.roost.lit is none and flock.light_fire(oven.chimney)
 }
 
 // Whether it's dark, or later in the day, and the last dive has ended.
@@ -188,7 +145,7 @@ pub fn World.toggle_cap(edit self, chimney: Chimney) -> Bool {
   has_moved = @flock.toggle_cap(chimney)
 
   // A cap may end the evening's last dives, even during a pause.
-  close_evening(edit @log, @flock, @now, @lighting)
+  close_evening(edit @log, @flock, @now, @fires.lighting)
   has_moved
 }
 

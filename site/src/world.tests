@@ -1,4 +1,5 @@
 import random
+import ./fires { Burn }
 import ./life/air
 import ./life/flock { expect_rules_to_hold }
 import ./life/trails { Trail }
@@ -239,7 +240,7 @@ test "left alone, each stove burns in its turn from 30 s to 70 s, but the school
     }
 
     if k == 4 {
-      expect world.lighting == Lighting { chimney: :school, was_lit: false }
+      expect world.fires.lighting == Lighting { chimney: :school, was_lit: false }
     }
   }
 }
@@ -255,7 +256,7 @@ test "birds know nothing of a stove that's due, and nobody is disturbed if it st
     if world.time_of_day() == 30_000 { expect not divers(world, :bakery).is_empty() }
   }
 
-  expect world.lighting == Lighting { chimney: :bakery, was_lit: false }
+  expect world.fires.lighting == Lighting { chimney: :bakery, was_lit: false }
   expect world.flock.swifts == stoveless.swifts and world.flock.roost == stoveless.roost
 }
 
@@ -296,7 +297,7 @@ test "a bird that's due by 30 s spoils the stove and a later one doesn't, howeve
     is_spoiled = world.flock.roost.count(:bakery) > 0
       or world.flock.airways[Int(Chimney.bakery)].approaches.any(it => it.arrival <= 250_000)
     world.advance(100)
-    expect world.lighting == Lighting { chimney: :bakery, was_lit: not is_spoiled }
+    expect world.fires.lighting == Lighting { chimney: :bakery, was_lit: not is_spoiled }
     outcomes.add(is_spoiled)
     early.advance(13)
   }
@@ -316,7 +317,8 @@ test "left alone, the oven burns from 175 s until 210 s of every morning" {
       expect world.flock.roost.lit == if is_lit { some(Chimney.bakery) } else { none }
     }
 
-    expect world.oven_lit_at == world.now - 35_000
+    expect world.fires.latest
+      == Burn { chimney: :bakery, began: world.now - 35_000, ends: world.now }
   }
 }
 
@@ -334,14 +336,16 @@ test "after a full night, the oven waits for the bakery's last bird, and still b
   expect world.flock.roost.count(:bakery) == 240
   if has_hawk { world.lead_hawk(town.mouth(:bakery), true) }
   while world.flock.is_occupied(:bakery) {
-    expect not world.is_baking() and world.oven_lit_at is none
+    expect not world.is_baking() and world.fires.latest is none
     world.advance(step)
   }
 
-  lit_at = copy world.now
-  expect 190_000 < lit_at < 200_000
+  began = copy world.now
+  expect 190_000 < began < 200_000
   while world.now < 210_000 {
-    expect world.is_baking() and world.oven_lit_at == lit_at and not is_anyone_in_bakery(world)
+    expect world.is_baking()
+      and world.fires.latest?.began == began
+      and not is_anyone_in_bakery(world)
     world.advance(50)
   }
 
@@ -353,15 +357,15 @@ test "the oven changes nothing for the birds, the evening's stove or the log" {
   var world = all_opened(1)
   run_to(edit world, 2, 160_000)
   var ovenless = copy world.flock
-  (entries, lighting) = (copy world.log.entries, copy world.lighting)
+  (entries, lighting) = (copy world.log.entries, copy world.fires.lighting)
   while world.now < 2 * day.day_length + 25_000 {
     world.advance(50)
     ovenless.step(Tick { now: world.now, step: 0.05 })
   }
 
-  expect world.oven_lit_at is some(410_000..=420_000)
+  expect world.fires.latest?.began is some(410_000..=420_000)
   expect world.flock.swifts == ovenless.swifts and world.flock.roost == ovenless.roost
-  expect world.log.entries == entries and world.lighting == lighting
+  expect world.log.entries == entries and world.fires.lighting == lighting
 }
 
 test "the oven takes no stove's turn, and evenings are good without it" {

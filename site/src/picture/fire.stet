@@ -4,9 +4,6 @@ import shading {
   vec2,
 }
 import ../rules/chimneys { Chimney }
-import ../rules/day
-import ../rules/oven
-import ../rules/stove
 import ../town
 import ../world { World }
 import ./light { Light }
@@ -25,19 +22,9 @@ pub data Burning { chimney: Chimney, age: F32, life: F32 }
 
 // The stove or the oven that's burning, or whose last smoke is still drifting off.
 pub fn lit_lately(world: World) -> Burning? {
-  if world.lighting is some(lighting) and lighting.was_lit {
-    age = world.time_of_day() - stove.due_at
-    if in_sight(lighting.chimney, age, stove.out_at - stove.due_at) is some(lit) { return lit }
-  }
-
-  lit_at = try world.oven_lit_at
-  in_sight(oven.chimney, world.now - lit_at, oven.out_at - lit_at % day.day_length)
-}
-
-// A fire of this age and life in milliseconds, if there's anything of it to see.
-fn in_sight(chimney: Chimney, age: Int, life: Int) -> Burning? {
-  lit = Burning { chimney, age: F32(age) / 1000, life: F32(life) / 1000 }
-  if 0 <= lit.age < lit.life - 1 + puff_life { lit } else { none }
+  burn = try world.fires.latest
+  (age, life) = (F32(world.now - burn.began) / 1000, F32(burn.ends - burn.began) / 1000)
+  if age < life - 1 + puff_life { Burning { chimney: burn.chimney, age, life } } else { none }
 }
 
 // It catches quickly, and has died away by the time that birds may come in.
