@@ -1,12 +1,13 @@
 // One viewer's time with the world: what they ask for, and what they're looking at.
 import shading { Vec2, exp, vec2 }
-import ./camera { Camera }
 import ./life/air
 import ./life/swift { Swift }
 import ./rules/chimneys { Chimney }
 import ./rules/day
 import ./rules/roost { Bird, flock_size }
 import ./town
+import ./viewing/camera { Camera }
+import ./viewing/gaze { Gaze }
 import ./world { World }
 
 // A tap may miss a chimney by this many meters in the view of the whole town.
@@ -28,9 +29,6 @@ pub type Order =
   | pinch(from: Vec2, to: Vec2, scale: F32)
   | follow
   | step_back
-
-// What the camera is on. It's `free` when the viewer has zoomed it by hand.
-pub type Gaze = whole_town | free | inside(Chimney) | following(Bird)
 
 // What choosing a chimney would do. Both its button's words and the deed itself come from this.
 pub table Offer | verb: Str {
@@ -185,7 +183,7 @@ pub fn Visit.advance(edit self, milliseconds: Size, pace: Pace) {
   // These answer the viewer, so they go by the viewer's time, and move even during a pause.
   seconds = F32(milliseconds) / 1000
   @move_caps(seconds)
-  @aim_camera(seconds)
+  @gaze.aim(edit @camera, @world.flock, seconds)
 }
 
 fn Visit.skip(edit self, milliseconds: Size) {
@@ -215,31 +213,3 @@ fn resting_lift(world: World, chimney: Chimney) -> F32 {
 
 // How far a chimney's cap has lifted, from 0.0 to 1.0.
 pub fn Visit.openness(self, chimney: Chimney) -> F32 { @caps_lifted[Int(chimney)] }
-
-fn Visit.aim_camera(edit self, seconds: F32) {
-  if @followed() is none { @camera.draw_back(seconds) }
-  match @gaze {
-    :whole_town => @camera.glide_out(seconds)
-    :inside(chimney) => @camera.glide(@top_of_crowd(chimney), 20, seconds)
-    :following(bird) => @keep_up_with(copy @world.flock.swifts[bird], seconds)
-    :free => {}
-  }
-}
-
-fn Visit.keep_up_with(edit self, one: Swift, seconds: F32) {
-  at = air.project(one.at)
-  match one.doing {
-    :clinging => @camera.chase(at, at, 20, seconds)
-    :diving(dive) => @camera.chase(at, at.mix(town.mouth(dive.chimney), 0.3), 32, seconds)
-    else => @camera.chase(at, at, 62, seconds)
-  }
-}
-
-// Where the birds that are shuffling down meet those that have settled.
-fn Visit.top_of_crowd(self, chimney: Chimney) -> Vec2 {
-  rows = @world.flock.roost.walls[Int(chimney)].footholds.chunks(chimney.columns)
-  gaps = rows.map(row => row.count(holder => holder is none))
-  packed = gaps.count(free => free <= chimney.columns / 4)
-  fullness = F32(packed) / F32(chimney.rows)
-  town.cutaway_center(chimney) + vec2(0, (town.cutaway_size(chimney).y - 6) * (0.5 - fullness))
-}

@@ -1,12 +1,25 @@
 // Which part of the world the window shows. The ground is at y = 0, and y runs down.
 import shading { Camera2d, Vec2, exp, vec2 }
 
+// Every window shows this much of the world when it's zoomed right out: from the mill to the
+// chapel, and from above the funnels down to the lawn.
+const town_width: F32 = 164
+const town_height: F32 = 114
+const town_top: F32 = -97
+
+// A window that's taller than the town gives this share of its spare height to the sky, and the
+// rest to the lawn.
+const sky_share: F32 = 0.7
+
 // The window is never narrower or shorter than this, in the world's units.
 const closest: F32 = 10
 
 // What's being chased is kept within this share of the window's shorter side from the middle,
 // which the cards leave clear.
 const leash: F32 = 0.125
+
+// Each second, the way that's left to the camera's goal shrinks by e to this power.
+const glide_rate: F32 = 3.5
 
 // `aspect` is the window's width over its height. At a `zoom` of 1.0 it shows the whole town.
 // `overreach` is how far past the town's edges a chase has taken the view, and `slack` is how much
@@ -25,9 +38,10 @@ pub fn Camera.resize(edit self, aspect: F32) { @aspect = aspect }
 
 // The whole town always fits, and a window with room to spare shows more sky and more lawn.
 fn Camera.whole_town(self) -> Camera2d {
-  height = max(114, 164 / @aspect)
+  height = max(town_height, town_width / @aspect)
   size = vec2(height * @aspect, height)
-  Camera2d { top_left: vec2(size.x / -2, -97 - (height - 114) * 0.7), size }
+  top = town_top - (height - town_height) * sky_share
+  Camera2d { top_left: vec2(size.x / -2, top), size }
 }
 
 // However far it's zoomed in, only a chase shows anything outside the view of the whole town.
@@ -49,13 +63,22 @@ fn Camera.zoom_to_fit(self, span: F32) -> F32 {
 }
 
 // How much of the way to its goal the camera goes in this time.
-fn share_in(seconds: F32) -> F32 { 1 - exp(seconds * -3.5) }
+fn share_in(seconds: F32) -> F32 { 1 - exp(seconds * -glide_rate) }
 
 // Moves part of the way to a view of the square around `center`.
-pub fn Camera.glide(edit self, center: Vec2, span: F32, seconds: F32) {
+fn Camera.approach(edit self, center: Vec2, span: F32, seconds: F32) {
   share = share_in(seconds)
   @center = @center.mix(center, share)
   @zoom = 1 / (1 / @zoom + (1 / @zoom_to_fit(span) - 1 / @zoom) * share)
+}
+
+// Eases back inside the town's edges after a chase.
+pub fn Camera.draw_back(edit self, seconds: F32) { @overreach *= 1 - share_in(seconds) }
+
+// Approaches a view that's inside the town, so it also draws back from any chase.
+pub fn Camera.glide(edit self, center: Vec2, span: F32, seconds: F32) {
+  @approach(center, span, seconds)
+  @draw_back(seconds)
 }
 
 pub fn Camera.glide_out(edit self, seconds: F32) {
@@ -69,19 +92,31 @@ pub fn Camera.begin_chase(edit self, quarry: Vec2) {
   @slack = (quarry - @center).length()
 }
 
-// Glides to a view of the square around `aim`, wherever that is. A glide alone would lose a fast
-// quarry, so the leash pulls the camera after it.
+// Approaches a view of the square around `aim`, even past the town's edges. That alone would lose a
+// fast quarry, so the leash pulls the camera after it.
 pub fn Camera.chase(edit self, quarry: Vec2, aim: Vec2, span: F32, seconds: F32) {
-  @glide(aim, span, seconds)
+  @approach(aim, span, seconds)
   @slack *= 1 - share_in(seconds)
-  (whole, size, lag) = (@whole_town(), @view().size, quarry - @center)
-  @center += lag.normalize_or_zero() * max(lag.length() - min(size.x, size.y) * leash - @slack, 0)
-  beyond = (@center - whole.top_left - whole.size / 2).abs() - (whole.size - size) / 2
-  @overreach = max(max(beyond.x, beyond.y), 0)
+  @pull_leash(quarry)
+  @overreach = @distance_past_town()
 }
 
-// Eases back inside the town's edges after a chase.
-pub fn Camera.draw_back(edit self, seconds: F32) { @overreach *= 1 - share_in(seconds) }
+// Moves straight toward the quarry, by as much as that's beyond the end of the leash.
+fn Camera.pull_leash(edit self, quarry: Vec2) {
+  size = @view().size
+  lag = quarry - @center
+  excess = lag.length() - min(size.x, size.y) * leash - @slack
+  @center += lag.normalize_or_zero() * max(excess, 0)
+}
+
+// How far a view around `center` would stick out of the whole town's, on its worst side.
+fn Camera.distance_past_town(self) -> F32 {
+  whole = @whole_town()
+  off_middle = (@center - whole.top_left - whole.size / 2).abs()
+  room_to_move = (whole.size - @view().size) / 2
+  beyond = off_middle - room_to_move
+  max(max(beyond.x, beyond.y), 0)
+}
 
 // Zooms by `scale`, and takes what was under the point `from` to the point `to`.
 pub fn Camera.pinch(edit self, from: Vec2, to: Vec2, scale: F32) {
