@@ -2,7 +2,8 @@
 import page
 import shading { Vec2, vec2 }
 import extra/gestures
-import ./visit { Order, Pace }
+import ./viewing/pace { Pace }
+import ./visit { Order }
 
 // Fingers seldom land together, so one calls no hawk until it's been alone for this many
 // milliseconds.

@@ -5,7 +5,7 @@ import ./testing/tabs {
   button_of, fast_forward, figures, middle_of, news, open_town, open_window, press_at, window_sizes,
   words_on,
 }
-import ./visit { speeds }
+import ./viewing/pace { speeds }
 
 with test_tabs
 

@@ -5,7 +5,7 @@ import ./controls
 import ./help
 import ./report { Report, Tally }
 import ./story { Story }
-import ./visit { speeds }
+import ./viewing/pace { speeds }
 
 pub view Heading(now: Report) {
   <header>

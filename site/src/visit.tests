@@ -1,4 +1,5 @@
 import random
+import shading { vec2 }
 import ./life/flock { expect_rules_to_hold }
 import ./picture/grounds
 import ./picture/light { Light }
@@ -9,10 +10,14 @@ import ./report { Report }
 import ./rules/roost { Perch }
 import ./story { Story }
 import ./testing/worlds { all_opened, run_to }
+import ./town
 
 // These two let report.tests use the world's own helpers, since only this module can reach into a
 // visit.
-pub fn visit_to(take world: World) -> Visit { Visit { ..Visit(1), world } }
+pub fn visit_to(take world: World) -> Visit {
+  caps = Caps(world.flock.roost)
+  Visit { world, camera: Camera(), caps }
+}
 
 pub fn report_at(edit visit: Visit, evening: Size, time: Size) -> Report {
   run_to(edit visit.world, evening, time)
@@ -81,7 +86,7 @@ test "at any speed, the picture soon shows the caps and the hawk that the words 
     visit.advance(1000, pace)
     shown = Report(visit)
     for tally in shown.tallies {
-      openness = visit.openness(tally.chimney)
+      openness = visit.caps.openness(tally.chimney)
       expect if tally.is_open { openness > 0.95 } else { openness < 0.05 }
     }
 
@@ -139,7 +144,7 @@ test "a skip is offered at dark, and doesn't slow for a followed bird's dive" {
 
 test "a tap on a bird follows it, and a tap on empty sky stops" {
   var visit = visit_after(60)
-  bird = visit.best_bird(one => one.at.y)
+  bird = picking.best_bird(visit.world.flock, one => one.at.y)
   tap_on(edit visit, air.project(visit.world.flock.swifts[bird].at))
   expect visit.gaze == :following(bird)
   visit.obey(:tap(vec2(0.02, 0.5)))
@@ -150,14 +155,14 @@ test "close up, a tap on a swift that's well above a chimney follows it" {
   var visit = visit_after(60)
   above = town.mouth(:school) - vec2(0, 4)
   zoom_in(edit visit, above, 10)
-  bird = visit.best_bird(one => (air.project(one.at) - above).length())
+  bird = picking.best_bird(visit.world.flock, one => (air.project(one.at) - above).length())
   tap_on(edit visit, air.project(visit.world.flock.swifts[bird].at))
   expect visit.gaze == :following(bird)
 }
 
 // How far a place is from what's drawn of the nearest chimney or cap.
 fn distance_to_stacks(visit: Visit, at: Vec2) -> F32 {
-  pieces = Chimney.all.flat_map(chimney => stacks.pieces_of(chimney, visit.openness(chimney)))
+  pieces = Chimney.all.flat_map(chimney => stacks.pieces_of(chimney, visit.caps.openness(chimney)))
   distances = pieces.filter(piece => piece.opacity > 0.5).map(piece => {
     beyond = (at - piece.foot + vec2(0, piece.size.y / 2)).abs() - piece.size / 2
     max(beyond.x, beyond.y)
@@ -177,7 +182,7 @@ test "at any zoom, a tap on a chimney chooses it, and one on a swift that's clea
       zoom_in(edit visit, town.mouth(chimney), F32(scale))
       zoom_in(edit chosen, town.mouth(chimney), F32(scale))
       chosen.obey(:choose(chimney))
-      for piece in stacks.pieces_of(chimney, visit.openness(chimney)) {
+      for piece in stacks.pieces_of(chimney, visit.caps.openness(chimney)) {
         if piece.opacity < 0.5 { continue }
         for corner in [vec2(-0.5, -1), vec2(0.5, -1)] {
           var tapped = copy visit
@@ -312,7 +317,7 @@ test "on a phone, the leftmost swift at the mill stays in the window, and Back s
   for chimney in [Chimney.mill, :school] { visit.obey(:choose(chimney)) }
   visit.advance(30_000, :normal)
   whole_town = visit.camera.view()
-  leftmost = visit.best_bird(one => one.at.x)
+  leftmost = picking.best_bird(visit.world.flock, one => one.at.x)
   tap_on(edit visit, air.project(visit.world.flock.swifts[leftmost].at))
   expect visit.followed() == leftmost
 
@@ -333,7 +338,7 @@ const windows = [vec2(320, 568), vec2(390, 750), vec2(568, 320), vec2(800, 600),
 // The swift that's farthest out in some direction, which is often beyond the edge of the town.
 fn outermost_bird(visit: Visit, edit rng: random.Rng) -> Bird {
   way = shading.direction(F32(rng.float()) * 6.283)
-  visit.best_bird(one => air.project(one.at).dot(way))
+  picking.best_bird(visit.world.flock, one => air.project(one.at).dot(way))
 }
 
 // No card comes this near to the middle of the window, as the tests of the panels show.
@@ -382,7 +387,7 @@ test "in any window and at any speed, a swift is in sight from 2 s after it's pi
 // The viewer follows the leftmost swift, and keeps the hawk at its tail until it's this far out.
 fn drive_swift_out(distance: F32) -> Visit {
   var visit = visit_after(20)
-  bird = visit.best_bird(one => one.at.x)
+  bird = picking.best_bird(visit.world.flock, one => one.at.x)
   visit.follow(bird)
   while visit.world.flock.swifts[bird].at.x > -distance {
     behind = air.project(visit.world.flock.swifts[bird].at) + vec2(11, 8)

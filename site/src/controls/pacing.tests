@@ -1,6 +1,6 @@
 import test_tabs { BrowserTab, wait }
 import ../testing/tabs { fast_forward, figures, open_town }
-import ../visit { speeds }
+import ../viewing/pace { speeds }
 
 with test_tabs
 

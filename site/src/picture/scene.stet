@@ -93,10 +93,11 @@ fn draw_pieces(edit pass: RenderPass, parts: [Piece], light: Light) {
 }
 
 fn draw_chimneys(edit pass: RenderPass, visit: Visit, light: Light) {
-  brickwork = Chimney.all.flat_map(chimney => stacks.pieces_of(chimney, visit.openness(chimney)))
+  brickwork =
+    Chimney.all.flat_map(chimney => stacks.pieces_of(chimney, visit.caps.openness(chimney)))
   draw_pieces(edit pass, brickwork, light)
   pass.draw_quads(
-    Buffer.of(Chimney.all.map(chimney => Cutaway(chimney, visit.openness(chimney)))),
+    Buffer.of(Chimney.all.map(chimney => Cutaway(chimney, visit.caps.openness(chimney)))),
     :alpha,
     cutaway => cutaway.quad(),
     (pixel, cutaway) => cutaway.color_at(pixel.position_2d(), light),
@@ -116,7 +117,7 @@ fn draw_fire(edit pass: RenderPass, world: World, light: Light) {
 fn draw_smoke(edit pass: RenderPass, visit: Visit, light: Light) {
   lit = fire.lit_lately(visit.world) else return
   pass.draw_quads(
-    Buffer.of(fire.puffs(lit, visit.openness(lit.chimney))),
+    Buffer.of(fire.puffs(lit, visit.caps.openness(lit.chimney))),
     :alpha,
     puff => puff.quad(),
     (pixel, puff) => puff.color_at(pixel.position_2d(), light),
