@@ -1,7 +1,7 @@
 // The log on the page: a card for the evening that has just ended, and a table of the latest.
 import icons { Icon }
 import extra/data_table
-import ./controls
+import ./controls/showing
 import ./report { Account }
 import ./rules/chimneys { Chimney }
 
@@ -36,7 +36,7 @@ pub view LogPanel(accounts: List<Account>, good_in_a_row: Size) {
     <header>
       <h2>"The log"</h2>
       <Run length={good_in_a_row}/>
-      <button class="icon small ghost" aria-label="Close the log" on.click={controls.toggle_log()}>
+      <button class="icon small ghost" aria-label="Close the log" on.click={showing.toggle_log()}>
         <Icon name={icons.x}/>
       </button>
     </header>

@@ -3,7 +3,11 @@ import browser
 import gpu
 import graphics
 import extra/gestures
-import ./controls
+import ./controls/keys
+import ./controls/orders
+import ./controls/pacing
+import ./controls/pointer
+import ./controls/showing
 import ./help
 import ./life/flock
 import ./life/swift
@@ -45,8 +49,8 @@ claim never uses airway.Airway.withdraw except [
   flock.Flock.light_fire,
 ]
 
-// Every tap and drag begins at controls.press, whose claim says which buttons count.
-claim never uses gestures.Pointers.press except [controls.press]
+// Every tap and drag begins at pointer.press, whose claim says which buttons count.
+claim never uses gestures.Pointers.press except [pointer.press]
 
 // A hidden tab gets no frames, so the world skips any longer gap than this many milliseconds.
 const longest_frame = 250
@@ -82,9 +86,10 @@ task play {
 
     graphics.resize_to_display(canvas)
     visit.camera.resize(F32(max(canvas.width, 1)) / F32(max(canvas.height, 1)))
-    for order in controls.take_orders(now) { visit.obey(order) }
-    visit.advance(elapsed, controls.pace)
-    controls.offer_skip(visit.can_skip())
+    pointer.note_frame(now)
+    for order in orders.take_all() { visit.obey(order) }
+    visit.advance(elapsed, pacing.chosen)
+    if not visit.can_skip() { pacing.end_any_skip() }
     scene.draw(canvas, visit)
     @latest = Report(visit)
   }
@@ -95,19 +100,21 @@ fn next_frame() -> Int { (await Window.next_frame()).to_int_clamped() }
 view Page() {
   <main
     class="dark"
-    on.keydown={help.hear(event)}
-    on.pointerdown={controls.note_press(event)}
-    on.touchend={if controls.was_card_pressed and not help.is_open { event.prevent_default() }}
+    on.keydown={keys.hear(event, @latest?.is_skip_offered == true)}
+    on.pointerdown={pointer.note_press(event)}
+    on.touchend={
+      if pointer.was_card_pressed and not showing.is_guide_open { event.prevent_default() }
+    }
   >
     <canvas
       role="img"
       aria-label="Thousands of swifts circle the chimney of an old school at dusk."
       on.mount={@screen = element}
-      on.pointerdown={controls.press(event)}
-      on.pointermove={controls.move(event)}
-      on.pointerup={controls.lift(event)}
-      on.pointercancel={controls.cancel(event)}
-      on.wheel.prevent={controls.turn_wheel(event)}
+      on.pointerdown={pointer.press(event)}
+      on.pointermove={pointer.move(event)}
+      on.pointerup={pointer.lift(event)}
+      on.pointercancel={pointer.cancel(event)}
+      on.wheel.prevent={pointer.turn_wheel(event)}
     ></canvas>
     if @has_gpu == false {
       <p class="no-gpu">"This page needs WebGPU."</p>

@@ -1,47 +1,12 @@
-// The keys, and the sheet that explains the world.
+// The guide, which explains the world and lists the keys.
 import widgets/dialog
-import widgets/shortcuts { Command }
-import ./controls
-import ./visit { Order }
-
-type Deed = give(Order) | pause | skip | log | explain
-
-const commands: List<Command<Deed>> = [
-  Command { id: Deed.give(:choose(:mill)), label: "The mill", keys: "1" },
-  Command { id: Deed.give(:choose(:bakery)), label: "The bakery", keys: "2" },
-  Command { id: Deed.give(:choose(:school)), label: "The school", keys: "3" },
-  Command { id: Deed.give(:choose(:chapel)), label: "The chapel", keys: "4" },
-  Command { id: Deed.give(:send_hawk), label: "Send the hawk", keys: "h" },
-  Command { id: Deed.give(:follow), label: "Follow a swift", keys: "f" },
-  Command { id: Deed.give(:step_back), label: "See the whole town", keys: "escape" },
-  Command { id: Deed.pause, label: "Pause, or go on", keys: "p" },
-  Command { id: Deed.skip, label: "Skip the night", keys: "s" },
-  Command { id: Deed.log, label: "Show or hide the log", keys: "l" },
-  Command { id: Deed.explain, label: "This guide", keys: "?" },
-]
-
-var listener = shortcuts.Listener()
-pub var is_open = false
-
-pub fn open() { @is_open = true }
-
-pub fn hear(event: KeyEvent) {
-  deed = @listener.press(event, commands) else return
-
-  // Most keys undo themselves at a second press, so one that's held acts only once.
-  if event.repeat { return }
-  match deed {
-    :give(order) => controls.give(order)
-    :pause => controls.toggle_pause()
-    :skip => controls.skip()
-    :log => controls.toggle_log()
-    :explain => open()
-  }
-}
+import widgets/shortcuts
+import ./controls/keys
+import ./controls/showing
 
 pub view Guide() {
-  if @is_open {
-    <dialog.Dialog class="guide" aria-label="About the swifts" on.close={@is_open = false}>
+  if showing.is_guide_open {
+    <dialog.Dialog class="guide" aria-label="About the swifts" on.close={showing.close_guide()}>
       <h2 tabindex="-1" autofocus>"About the swifts"</h2>
       <p>
         "At the foot of the funnel, each swift predicts when it would reach the mouth. If that's clear of the approaches it can see, it "
@@ -60,8 +25,8 @@ pub view Guide() {
       <p>
         "Every morning the bakery lights its oven for the bread, capped or not. If swifts slept there, it waits until the last has left. It needs nothing from you, and has no bearing on whether an evening is good."
       </p>
-      <shortcuts.Sheet commands={commands}/>
-      <button class="primary" on.click={@is_open = false}>"Close"</button>
+      <shortcuts.Sheet commands={keys.commands}/>
+      <button class="primary" on.click={showing.close_guide()}>"Close"</button>
     </dialog.Dialog>
   }
 }

@@ -3,26 +3,6 @@ import ./testing/tabs { open_town, open_window, window_sizes }
 
 with test_tabs
 
-test "no key does anything more while it's held" {
-  set_time_limit(15m)
-  tab = open_town()
-  wait(1s)
-  for command in commands {
-    // The world stands still once the key is down, so only the key can change the page.
-    tab.click(if command.id == :pause { "Normal speed" } else { "Pause" })
-    tab.key_down(command.keys)
-    wait(250ms)
-    pressed = tab.screen()
-    for _ in 0..3 {
-      tab.key_repeat(command.keys)
-      wait(250ms)
-      expect tab.screen() == pressed
-    }
-
-    tab.key_up(command.keys)
-  }
-}
-
 test "the guide opens at its top, even in a window that's too short for it" {
   set_time_limit(15m)
   tab = open_town()
@@ -52,8 +32,8 @@ test "in any window, ? and About list every key uncut, and Close can be reached"
     for is_by_key in [true, false] {
       if is_by_key { tab.press("?") } else { tab.click("About") }
       wait(500ms)
-      expect tab.texts(css("dialog dt")) == commands.map(command => command.label)
-      expect tab.texts(css("dialog kbd.shortcut")).size == commands.size
+      expect tab.texts(css("dialog dt")) == keys.commands.map(command => command.label)
+      expect tab.texts(css("dialog kbd.shortcut")).size == keys.commands.size
       expect tab.bounding_boxes(css("dialog dt, dialog kbd"))
         .all(box => 0.0 <= box.x <= F64(width) - box.width)
       expect not tab.overflows_horizontally(css("dialog, dialog dl, dialog dt"))

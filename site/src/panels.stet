@@ -1,8 +1,9 @@
 // The words and buttons that lie over the picture.
 import icons { Icon }
 import ./accounts
-import ./controls
-import ./help
+import ./controls/orders
+import ./controls/pacing
+import ./controls/showing
 import ./report { Report, Tally }
 import ./story { Story }
 import ./viewing/pace { speeds }
@@ -15,7 +16,7 @@ pub view Heading(now: Report) {
       if now.stove_line is some(line) {
         <p class="stove-line"><Icon name={icons.flame}/>{line}</p>
       }
-      if not controls.has_played {
+      if showing.is_hint_shown {
         <p class="hint">"Tap a chimney to open it. Drag to sweep a hawk past."</p>
       }
     </hgroup>
@@ -37,7 +38,7 @@ pub view Heading(now: Report) {
 pub view Cards(now: Report) {
   <div class="cards">
     if now.story is some(told) { <StoryCard told={told}/> }
-    if controls.is_log_open {
+    if showing.is_log_open {
       <accounts.LogPanel accounts={now.log} good_in_a_row={now.good_in_a_row}/>
     } else if now.new_entry is some(account) {
       <accounts.EntryCard account={account} good_in_a_row={now.good_in_a_row}/>
@@ -55,48 +56,48 @@ pub view Toolbar(now: Report) {
         word="Skip"
         tip="Skip the night"
         icon={icons.skip_forward}
-        is_offered={controls.is_skip_offered}
-        aria-pressed={controls.pace == :skipping}
-        on.click={controls.skip()}
+        is_offered={now.is_skip_offered}
+        aria-pressed={pacing.chosen == :skipping}
+        on.click={pacing.begin_skip()}
       />
       <Tool
         word="Back"
         tip="See the whole town"
         icon={icons.zoom_out}
-        is_offered={now.is_close_up}
-        on.click={controls.give(:step_back)}
+        is_offered={now.is_back_offered}
+        on.click={orders.give(:step_back)}
       />
       <Tool
         word="Hawk"
         tip="Send the hawk, or drag across the sky"
         icon={icons.bird}
-        on.click={controls.give(:send_hawk)}
+        on.click={orders.give(:send_hawk)}
       />
       <Tool
         word="Follow"
         tip="Follow a swift, or tap any one"
         icon={icons.binoculars}
-        on.click={controls.give(:follow)}
+        on.click={orders.give(:follow)}
       />
       <Tool
         word="Log"
         tip="The latest evenings"
         icon={icons.notebook_text}
-        aria-pressed={controls.is_log_open}
-        on.click={controls.toggle_log()}
+        aria-pressed={showing.is_log_open}
+        on.click={showing.toggle_log()}
       />
       <div class="segmented" role="group" aria-label="Speed">
         for pace in speeds {
           <button
             aria-label={pace.title}
-            aria-pressed={pace == controls.pace}
-            on.click={controls.set_pace(pace)}
+            aria-pressed={pace == pacing.chosen}
+            on.click={pacing.set_speed(pace)}
           >
             if pace == :paused { <Icon name={icons.pause}/> } else { {pace.label} }
           </button>
         }
       </div>
-      <button class="icon" aria-label="About" data-tip="About" on.click={help.open()}>
+      <button class="icon" aria-label="About" data-tip="About" on.click={showing.open_guide()}>
         <Icon name={icons.info}/>
       </button>
     </div>
@@ -123,7 +124,7 @@ view ChimneyButton(tally: Tally) {
     class.capped={not tally.is_open}
     aria-label={tally.deed()}
     data-tip={tally.deed()}
-    on.click={controls.give(:choose(tally.chimney))}
+    on.click={orders.give(:choose(tally.chimney))}
   >
     if tally.fire_status() is some(words) { <span class="fire">{words}</span> }
     <strong>{tally.chimney.title}</strong>

@@ -22,7 +22,8 @@ pub data Report {
   inside: Int,
   gap: Int?,
   tallies: List<Tally>,
-  is_close_up: Bool,
+  is_skip_offered: Bool,
+  is_back_offered: Bool,
   story: Story?,
   log: List<Account>,
   new_entry: Account?,
@@ -74,7 +75,8 @@ pub fn Report.new(visit: Visit) -> Report {
       count: roost.count(chimney),
       queue: world.flock.queue(chimney),
     }),
-    is_close_up: visit.is_close_up(),
+    is_skip_offered: visit.can_skip(),
+    is_back_offered: visit.is_close_up(),
     story: visit.followed().map(bird => Story(world, bird)),
     new_entry: log.first_where(
       account => account.evening == world.evening() and time < day.dawn_ends

@@ -261,7 +261,7 @@ test "in every view, a tap on a chimney follows a clinging swift or else does wh
 
       var chosen = copy tapped
       chosen.obey(:choose(chimney))
-      is_close = Report(tapped).is_close_up
+      is_close = Report(tapped).is_back_offered
       tap_on(edit tapped, at)
       if is_close and swift_drawn_near(day, chimney, at) is some(bird) {
         expect tapped.gaze == :following(bird) and tapped.world.flock.roost == day.world.flock.roost

@@ -40,6 +40,26 @@ test "a key that's held down moves a cap or pauses just once" {
   expect states(tab)[1] == "Open" and tab.attribute("Pause", "aria-pressed") == "true"
 }
 
+test "no key does anything more while it's held" {
+  set_time_limit(15m)
+  tab = open_town()
+  wait(1s)
+  for command in commands {
+    // The world stands still once the key is down, so only the key can change the page.
+    tab.click(if command.id == :pause { "Normal speed" } else { "Pause" })
+    tab.key_down(command.keys)
+    wait(250ms)
+    pressed = tab.screen()
+    for _ in 0..3 {
+      tab.key_repeat(command.keys)
+      wait(250ms)
+      expect tab.screen() == pressed
+    }
+
+    tab.key_up(command.keys)
+  }
+}
+
 test "the keys still work once the tool that had the focus is no longer offered" {
   set_time_limit(15m)
   tab = open_window(1366, 650)

@@ -1,9 +1,9 @@
-// Turns the pointer and the buttons into orders, which wait here for the next frame.
+// Tells taps from drags and pinches, and turns them and the wheel into orders.
 import page
 import shading { Vec2, vec2 }
 import extra/gestures
-import ./viewing/pace { Pace }
-import ./visit { Order }
+import ../visit { Order }
+import ./orders
 
 // Fingers seldom land together, so one calls no hawk until it's been alone for this many
 // milliseconds.
@@ -12,54 +12,12 @@ const wait_for_second_finger = 150.0
 // A finger that may yet be the first of a pinch. `lead` is the order that its drag is holding back.
 data EarlyFinger { id: Int, landed: F64, lead: Order? = none }
 
-pub var pace = Pace.normal
-var last_running_pace = Pace.normal
-pub var is_skip_offered = false
-pub var is_log_open = false
-pub var has_played = false
-var orders: List<Order> = []
+// What a move would mean. Fingers never lift together, so a pinch lasts until the last of them has.
+type Gesture = drag | pinch | undecided(EarlyFinger)
+
 var pointers = gestures.Pointers.new()
-
-// Fingers never lift together, so a pinch lasts until the last of them has.
-var is_pinching = false
-var early_finger: EarlyFinger? = none
+var gesture = Gesture.drag
 pub var was_card_pressed = false
-
-pub fn give(order: Order) {
-  @orders.push(order)
-  @has_played = true
-}
-
-// `now` is the frame's time. A finger that has stopped sends no events, so its wait ends here.
-pub fn take_orders(now: Int) -> List<Order> {
-  if @early_finger is some(finger) and F64(now) - finger.landed >= wait_for_second_finger {
-    if finger.lead is some(lead) { give(lead) }
-    @early_finger = none
-  }
-
-  replace(edit @orders, [])
-}
-
-pub fn set_pace(chosen: Pace) {
-  @pace = chosen
-  if chosen != :paused { @last_running_pace = chosen }
-}
-
-pub fn skip() {
-  if @is_skip_offered { @pace = :skipping }
-}
-
-// A skip lasts until it's no longer offered, unless the viewer chooses another pace first.
-pub fn offer_skip(is_offered: Bool) {
-  @is_skip_offered = is_offered
-  if @pace == :skipping and not is_offered { @pace = @last_running_pace }
-}
-
-pub fn toggle_pause() {
-  set_pace(if @pace == :paused { @last_running_pace } else { :paused })
-}
-
-pub fn toggle_log() { @is_log_open = not @is_log_open }
 
 pub fn press(event: PointerEvent) {
   // Only a finger, a pen or the mouse's main button can begin a tap or a drag.
@@ -67,32 +25,44 @@ pub fn press(event: PointerEvent) {
 
   if event.button != 0 { return }
   @pointers.press(event)
-  @is_pinching = @pointers.count() > 1
-  @early_finger = if event.touch and not @is_pinching {
-    EarlyFinger { id: event.id, landed: event.time_stamp }
+  @gesture = if @pointers.count() > 1 {
+    :pinch
+  } else if event.touch {
+    :undecided(EarlyFinger { id: event.id, landed: event.time_stamp })
   } else {
-    none
+    :drag
   }
 }
 
 pub fn move(event: PointerEvent) {
   motion = @pointers.move(event) else return
-  if @is_pinching { return pinch(motion, event) }
   lead = Order.lead_hawk(point_of(event), motion.dx >= 0.0)
-  if edit @early_finger is some(finger) { finger.lead = lead } else { give(lead) }
+  match edit @gesture {
+    :drag => orders.give(lead)
+    :pinch => pinch(motion, event)
+    :undecided(finger) => finger.lead = lead
+  }
+}
+
+// `now` is the frame's time. A finger that has stopped sends no events, so its wait ends here.
+pub fn note_frame(now: Int) {
+  if @gesture is :undecided(finger) and F64(now) - finger.landed >= wait_for_second_finger {
+    if finger.lead is some(lead) { orders.give(lead) }
+    @gesture = :drag
+  }
 }
 
 pub fn turn_wheel(event: PointerEvent) { pinch(gestures.wheel(event, always_zooms: true), event) }
 
 fn pinch(motion: gestures.Motion, event: PointerEvent) {
   from = point_at(motion.x - motion.dx, motion.y - motion.dy, event)
-  give(:release_hawk)
-  give(:pinch(from, point_at(motion.x, motion.y, event), F32(motion.scale)))
+  orders.give(:release_hawk)
+  orders.give(:pinch(from, point_at(motion.x, motion.y, event), F32(motion.scale)))
 }
 
 pub fn lift(event: PointerEvent) {
   if not @pointers.lift(event) { return end_drag(event) }
-  if not @was_card_pressed and not is_on_card(event) { give(:tap(point_of(event))) }
+  if not @was_card_pressed and not is_on_card(event) { orders.give(:tap(point_of(event))) }
 }
 
 // A browser gives a finger that lands near a button to that button, even from a card. So this hears
@@ -115,7 +85,11 @@ pub fn cancel(event: PointerEvent) {
 
 // A swipe that's over before it has called the hawk does nothing.
 fn end_drag(event: PointerEvent) {
-  if @early_finger?.id == event.id { @early_finger = none } else { give(:release_hawk) }
+  if @gesture is :undecided(finger) and finger.id == event.id {
+    @gesture = :drag
+  } else {
+    orders.give(:release_hawk)
+  }
 }
 
 fn point_of(event: PointerEvent) -> Vec2 { point_at(event.x, event.y, event) }
