@@ -1,12 +1,13 @@
 // The log on the page: a card for the evening that has just ended, and a table of the latest.
 import icons { Icon }
 import extra/data_table
+import ./cards { Card }
 import ./controls/showing
 import ./report { Account }
 import ./rules/chimneys { Chimney }
 
 pub view EntryCard(account: Account, good_in_a_row: Size) {
-  <aside class="entry">
+  <Card kind={:entry}>
     <h2>"Evening {account.evening} {if account.is_good { "was" } else { "wasn't" }} good"</h2>
     <dl>
       for chimney in Chimney.all {
@@ -15,7 +16,7 @@ pub view EntryCard(account: Account, good_in_a_row: Size) {
     </dl>
     <p>{account.summary()}</p>
     <Run length={good_in_a_row}/>
-  </aside>
+  </Card>
 }
 
 view Run(length: Size) { <p class="run">"Good evenings: {length} in a row"</p> }

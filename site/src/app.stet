@@ -3,11 +3,11 @@ import browser
 import gpu
 import graphics
 import extra/gestures
+import ./cards
 import ./controls/keys
 import ./controls/orders
 import ./controls/pacing
 import ./controls/pointer
-import ./controls/showing
 import ./help
 import ./life/flock
 import ./life/swift
@@ -101,10 +101,8 @@ view Page() {
   <main
     class="dark"
     on.keydown={keys.hear(event, @latest?.is_skip_offered == true)}
-    on.pointerdown={pointer.note_press(event)}
-    on.touchend={
-      if pointer.was_card_pressed and not showing.is_guide_open { event.prevent_default() }
-    }
+    on.pointerdown={cards.note_press(event)}
+    on.touchend={cards.withhold_click(event)}
   >
     <canvas
       role="img"

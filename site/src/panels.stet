@@ -1,6 +1,7 @@
 // The words and buttons that lie over the picture.
 import icons { Icon }
 import ./accounts
+import ./cards { Card }
 import ./controls/orders
 import ./controls/pacing
 import ./controls/showing
@@ -136,7 +137,7 @@ view ChimneyButton(tally: Tally) {
 
 // The strip's units are milliseconds, and each arrival slides left until it reaches the mouth.
 view StoryCard(told: Story) {
-  <aside class="story">
+  <Card kind={:story}>
     <h2>"Swift no. {(told.bird + 1).with_commas()}"</h2>
     <p>{told.words}</p>
     if told.is_queueing {
@@ -163,5 +164,5 @@ view StoryCard(told: Story) {
       </svg>
       <small>"Arrivals over the next 2 s. It can see the gold ones."</small>
     }
-  </aside>
+  </Card>
 }

@@ -1,7 +1,7 @@
 // Tells taps from drags and pinches, and turns them and the wheel into orders.
-import page
 import shading { Vec2, vec2 }
 import extra/gestures
+import ../cards
 import ../visit { Order }
 import ./orders
 
@@ -17,7 +17,6 @@ type Gesture = drag | pinch | undecided(EarlyFinger)
 
 var pointers = gestures.Pointers.new()
 var gesture = Gesture.drag
-pub var was_card_pressed = false
 
 pub fn press(event: PointerEvent) {
   // Only a finger, a pen or the mouse's main button can begin a tap or a drag.
@@ -62,20 +61,7 @@ fn pinch(motion: gestures.Motion, event: PointerEvent) {
 
 pub fn lift(event: PointerEvent) {
   if not @pointers.lift(event) { return end_drag(event) }
-  if not @was_card_pressed and not is_on_card(event) { orders.give(:tap(point_of(event))) }
-}
-
-// A browser gives a finger that lands near a button to that button, even from a card. So this hears
-// every press outside the guide, and the page withholds the click at the end of the touch.
-pub fn note_press(event: PointerEvent) { @was_card_pressed = is_on_card(event) }
-
-// The cards let the pointer through, so that a drag, a pinch and the wheel work over them. Only a
-// tap has to be stopped.
-fn is_on_card(event: PointerEvent) -> Bool {
-  [".story", ".entry"].any(card => {
-    box = page.rect(card) else return false
-    0.0 <= event.client_x - box.x <= box.width and 0.0 <= event.client_y - box.y <= box.height
-  })
+  if not cards.stops_tap(event) { orders.give(:tap(point_of(event))) }
 }
 
 pub fn cancel(event: PointerEvent) {
