@@ -1,7 +1,21 @@
 @import "stet/look";
 @palette { color: #f0a848 }
 
-:root { --font-heading: Georgia, "Times New Roman", serif; --glass: rgb(20 16 38 / 0.86); }
+:root {
+  --font-heading: Georgia, "Times New Roman", serif;
+  --gold: #ffc670;
+  --pale-gold: #ffe2b0;
+  --dive-gold: #ffd866; /* A diver's trail. */
+  --ink: #1c1428; /* Words on a bright ground. */
+  --glass: rgb(20 16 38 / 0.86); /* A panel that the sky shows through. */
+  --navy: #1b1630; /* A panel that it doesn't. */
+  --side-margin: 1.25rem;
+}
+
+@media (max-width: 1180px) {
+  :root { --side-margin: 0.6rem; }
+}
+
 html, body { height: 100%; margin: 0; overflow: hidden; background: #141230; }
 
 /* The panels are stacked in one column, so that none can cover another. */
@@ -14,8 +28,10 @@ main > header, main > footer, .cards { position: relative; pointer-events: none;
 main button, .log { pointer-events: auto; }
 main > header, main > footer { display: flex; flex-wrap: wrap; justify-content: space-between; gap: 0.5rem 1rem; }
 
+/* ---- The header ---- */
+
 main > header {
-  margin-bottom: -1.7rem; padding: 0.9rem 1.25rem 2rem; align-items: start;
+  margin-bottom: -1.7rem; padding: 0.9rem var(--side-margin) 2rem; align-items: start;
   background: linear-gradient(rgb(14 18 52 / 0.4), transparent);
   text-shadow: 0 1px 5px rgb(14 18 52 / 0.7);
 }
@@ -26,71 +42,43 @@ h1 { margin: 0; font-size: 1.6rem; font-weight: 400; font-style: italic; color: 
   color: #ffd9a8; background: var(--glass); border-radius: var(--radius); text-shadow: none;
 }
 .stove-line svg { margin-right: 0.3em; color: #ff8f4a; vertical-align: -0.15em; }
-.hint { margin: 0; font-size: 0.85rem; color: #ffe2b0; }
+.hint { margin: 0; font-size: 0.85rem; color: var(--pale-gold); }
 .figures { display: flex; gap: 1.1rem; margin: 0; text-align: right; }
 .figures > div { min-width: 3.4rem; }
 .figures dt { font-size: 0.72rem; color: inherit; opacity: 0.9; }
 .figures dd { margin: 0; font-size: 1.15rem; white-space: nowrap; }
 
-main > footer { padding: 0.6rem 1.25rem; align-items: end; }
+@media (max-width: 700px) {
+  main > header { justify-content: start; }
+  .figures { text-align: left; }
+}
+
+/* ---- The toolbar ---- */
+
+main > footer { padding: 0.6rem var(--side-margin); align-items: end; }
 .chimneys, .tools { display: flex; gap: 0.4rem; }
 .chimneys { align-items: end; }
 .tools button { color: inherit; }
 .tools > * { background: var(--glass); }
 .tools button:disabled { opacity: 1; color: rgb(255 246 234 / 0.35); }
-.tools [aria-pressed="true"] { background: #ffc670; color: #1c1428; }
+.tools [aria-pressed="true"] { background: var(--gold); color: var(--ink); }
 
 .chimney {
   display: grid; grid-template-columns: auto 1fr; gap: 0.15rem 0.5rem; align-items: center;
   width: 9.6rem; padding: 0.35rem 0.6rem; font-size: 0.8rem; line-height: 1.2; text-align: left;
   background: var(--glass); border: 1px solid rgb(255 190 110 / 0.45); border-radius: var(--radius);
 }
-.chimney:hover { border-color: #ffc670; }
+.chimney:hover { border-color: var(--gold); }
 .chimney.capped { border-style: dashed; border-color: #7fb5a5; }
-.chimney .state { color: #ffc670; text-align: right; white-space: nowrap; }
+.chimney .state { color: var(--gold); text-align: right; white-space: nowrap; }
 .chimney.capped .state { color: #9fd8c6; }
-.chimney .fire { grid-column: 1 / -1; border-radius: 0.25rem; font-weight: 600; text-align: center; white-space: nowrap; color: #1c1428; background: #ff9f5a; }
+.chimney .fire { grid-column: 1 / -1; border-radius: 0.25rem; font-weight: 600; text-align: center; white-space: nowrap; color: var(--ink); background: #ff9f5a; }
 .chimney small { color: inherit; opacity: 0.8; text-align: right; white-space: nowrap; }
 .gauge { height: 4px; min-width: 2.6rem; border-radius: 2px; background: rgb(255 255 255 / 0.2); }
-.gauge > span { display: block; height: 100%; border-radius: inherit; background: #ffc670; }
+.gauge > span { display: block; height: 100%; border-radius: inherit; background: var(--gold); }
 
-/* The cards share whatever room is left between the header and the toolbar. */
-.cards { flex: 1; min-height: 0; display: flex; gap: 0.5rem; padding-inline: 1.25rem; }
-.cards > aside {
-  flex: none; width: min(25rem, 40vw - 1.25rem);
-  padding: 0.5rem 0.75rem; font-size: 0.85rem; background: var(--glass); border-radius: var(--radius);
-}
-.cards h2 { margin: 0; font-family: var(--font-heading); font-size: 1rem; font-weight: 400; font-style: italic; color: #ffc670; }
-.cards p { margin: 0; }
-
-.story { align-self: end; }
-.story svg { display: block; width: 100%; margin-top: 0.3rem; background: rgb(255 255 255 / 0.07); }
-.story .unseen { fill: rgb(255 255 255 / 0.25); }
-.story .seen { fill: #ffd866; }
-.story .own { fill: white; }
-.story .margin { fill: rgb(255 255 255 / 0.3); }
-
-.entry, .log { align-self: start; margin-left: auto; }
-.entry dl { display: flex; justify-content: space-between; gap: 0.3rem; margin: 0.15rem 0; }
-.entry dt { font-size: 0.85em; color: inherit; opacity: 0.8; }
-.entry dd { margin: 0; font-size: 1.15em; }
-.run { color: #ffe2b0; }
-
-.cards > .log { flex: 0 1 auto; display: flex; flex-direction: column; gap: 0.25rem; width: 40rem; min-width: 0; max-height: 100%; min-height: 0; background: #1b1630; }
-.log > header { display: flex; align-items: center; gap: 0.75rem; }
-.log > header button { margin-left: auto; }
-.log > div { min-height: 0; margin-inline: 0; overflow: auto; }
-.log table, .log tr { --row-background: #1b1630; }
-.log th, .log td { height: auto; padding: 0.2rem 0.4rem; font-size: 0.8rem; background: #1b1630; }
-
-.guide { background: #1b1630; }
-.guide h2 { font-family: var(--font-heading); font-weight: 400; font-style: italic; outline: none; }
-.guide .dives { color: #ffd866; }
-.guide .pulls-out { color: #7fe4ff; }
-.guide .changes-queue { color: #7dee86; }
-.guide p { color: inherit; }
-
-/* As the window narrows, the toolbar gives up space and then words, so as to stay on the lawn. */
+/* As the window narrows, the toolbar gives up space and then words, so as to stay on the lawn.
+   layout.tests tries both sides of each of these widths. */
 @media (max-width: 1400px) {
   .chimneys, .tools { gap: 0.25rem; }
   .tools button { min-width: 2.2rem; padding-inline: 0.4rem; }
@@ -100,14 +88,15 @@ main > footer { padding: 0.6rem 1.25rem; align-items: end; }
   .tools .word { display: none; }
 }
 
-@media (700px < width <= 740px), (995px < width <= 1020px) {
-  .tools { gap: 2px; }
-  .tools button { min-width: 1.9rem; padding-inline: 0.2rem; }
-}
-
 @media (max-width: 1180px) {
   .chimney { width: 9.2rem; }
-  main > header, main > footer, .cards { padding-inline: 0.6rem; }
+}
+
+/* Just above the changes at 995px and 700px, the tools only fit beside the chimneys' buttons if
+   they're squeezed. Otherwise they'd take a second row, and push those buttons off the lawn. */
+@media (995px < width <= 1020px), (700px < width <= 740px) {
+  .tools { gap: 2px; }
+  .tools button { min-width: 1.9rem; padding-inline: 0.2rem; }
 }
 
 @media (max-width: 995px) {
@@ -117,9 +106,9 @@ main > footer { padding: 0.6rem 1.25rem; align-items: end; }
   .gauge { margin-inline: 0.3rem; }
 }
 
+/* From here down, the chimneys' buttons have one row and the tools have another. */
 @media (max-width: 700px) {
-  main > header, main > footer { justify-content: start; }
-  .figures { text-align: left; }
+  main > footer { justify-content: start; }
   .chimneys, .tools { width: 100%; }
   .chimney, .tools > button { flex: 1; }
 }
@@ -131,6 +120,37 @@ main > footer { padding: 0.6rem 1.25rem; align-items: end; }
   .tools .segmented { flex: 4; display: grid; grid-template-columns: repeat(4, 1fr); }
 }
 
+/* ---- The cards and the log ---- */
+
+/* The cards share whatever room is left between the header and the toolbar. */
+.cards { flex: 1; min-height: 0; display: flex; gap: 0.5rem; padding-inline: var(--side-margin); }
+.cards > aside {
+  flex: none; width: min(25rem, 40vw - 1.25rem);
+  padding: 0.5rem 0.75rem; font-size: 0.85rem; background: var(--glass); border-radius: var(--radius);
+}
+.cards h2 { margin: 0; font-family: var(--font-heading); font-size: 1rem; font-weight: 400; font-style: italic; color: var(--gold); }
+.cards p { margin: 0; }
+
+.story { align-self: end; }
+.story svg { display: block; width: 100%; margin-top: 0.3rem; background: rgb(255 255 255 / 0.07); }
+.story .unseen { fill: rgb(255 255 255 / 0.25); }
+.story .seen { fill: var(--dive-gold); }
+.story .own { fill: white; }
+.story .margin { fill: rgb(255 255 255 / 0.3); }
+
+.entry, .log { align-self: start; margin-left: auto; }
+.entry dl { display: flex; justify-content: space-between; gap: 0.3rem; margin: 0.15rem 0; }
+.entry dt { font-size: 0.85em; color: inherit; opacity: 0.8; }
+.entry dd { margin: 0; font-size: 1.15em; }
+.run { color: var(--pale-gold); }
+
+.cards > .log { flex: 0 1 auto; display: flex; flex-direction: column; gap: 0.25rem; width: 40rem; min-width: 0; max-height: 100%; min-height: 0; background: var(--navy); }
+.log > header { display: flex; align-items: center; gap: 0.75rem; }
+.log > header button { margin-left: auto; }
+.log > div { min-height: 0; margin-inline: 0; overflow: auto; }
+.log table, .log tr { --row-background: var(--navy); }
+.log th, .log td { height: auto; padding: 0.2rem 0.4rem; font-size: 0.8rem; background: var(--navy); }
+
 /* The followed swift is in the middle, so the cards go above and below it if there's no room beside it. */
 @media (max-width: 700px) and (orientation: portrait) {
   .cards { flex-direction: column; }
@@ -138,6 +158,18 @@ main > footer { padding: 0.6rem 1.25rem; align-items: end; }
   .story + aside { margin-top: auto; }
 }
 
+/* ---- The guide ---- */
+
+.guide { background: var(--navy); }
+.guide h2 { font-family: var(--font-heading); font-weight: 400; font-style: italic; outline: none; }
+.guide .dives { color: var(--dive-gold); }
+.guide .pulls-out { color: #7fe4ff; }
+.guide .changes-queue { color: #7dee86; }
+.guide p { color: inherit; }
+
+/* ---- Short windows ---- */
+
+/* Every panel gives up some height, so that a card still fits between the header and the toolbar. */
 @media (max-height: 420px), (max-width: 700px) and (max-height: 620px) {
   main > header { padding-top: 0.4rem; }
   main > footer { padding-block: 0.3rem; row-gap: 0.25rem; }
