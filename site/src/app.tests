@@ -1,5 +1,5 @@
 import shading { vec2 }
-import test_tabs { open_tab, wait }
+import test_tabs { becomes_true, open_tab, wait }
 import ./testing/tabs { color_at, figures, look_after, news, open_town, open_window }
 
 with test_tabs
@@ -28,4 +28,19 @@ test "a frame moves the world on by 250 ms at most, however long it took to come
   tab.set_frame_rate(frames_a_second)
   wait(time)
   expect figures(tab)[2..] == ["58 ms", "7:24 pm"]
+}
+
+test "the first evening of README.md goes as it says" {
+  set_time_limit(15m)
+  tab = open_window(1366, 650)
+  wait(25s)
+  expect news(tab) == "860 swifts won't fit. Open another chimney."
+  for key in ["1", "4"] { tab.press(key) }
+  wait(250ms)
+  expect news(tab) == "There's room for all, if the light lasts."
+  tab.click("Fast forward")
+  expect becomes_true(30s, () => news(tab) == "Every swift is in before dark.")
+  expect becomes_true(10s, () => tab.is_visible("Evening 1 was good"))
+  tab.press("s")
+  expect becomes_true(4s, () => figures(tab)[3] == "3:00 pm")
 }
