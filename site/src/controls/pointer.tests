@@ -253,8 +253,7 @@ test "at any speed, a finger that has slid calls the hawk just when it's been al
 
       end_touch(tab, ending)
       if alone < 150 { expect time_to_hawk(tab, 200) is none }
-      tab.click("Fast forward")
-      wait(700ms)
+      fast_forward(tab, 2800ms)
       expect time_to_hawk(tab, 20) is none
       if ending == :joined { tab.cancel_touch() }
     }
